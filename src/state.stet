@@ -1,0 +1,43 @@
+// The stored data, and the rules that every change to it has to follow.
+import server/saved_state { Tx }
+import server/store
+
+pub type Name = Text where not it.is_blank() and it.size <= 255, "must be 1 to 255 bytes"
+
+// What each of a matter's page references begins with, as ACME does in ACME-000001.
+pub type Prefix = Text
+  where 1 <= it.size <= 12 and it.bytes.all(byte => byte is 'A'..='Z' | '0'..='9'),
+    "must be 1 to 12 capital letters or digits"
+
+// The winding up of one company. `lead` is the member who opened it.
+pub data Matter { company: Name, prefix: Prefix, lead: Text }
+
+pub data MatterIndexes { lead: store.Index<Text> }
+
+pub MatterIndexes is store.Indexes<Text, Matter> {
+  fn add_keys(edit self, _id: Text, matter: Matter) { @lead.add(matter.lead) }
+}
+
+pub type State {
+  pub matters: store.Table<Text, Matter, store.InMemory, MatterIndexes> = store.Table(),
+}
+
+pub State is store.Tables
+
+pub const database = saved_state.Database<State>.new()
+
+pub State is saved_state.Stored {
+  keeps_members = true
+
+  fn rules(before: State, after: State, edit tx: Tx) {
+    // A new table won't compile until it's listed here.
+    State { matters } = after
+
+    matters_are_fixed = matters.all_changes(before.matters, (_, old_matter, new_matter) => {
+      matter = old_matter else return true
+      new_matter?.prefix == matter.prefix and new_matter?.lead == matter.lead
+    })
+
+    tx.guard_rule("a matter keeps its prefix and its lead", matters_are_fixed)
+  }
+}
