@@ -18,20 +18,36 @@ pub MatterIndexes is store.Indexes<Text, Matter> {
   fn add_keys(edit self, _id: Text, matter: Matter) { @lead.add(matter.lead) }
 }
 
+pub type Role = lead | accountant | reviewer
+
+// A member's place on a matter's team.
+pub data Seat { name: Text, role: Role }
+
+pub data SeatIndexes { member: store.Index<Text> }
+
+pub SeatIndexes is store.Indexes<(Text, Text), Seat> {
+  fn add_keys(edit self, key: (Text, Text), _seat: Seat) { @member.add(key.1) }
+}
+
+// Every key begins with a matter's id.
 pub type State {
   pub matters: store.Table<Text, Matter, store.InMemory, MatterIndexes> = store.Table(),
+  pub seats: store.Table<(Text, Text), Seat, store.InMemory, SeatIndexes> = store.Table(),
 }
 
 pub State is store.Tables
 
 pub const database = saved_state.Database<State>.new()
 
+// `id` has to come from a stored row. A matter is never removed.
+pub fn State.matter(self, id: Str) -> Matter { @matters.get(id) else panic("the matter exists") }
+
 pub State is saved_state.Stored {
   keeps_members = true
 
   fn rules(before: State, after: State, edit tx: Tx) {
     // A new table won't compile until it's listed here.
-    State { matters } = after
+    State { matters, seats } = after
 
     matters_are_fixed = matters.all_changes(before.matters, (_, old_matter, new_matter) => {
       matter = old_matter else return true
@@ -39,5 +55,11 @@ pub State is saved_state.Stored {
     })
 
     tx.guard_rule("a matter keeps its prefix and its lead", matters_are_fixed)
+
+    lead_picks_team = seats.all_changes(before.seats, ((matter, _), _, _) => {
+      matters.get(matter)?.lead == tx.user_id
+    })
+
+    tx.guard_rule("only the lead can change the team", lead_picks_team)
   }
 }

@@ -24,3 +24,10 @@ test "a matter keeps its prefix and its lead" {
   expect broken_rule("ann", state => _ = state.matters.update("m", it => it.lead = "bo")) == rule
   expect broken_rule("ann", state => state.matters.remove("m")) == rule
 }
+
+test "only the lead can change the team" {
+  seat = Seat { name: "bo", role: :reviewer }
+  expect broken_rule("ann", state => state.seats.put(("m", "bo"), seat)) == ""
+  expect broken_rule("bo", state => state.seats.put(("m", "bo"), seat))
+    == "only the lead can change the team"
+}

@@ -1,0 +1,38 @@
+// Who may do what. Handlers get a matter's id from a Viewer, and don't test the caller themselves.
+import error
+import server/http
+import server/saved_state { Tx }
+import ./state { Role, State }
+
+pub type Action = see | manage_team
+
+table may(role: Role, action: Action) -> Bool {
+  :lead | _    => true
+  _     | :see => true
+  _     | _    => false
+}
+
+// A member of a matter's team, whose role allows what they've asked to do.
+pub check Viewer { pub readonly matter: Text }
+
+pub fn viewer_for(state: State, caller: http.SignedIn<Text>, matter: Str) -> Viewer {
+  admit(state, caller.id, matter, :see)
+}
+
+// Use this inside a change, so that it's for the same member as `State.rules` sees.
+pub fn writer_for(state: State, tx: Tx, matter: Str, action: Action) -> Viewer {
+  admit(state, tx.user_id, matter, action)
+}
+
+// A stranger gets 404, as if the matter didn't exist.
+fn admit(state: State, member: Str, matter: Str, action: Action) -> Viewer {
+  claim succeeds == (state.seats.row((matter, member)) is some(held) and may(held.role, action))
+  claim if succeeds { result.matter == matter }
+
+  seat = error.found(state.seats.get((matter, member)))
+  if not may(seat.role, action) {
+    fail error.forbidden("Your role in this matter doesn't allow that.", code: "not_allowed")
+  }
+
+  Viewer { matter }
+}
