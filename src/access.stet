@@ -1,19 +1,21 @@
 // Who may do what. Handlers get a matter's id from a Viewer, and don't test the caller themselves.
 import error
 import server/http
+import server/private_rows { Private, Reader }
 import server/saved_state { Tx }
-import ./state { Role, State }
+import ./state { Document, Role, State }
 
-pub type Action = see | manage_team
+pub type Action = see | manage_team | collect
 
 table may(role: Role, action: Action) -> Bool {
-  :lead | _    => true
-  _     | :see => true
-  _     | _    => false
+  :lead       | _        => true
+  _           | :see     => true
+  :accountant | :collect => true
+  _           | _        => false
 }
 
 // A member of a matter's team, whose role allows what they've asked to do.
-pub check Viewer { pub readonly matter: Text }
+pub check Viewer { pub readonly matter: Text, reader: Reader }
 
 pub fn viewer_for(state: State, caller: http.SignedIn<Text>, matter: Str) -> Viewer {
   admit(state, caller.id, matter, :see)
@@ -27,12 +29,21 @@ pub fn writer_for(state: State, tx: Tx, matter: Str, action: Action) -> Viewer {
 // A stranger gets 404, as if the matter didn't exist.
 fn admit(state: State, member: Str, matter: Str, action: Action) -> Viewer {
   claim succeeds == (state.seats.row((matter, member)) is some(held) and may(held.role, action))
-  claim if succeeds { result.matter == matter }
+  claim if succeeds { result.matter == matter and result.reader.owner == matter }
 
   seat = error.found(state.seats.get((matter, member)))
   if not may(seat.role, action) {
     fail error.forbidden("Your role in this matter doesn't allow that.", code: "not_allowed")
   }
 
-  Viewer { matter }
+  Viewer { matter, reader: private_rows.read_as(matter) }
+}
+
+// `row` has to be one of the viewer's matter's.
+pub fn Viewer.open(self, row: Private<Document>) -> Document {
+  row.read(@reader) else panic("a document belongs to the matter in its key")
+}
+
+pub fn Viewer.find(self, state: State, id: Str) -> Document? {
+  @open(try state.documents.get((@matter, id)))
 }

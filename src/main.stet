@@ -5,18 +5,33 @@
 import cores
 import settings
 import system
+import server/attachments
 import server/auth
 import server/config
 import server/http
 import server/members
+import server/private_rows
 import server/saved_state
+import ./access
 import ./accounts
+import ./documents
 import ./matters
 import ./state { database }
+
+// A stored document can only be read through access.stet, or by the rules on the data.
+claim never uses private_rows.read_as except [
+  access.viewer_for,
+  access.writer_for,
+  state.State.rules,
+]
+
+// The files in all the matters that one member leads.
+const quota = attachments.Options { max_bytes_per_owner: 200 << 30, max_files_per_owner: 1_000_000 }
 
 fn add_routes(edit router: http.Router<Text>) {
   accounts.add_routes(edit router)
   matters.add_routes(edit router)
+  documents.add_routes(edit router)
   router.health("/healthz", () => true)
 }
 
@@ -33,7 +48,7 @@ fn main() {
 
   // Check the settings first, since opening the data may upgrade it, and that can't be undone.
   http_config.validate(host)
-  with saved_state.Store = database.open() {
+  with saved_state.Store = database.open(saved_state.Options { files: quota }) {
     cores.each(config.core_count(port), _ => {
       http.serve(
         host,

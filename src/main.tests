@@ -2,7 +2,7 @@
 import json
 import server/access_test { Customer }
 import server/request_search
-import server/scenarios { Reply, TestClient, anonymous, as_user }
+import server/scenarios { Reply, TestClient, anonymous, as_user, power_loss, start }
 
 fn with_server(scene: fn()) { scenarios.run(main, scene) }
 
@@ -30,6 +30,20 @@ fn open_matter(name: Str = "acme") -> Team {
 fn Team.set_role(self, member: Str, role: Str) -> Reply {
   @lead.put("{@path}/team/{member}", json.object().put("role", role).finish())
 }
+
+fn Team.try_upload(self, contents: Str, query: Str) -> Reply {
+  @accountant.call_with_bytes("POST", "{@path}/documents?{query}", contents)
+}
+
+// Uploads a file that's named after its contents, and returns its id.
+fn Team.upload(self, contents: Str, pages: Int = 1, parent: Str = "", source: Str = "jo") -> Text {
+  link = if parent.is_empty() { "" } else { "&parent={parent}" }
+  name = "{contents.percent_encode()}.txt"
+  @try_upload(contents, "name={name}&source={source}&pages={pages}{link}").text_at("id")
+}
+
+fn Team.document(self, id: Str) -> Reply { @reviewer.get("{@path}/documents/{id}") }
+fn Team.delete(self, id: Str) -> Reply { @accountant.delete("{@path}/documents/{id}") }
 
 // ## Matters
 
@@ -67,12 +81,66 @@ test "the lead decides who is on the team, and can't be replaced" with scenarios
   })
 }
 
+// ## Documents
+
+test "an upload keeps its bytes, page count, source and parent through a power cut" with scenarios {
+  with_server(() => {
+    team = open_matter()
+    letter = team.upload("letter", 2)
+    invoice = team.upload("invoice", 3, letter, source: "kim")
+    power_loss()
+    start([])
+
+    saved = team.document(invoice)
+    expect saved.text_at("name") == "invoice.txt" and saved.text_at("source") == "kim"
+    expect saved.int_at("pages") == 3 and saved.text_at("parent") == letter
+    expect team.reviewer.get("{team.path}/documents/{invoice}/file").body == "invoice"
+
+    first = team.reviewer.get("{team.path}/documents?limit=1")
+    second = team.reviewer.get("{team.path}/documents?limit=1&from={first.text_at("next")}")
+    expect first.text_at("items.0.id") == letter and second.text_at("items.0.id") == invoice
+  })
+}
+
+test "an upload with a bad page count, source or parent is refused" with scenarios {
+  with_server(() => {
+    team = open_matter()
+    invoice = team.upload("invoice", 3, team.upload("letter"))
+    elsewhere = open_matter("other").upload("letter")
+    for bad in ["source=jo", "source=jo&pages=0", "source=jo&pages=1000001", "source=&pages=1"] {
+      expect team.try_upload("memo", "name=a&{bad}").status() == 400
+    }
+
+    good = "name=a&source=jo&pages=1"
+    expect team.try_upload("memo", "{good}&parent=").status() == 400
+    expect team.try_upload("memo", "{good}&parent={elsewhere}").text_at("error") == "no_such_parent"
+    expect team.try_upload("memo", "{good}&parent={invoice}").text_at("error")
+      == "parent_is_attachment"
+    expect team.try_upload("invoice", good).text_at("error") == "pages_differ"
+    expect team.reviewer.call_with_bytes("POST", "{team.path}/documents?{good}", "memo").status()
+      == 403
+    expect team.lead.get("{team.path}/documents").int_at("items.size") == 2
+  })
+}
+
+test "a letter can be deleted only after its attachments" with scenarios {
+  with_server(() => {
+    team = open_matter()
+    letter = team.upload("letter")
+    invoice = team.upload("invoice", 1, letter)
+    expect team.delete(letter).text_at("error") == "has_attachments"
+    expect team.delete(invoice).status() == 204 and team.delete(letter).status() == 204
+    expect team.document(letter).status() == 404
+  })
+}
+
 // ## Every route
 
 fn set_up_customer(name: Str) -> Customer {
   team = open_matter(name)
   (spare, spare_id) = sign_up("{name}-spare")
   expect team.set_role(spare_id, "accountant").status() == 200
+  _ = team.upload("{name} invoice", 1, team.upload("{name} letter", 2))
   Customer {
     people: [team.lead, team.accountant, team.reviewer],
     leavers: [(spare, team.lead.new_request("DELETE", "{team.path}/team/{spare_id}", ""))],

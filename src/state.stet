@@ -1,6 +1,9 @@
 // The stored data, and the rules that every change to it has to follow.
+import server/attachments
+import server/private_rows { Private }
 import server/saved_state { Tx }
 import server/store
+import ./register { PageCount }
 
 pub type Name = Text where not it.is_blank() and it.size <= 255, "must be 1 to 255 bytes"
 
@@ -29,10 +32,35 @@ pub SeatIndexes is store.Indexes<(Text, Text), Seat> {
   fn add_keys(edit self, key: (Text, Text), _seat: Seat) { @member.add(key.1) }
 }
 
+// Where a file was found, such as an employee's name and folder.
+pub type Source = Text where not it.is_blank() and it.size <= 1_000, "must be 1 to 1000 bytes"
+
+// One collected file. If it's an attachment, `parent` is its letter's id.
+pub data Document {
+  name: Name,
+  source: Source,
+  pages: PageCount,
+  parent: Text?,
+  file: attachments.File,
+}
+
+// Each of these keys begins with the matter's id too.
+pub data DocumentIndexes { bytes: store.Index<(Text, Text)>, parent: store.Index<(Text, Text)> }
+
+pub DocumentIndexes is store.Indexes<(Text, Text), Private<Document>> {
+  fn add_keys(edit self, key: (Text, Text), row: Private<Document>) {
+    document = row.read_for_index(@bytes)
+    @bytes.add((key.0, document.file.sha256))
+    if document.parent is some(parent) { @parent.add((key.0, parent)) }
+  }
+}
+
 // Every key begins with a matter's id.
 pub type State {
   pub matters: store.Table<Text, Matter, store.InMemory, MatterIndexes> = store.Table(),
   pub seats: store.Table<(Text, Text), Seat, store.InMemory, SeatIndexes> = store.Table(),
+  pub documents: store.Table<(Text, Text), Private<Document>, store.InMemory, DocumentIndexes> =
+    store.Table(),
 }
 
 pub State is store.Tables
@@ -42,12 +70,17 @@ pub const database = saved_state.Database<State>.new()
 // `id` has to come from a stored row. A matter is never removed.
 pub fn State.matter(self, id: Str) -> Matter { @matters.get(id) else panic("the matter exists") }
 
+pub fn State.attachment_count(self, matter: Str, letter: Str) -> Int {
+  @documents.count_by(it => it.parent, (matter, letter))
+}
+
 pub State is saved_state.Stored {
   keeps_members = true
+  keeps_files = true
 
   fn rules(before: State, after: State, edit tx: Tx) {
     // A new table won't compile until it's listed here.
-    State { matters, seats } = after
+    State { matters, seats, documents } = after
 
     matters_are_fixed = matters.all_changes(before.matters, (_, old_matter, new_matter) => {
       matter = old_matter else return true
@@ -61,5 +94,19 @@ pub State is saved_state.Stored {
     })
 
     tx.guard_rule("only the lead can change the team", lead_picks_team)
+
+    team_only = documents.all_changes(before.documents, ((matter, _), _, row) => {
+      seats.has((matter, tx.user_id)) and (row is none or row?.owner == matter)
+    })
+
+    tx.guard_rule("only its team can change a matter's documents", team_only)
+
+    families_are_whole = documents.all_changes(before.documents, ((matter, id), _, row) => {
+      stored = row else return after.attachment_count(matter, id) == 0
+      parent = stored.read(private_rows.read_as(matter))?.parent else return true
+      documents.has((matter, parent))
+    })
+
+    tx.guard_rule("an attachment has its letter", families_are_whole)
   }
 }

@@ -1,11 +1,28 @@
 // These tests break each rule in `State.rules` on purpose. The routes never do, so nothing else
 // would notice if a rule were weakened or removed.
 
-// Ann leads the matter "m".
+// Ann leads the matter "m", which has a letter with one attachment.
 fn sample_state() -> State {
   var sample = State {}
   sample.matters.insert("m", Matter { company: "Acme", prefix: "ACME", lead: "ann" })
+  sample.seats.insert(("m", "ann"), Seat { name: "ann", role: :lead })
+  save(edit sample, "letter", document_of("letter"))
+  save(edit sample, "invoice", Document { ..document_of("invoice"), parent: "letter" })
   sample
+}
+
+fn document_of(contents: Str) -> Document {
+  Document {
+    name: "a.txt",
+    source: "jo",
+    pages: 2,
+    parent: none,
+    file: attachments.fake_file(contents),
+  }
+}
+
+fn save(edit current: State, id: Str, take document: Document) {
+  current.documents.put(("m", id), Private("m", document))
 }
 
 // Returns the rule that stops `user_id` from making this edit, or "" if none does.
@@ -30,4 +47,20 @@ test "only the lead can change the team" {
   expect broken_rule("ann", state => state.seats.put(("m", "bo"), seat)) == ""
   expect broken_rule("bo", state => state.seats.put(("m", "bo"), seat))
     == "only the lead can change the team"
+}
+
+test "only its team can change a matter's documents" {
+  rule = "only its team can change a matter's documents"
+  memo = document_of("memo")
+  expect broken_rule("ann", state => save(edit state, "memo", memo)) == ""
+  expect broken_rule("bo", state => save(edit state, "memo", memo)) == rule
+  expect broken_rule("ann", state => state.documents.put(("m", "memo"), Private("n", memo))) == rule
+}
+
+test "an attachment has its letter" {
+  rule = "an attachment has its letter"
+  orphan = Document { ..document_of("orphan"), parent: "lost" }
+  expect broken_rule("ann", state => state.documents.remove(("m", "invoice"))) == ""
+  expect broken_rule("ann", state => state.documents.remove(("m", "letter"))) == rule
+  expect broken_rule("ann", state => save(edit state, "orphan", orphan)) == rule
 }

@@ -1,0 +1,175 @@
+// The routes for a matter's collected files.
+import error
+import json { Json }
+import server/attachments
+import server/http { Created, Reply, Request, Response, SignedIn }
+import server/private_rows { Private }
+import server/rules
+import server/verbs { Verbs }
+import ./access { Viewer }
+import ./paging { Wanted }
+import ./register { PageCount }
+import ./state { database, Document, Name, Source, State }
+
+const max_file_bytes = 1 << 30
+const max_documents_per_matter = 50_000
+const max_attachments_per_letter = 1_000
+
+pub fn add_routes(edit router: http.Router<Text>) {
+  router.with(
+    http.Options { max_body: max_file_bytes, stream_body: true, time_limit: 2h },
+    group => {
+      group.write_stream("POST /matters/:matter/documents", upload)
+    },
+  )
+
+  router.read("GET /matters/:matter/documents", list)
+  router.read("GET /matters/:matter/documents/:id", show)
+  router.stream("GET /matters/:matter/documents/:id/file", download)
+  router.write("DELETE /matters/:matter/documents/:id", delete)
+}
+
+data DocumentView {
+  id: Text,
+  name: Text,
+  source: Text,
+  pages: Int,
+  parent: Text?,
+  size: Int,
+  sha256: Text,
+}
+
+DocumentView is Json { writes_null = true }
+
+fn view(id: Str, document: Document) -> DocumentView {
+  DocumentView {
+    id,
+    name: document.name,
+    source: document.source,
+    pages: document.pages,
+    parent: document.parent,
+    size: document.file.blob.size,
+    sha256: document.file.sha256,
+  }
+}
+
+// An empty `parent` is refused, so that a script's unset variable can't detach an attachment.
+data Upload { name: Name, source: Source, pages: PageCount, parent: Text? }
+Upload is http.Query { null_is_none = false }
+
+// The request's body is the file.
+fn upload(
+  caller: SignedIn<Text>,
+  edit out: http.Stream,
+  request: Request,
+  matter: Str,
+  new: Upload,
+) {
+  attachments.receive(
+    request,
+    rules.caller(caller),
+    database.upload_folder(),
+    max_file_bytes,
+    edit out,
+    database,
+    // This runs before the body is read and again after it. The file counts against the lead's
+    // quota.
+    (state, tx) => {
+      check_room(state, access.writer_for(state, tx, matter, :collect), new.parent)
+      state.matter(matter).lead
+    },
+    (state, tx, file) => {
+      viewer = access.writer_for(state, tx, matter, :collect)
+      check_page_count(state, viewer, file.sha256, new.pages)
+      id = tx.new_id()
+      document = Document {
+        name: new.name,
+        source: new.source,
+        pages: new.pages,
+        parent: new.parent,
+        file,
+      }
+
+      state.documents.insert((viewer.matter, id), Private(viewer.matter, document))
+      Created(view(id, document)).respond()
+    },
+  )
+}
+
+// Fails unless the matter, and the parent if there is one, can take another document.
+fn check_room(state: State, viewer: Viewer, parent: Text?) {
+  if state.documents.count_under(viewer.matter) >= max_documents_per_matter {
+    fail error.conflict("The matter has too many documents.", code: "too_many_documents")
+  }
+
+  parent_id = parent else return
+  letter = viewer.find(state, parent_id)
+    else fail error.bad_request("The parent isn't in this matter.", code: "no_such_parent")
+
+  if letter.parent is not none {
+    fail error.conflict(
+      "The parent is an attachment. Use its letter.",
+      code: "parent_is_attachment",
+    )
+  }
+
+  if state.attachment_count(viewer.matter, parent_id) >= max_attachments_per_letter {
+    fail error.conflict("The letter has too many attachments.", code: "too_many_attachments")
+  }
+}
+
+// Duplicates share one range of pages, so they have to agree on its length.
+fn check_page_count(state: State, viewer: Viewer, sha256: Str, pages: PageCount) {
+  for row in state.documents.all_with_key(it => it.bytes, (viewer.matter, sha256)).limit(1) {
+    known = viewer.open(row.value()).pages
+    if known != pages {
+      fail error.conflict("These bytes already have a page count of {known}.", code: "pages_differ")
+    }
+  }
+}
+
+fn list(caller: SignedIn<Text>, request: Request, matter: Str, wanted: Wanted) -> Response {
+  database.read(request, state => {
+    viewer = access.viewer_for(state, caller, matter)
+    rows = state.documents.all().under(viewer.matter)
+    paging.respond(
+      rows.page(wanted.from, wanted.limit, ((_, id), row) => view(id, viewer.open(row)))
+    )
+  })
+}
+
+fn show(caller: SignedIn<Text>, request: Request, matter: Str, id: Str) -> DocumentView {
+  database.read(request, state => {
+    view(id, error.found(access.viewer_for(state, caller, matter).find(state, id)))
+  })
+}
+
+fn download(caller: SignedIn<Text>, edit out: http.Stream, request: Request, matter: Str, id: Str) {
+  document = database.read(request, state => {
+    error.found(access.viewer_for(state, caller, matter).find(state, id))
+  })
+
+  folder = database.upload_folder()
+  attachments.send(
+    request,
+    folder,
+    document.file,
+    "application/octet-stream",
+    document.name,
+    edit out,
+  )
+}
+
+// Takes back a mistaken upload.
+fn delete(caller: SignedIn<Text>, request: Request, matter: Str, id: Str) -> Response {
+  database.write(request, caller, (state, tx) => {
+    viewer = access.writer_for(state, tx, matter, :collect)
+    _ = error.found(viewer.find(state, id))
+    if state.attachment_count(viewer.matter, id) > 0 {
+      fail error.conflict("Delete the letter's attachments first.", code: "has_attachments")
+    }
+
+    state.documents.remove((viewer.matter, id))
+    http.empty(204)
+  })
+}
