@@ -5,12 +5,13 @@ import server/private_rows { Private, Reader }
 import server/saved_state { Tx }
 import ./state { Document, Role, State }
 
-pub type Action = see | manage_team | collect
+pub type Action = see | manage_team | collect | review
 
 table may(role: Role, action: Action) -> Bool {
   :lead       | _        => true
   _           | :see     => true
   :accountant | :collect => true
+  :reviewer   | :review  => true
   _           | _        => false
 }
 
@@ -46,4 +47,9 @@ pub fn Viewer.open(self, row: Private<Document>) -> Document {
 
 pub fn Viewer.find(self, state: State, id: Str) -> Document? {
   @open(try state.documents.get((@matter, id)))
+}
+
+// `id` has to come from a stored row.
+pub fn Viewer.get(self, state: State, id: Str) -> Document {
+  @find(state, id) else panic("the document exists")
 }

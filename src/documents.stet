@@ -9,7 +9,7 @@ import server/verbs { Verbs }
 import ./access { Viewer }
 import ./paging { Wanted }
 import ./register { PageCount }
-import ./state { database, Document, Name, Source, State }
+import ./state { database, Document, Name, Source, State, Withholding }
 
 const max_file_bytes = 1 << 30
 const max_documents_per_matter = 50_000
@@ -29,7 +29,7 @@ pub fn add_routes(edit router: http.Router<Text>) {
   router.write("DELETE /matters/:matter/documents/:id", delete)
 }
 
-data DocumentView {
+pub data DocumentView {
   id: Text,
   name: Text,
   source: Text,
@@ -37,11 +37,12 @@ data DocumentView {
   parent: Text?,
   size: Int,
   sha256: Text,
+  withheld: Withholding?,
 }
 
-DocumentView is Json { writes_null = true }
+pub DocumentView is Json { writes_null = true }
 
-fn view(id: Str, document: Document) -> DocumentView {
+pub fn view(id: Str, document: Document) -> DocumentView {
   DocumentView {
     id,
     name: document.name,
@@ -50,6 +51,7 @@ fn view(id: Str, document: Document) -> DocumentView {
     parent: document.parent,
     size: document.file.blob.size,
     sha256: document.file.sha256,
+    withheld: document.withholding,
   }
 }
 
@@ -164,7 +166,14 @@ fn download(caller: SignedIn<Text>, edit out: http.Stream, request: Request, mat
 fn delete(caller: SignedIn<Text>, request: Request, matter: Str, id: Str) -> Response {
   database.write(request, caller, (state, tx) => {
     viewer = access.writer_for(state, tx, matter, :collect)
-    _ = error.found(viewer.find(state, id))
+    document = error.found(viewer.find(state, id))
+
+    // Otherwise an accountant could overrule the reviewer, by deleting the copy that blocks
+    // another.
+    if document.withholding is not none {
+      fail error.conflict("A withheld document can't be deleted.", code: "is_withheld")
+    }
+
     if state.attachment_count(viewer.matter, id) > 0 {
       fail error.conflict("Delete the letter's attachments first.", code: "has_attachments")
     }

@@ -16,6 +16,7 @@ import ./access
 import ./accounts
 import ./documents
 import ./matters
+import ./review
 import ./state { database }
 
 // A stored document can only be read through access.stet, or by the rules on the data.
@@ -32,6 +33,7 @@ fn add_routes(edit router: http.Router<Text>) {
   accounts.add_routes(edit router)
   matters.add_routes(edit router)
   documents.add_routes(edit router)
+  review.add_routes(edit router)
   router.health("/healthz", () => true)
 }
 

@@ -45,6 +45,16 @@ fn Team.upload(self, contents: Str, pages: Int = 1, parent: Str = "", source: St
 fn Team.document(self, id: Str) -> Reply { @reviewer.get("{@path}/documents/{id}") }
 fn Team.delete(self, id: Str) -> Reply { @accountant.delete("{@path}/documents/{id}") }
 
+fn Team.mark(self, id: Str, body: Str) -> Reply {
+  @reviewer.put("{@path}/documents/{id}/mark", body)
+}
+
+fn Team.withhold(self, id: Str) {
+  expect @mark(id, `{"withheld":true,"reason":"Legal advice"}`).status() == 200
+}
+
+fn Team.release(self, id: Str) { expect @mark(id, `{"withheld":false}`).status() == 200 }
+
 // ## Matters
 
 test "a matter needs a member, a company and a plain prefix" with scenarios {
@@ -134,6 +144,52 @@ test "a letter can be deleted only after its attachments" with scenarios {
   })
 }
 
+// ## Review
+
+test "a reviewer withholds a document with a reason, and an accountant can't undo that"
+    with scenarios {
+  with_server(() => {
+    team = open_matter()
+    (advice, _) = (team.upload("advice"), team.upload("letter"))
+    for bad in [`{}`, `{"withheld":true}`, `{"withheld":false,"reason":"No"}`] {
+      expect team.mark(advice, bad).status() == 400
+    }
+
+    team.withhold(advice)
+    log = team.accountant.get("{team.path}/withheld")
+    expect log.int_at("items.size") == 1
+      and log.text_at("items.0.withheld.reason") == "Legal advice"
+    expect team.accountant.put("{team.path}/documents/{advice}/mark", `{"withheld":false}`).status()
+      == 403
+    expect team.delete(advice).text_at("error") == "is_withheld"
+
+    team.release(advice)
+    expect team.accountant.get("{team.path}/withheld").int_at("items.size") == 0
+  })
+}
+
+test "identical bytes that are marked both ways are listed until every copy agrees" with scenarios {
+  with_server(() => {
+    team = open_matter()
+    copies = [
+      team.upload("advice"),
+      team.upload("advice"),
+      team.upload("advice", 1, team.upload("letter")),
+    ]
+    team.withhold(copies[0])
+    team.withhold(copies[1])
+
+    conflicts = team.reviewer.get("{team.path}/conflicts")
+    expect conflicts.int_at("items.size") == 1
+    expect conflicts.json_at("items.0.withheld") == json.encode(copy copies[..2])
+    expect conflicts.json_at("items.0.releasable") == json.encode(copy copies[2..])
+
+    _ = team.mark(copies[0], `{"withheld":true,"reason":"Legal advice","all_copies":true}`)
+    expect team.reviewer.get("{team.path}/conflicts").int_at("items.size") == 0
+    expect team.reviewer.get("{team.path}/withheld").int_at("items.size") == 3
+  })
+}
+
 // ## Every route
 
 fn set_up_customer(name: Str) -> Customer {
@@ -141,6 +197,8 @@ fn set_up_customer(name: Str) -> Customer {
   (spare, spare_id) = sign_up("{name}-spare")
   expect team.set_role(spare_id, "accountant").status() == 200
   _ = team.upload("{name} invoice", 1, team.upload("{name} letter", 2))
+  team.withhold(team.upload("{name} advice"))
+  team.release(team.upload("{name} advice"))
   Customer {
     people: [team.lead, team.accountant, team.reviewer],
     leavers: [(spare, team.lead.new_request("DELETE", "{team.path}/team/{spare_id}", ""))],

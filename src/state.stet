@@ -1,4 +1,5 @@
 // The stored data, and the rules that every change to it has to follow.
+import json { Json }
 import server/attachments
 import server/private_rows { Private }
 import server/saved_state { Tx }
@@ -35,23 +36,41 @@ pub SeatIndexes is store.Indexes<(Text, Text), Seat> {
 // Where a file was found, such as an employee's name and folder.
 pub type Source = Text where not it.is_blank() and it.size <= 1_000, "must be 1 to 1000 bytes"
 
-// One collected file. If it's an attachment, `parent` is its letter's id.
+// Why a document is withheld. Recipients read this on its placeholder.
+pub type Reason = Text where not it.is_blank() and it.size <= 500, "must be 1 to 500 bytes"
+
+// A reviewer's decision to withhold a document. `by` is their id.
+pub data Withholding { reason: Reason, by: Text, at: Moment }
+pub Withholding is Json
+
+// One collected file. If it's an attachment, `parent` is its letter's id. It's releasable unless it
+// has a `withholding`.
 pub data Document {
   name: Name,
   source: Source,
   pages: PageCount,
   parent: Text?,
   file: attachments.File,
+  withholding: Withholding? = none,
 }
 
 // Each of these keys begins with the matter's id too.
-pub data DocumentIndexes { bytes: store.Index<(Text, Text)>, parent: store.Index<(Text, Text)> }
+pub data DocumentIndexes {
+  bytes: store.Index<(Text, Text)>,
+  parent: store.Index<(Text, Text)>,
+  withheld: store.Index<Text>,
+  withheld_bytes: store.Index<(Text, Text)>,
+}
 
 pub DocumentIndexes is store.Indexes<(Text, Text), Private<Document>> {
   fn add_keys(edit self, key: (Text, Text), row: Private<Document>) {
     document = row.read_for_index(@bytes)
     @bytes.add((key.0, document.file.sha256))
     if document.parent is some(parent) { @parent.add((key.0, parent)) }
+    if document.withholding is not none {
+      @withheld.add(key.0)
+      @withheld_bytes.add((key.0, document.file.sha256))
+    }
   }
 }
 
@@ -72,6 +91,16 @@ pub fn State.matter(self, id: Str) -> Matter { @matters.get(id) else panic("the 
 
 pub fn State.attachment_count(self, matter: Str, letter: Str) -> Int {
   @documents.count_by(it => it.parent, (matter, letter))
+}
+
+// The ids of the matter's documents that have these bytes.
+pub fn State.copies_of(self, matter: Str, sha256: Str) -> List<Text> {
+  @documents.all_with_key(it => it.bytes, (matter, sha256)).keys().map(key => key.1)
+}
+
+pub fn State.first_withheld_copy(self, matter: Str, sha256: Str) -> Text? {
+  keys = @documents.all_with_key(it => it.withheld_bytes, (matter, sha256)).limit(1).keys()
+  (try keys.first()).1
 }
 
 pub State is saved_state.Stored {
@@ -108,5 +137,13 @@ pub State is saved_state.Stored {
     })
 
     tx.guard_rule("an attachment has its letter", families_are_whole)
+
+    reviewers_mark = documents.all_changes(before.documents, ((matter, _), old_row, new_row) => {
+      reader = private_rows.read_as(matter)
+      old_row?.read(reader)?.withholding == new_row?.read(reader)?.withholding
+        or seats.get((matter, tx.user_id))?.role is some(:reviewer | :lead)
+    })
+
+    tx.guard_rule("only a reviewer or the lead can change a mark", reviewers_mark)
   }
 }

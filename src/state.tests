@@ -1,11 +1,12 @@
 // These tests break each rule in `State.rules` on purpose. The routes never do, so nothing else
 // would notice if a rule were weakened or removed.
 
-// Ann leads the matter "m", which has a letter with one attachment.
+// Ann leads the matter "m", with Cy as its accountant. It has a letter with one attachment.
 fn sample_state() -> State {
   var sample = State {}
   sample.matters.insert("m", Matter { company: "Acme", prefix: "ACME", lead: "ann" })
   sample.seats.insert(("m", "ann"), Seat { name: "ann", role: :lead })
+  sample.seats.insert(("m", "cy"), Seat { name: "cy", role: :accountant })
   save(edit sample, "letter", document_of("letter"))
   save(edit sample, "invoice", Document { ..document_of("invoice"), parent: "letter" })
   sample
@@ -63,4 +64,16 @@ test "an attachment has its letter" {
   expect broken_rule("ann", state => state.documents.remove(("m", "invoice"))) == ""
   expect broken_rule("ann", state => state.documents.remove(("m", "letter"))) == rule
   expect broken_rule("ann", state => save(edit state, "orphan", orphan)) == rule
+}
+
+fn withheld(contents: Str) -> Document {
+  withholding = Withholding { reason: "privileged", by: "ann", at: Moment.epoch() }
+  Document { ..document_of(contents), withholding }
+}
+
+test "only a reviewer or the lead can change a mark" {
+  expect broken_rule("ann", state => save(edit state, "memo", withheld("memo"))) == ""
+  expect broken_rule("cy", state => save(edit state, "memo", document_of("memo"))) == ""
+  expect broken_rule("cy", state => save(edit state, "memo", withheld("memo")))
+    == "only a reviewer or the lead can change a mark"
 }
