@@ -53,3 +53,7 @@ pub fn Viewer.find(self, state: State, id: Str) -> Document? {
 pub fn Viewer.get(self, state: State, id: Str) -> Document {
   @find(state, id) else panic("the document exists")
 }
+
+pub fn Viewer.save(self, edit state: State, id: Str, take document: Document) {
+  state.documents.put((@matter, id), Private(@matter, document))
+}

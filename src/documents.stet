@@ -3,7 +3,6 @@ import error
 import json { Json }
 import server/attachments
 import server/http { Created, Reply, Request, Response, SignedIn }
-import server/private_rows { Private }
 import server/rules
 import server/verbs { Verbs }
 import ./access { Viewer }
@@ -24,6 +23,7 @@ pub fn add_routes(edit router: http.Router<Text>) {
   )
 
   router.read("GET /matters/:matter/documents", list)
+  router.read("GET /matters/:matter/waiting", list_waiting)
   router.read("GET /matters/:matter/documents/:id", show)
   router.stream("GET /matters/:matter/documents/:id/file", download)
   router.write("DELETE /matters/:matter/documents/:id", delete)
@@ -38,11 +38,16 @@ pub data DocumentView {
   size: Int,
   sha256: Text,
   withheld: Withholding?,
+  set: Int?,
+  first_reference: Text?,
+  last_reference: Text?,
+  is_duplicate: Bool?,
 }
 
 pub DocumentView is Json { writes_null = true }
 
-pub fn view(id: Str, document: Document) -> DocumentView {
+pub fn view(state: State, viewer: Viewer, id: Str, document: Document) -> DocumentView {
+  prefix = state.matter(viewer.matter).prefix
   DocumentView {
     id,
     name: document.name,
@@ -52,6 +57,12 @@ pub fn view(id: Str, document: Document) -> DocumentView {
     size: document.file.blob.size,
     sha256: document.file.sha256,
     withheld: document.withholding,
+    set: document.place?.set,
+    first_reference: document.place.map(it => register.reference(prefix, it.first_page)),
+    last_reference: document.place.map(
+      it => register.reference(prefix, it.first_page + document.pages - 1)
+    ),
+    is_duplicate: document.place?.is_duplicate,
   }
 }
 
@@ -92,8 +103,8 @@ fn upload(
         file,
       }
 
-      state.documents.insert((viewer.matter, id), Private(viewer.matter, document))
-      Created(view(id, document)).respond()
+      viewer.save(edit state, id, document)
+      Created(view(state, viewer, id, document)).respond()
     },
   )
 }
@@ -113,6 +124,10 @@ fn check_room(state: State, viewer: Viewer, parent: Text?) {
       "The parent is an attachment. Use its letter.",
       code: "parent_is_attachment",
     )
+  }
+
+  if letter.place is not none {
+    fail error.conflict("The parent's family is already in a set.", code: "is_numbered")
   }
 
   if state.attachment_count(viewer.matter, parent_id) >= max_attachments_per_letter {
@@ -135,14 +150,34 @@ fn list(caller: SignedIn<Text>, request: Request, matter: Str, wanted: Wanted) -
     viewer = access.viewer_for(state, caller, matter)
     rows = state.documents.all().under(viewer.matter)
     paging.respond(
-      rows.page(wanted.from, wanted.limit, ((_, id), row) => view(id, viewer.open(row)))
+      rows.page(
+        wanted.from,
+        wanted.limit,
+        ((_, id), row) => view(state, viewer, id, viewer.open(row)),
+      )
+    )
+  })
+}
+
+// Lists the documents that aren't in a set yet.
+fn list_waiting(caller: SignedIn<Text>, request: Request, matter: Str, wanted: Wanted) -> Response {
+  database.read(request, state => {
+    viewer = access.viewer_for(state, caller, matter)
+    rows = state.documents.all_with_key(it => it.waiting, viewer.matter)
+    paging.respond(
+      rows.page(
+        wanted.from,
+        wanted.limit,
+        ((_, id), row) => view(state, viewer, id, viewer.open(row)),
+      )
     )
   })
 }
 
 fn show(caller: SignedIn<Text>, request: Request, matter: Str, id: Str) -> DocumentView {
   database.read(request, state => {
-    view(id, error.found(access.viewer_for(state, caller, matter).find(state, id)))
+    viewer = access.viewer_for(state, caller, matter)
+    view(state, viewer, id, error.found(viewer.find(state, id)))
   })
 }
 
@@ -167,6 +202,9 @@ fn delete(caller: SignedIn<Text>, request: Request, matter: Str, id: Str) -> Res
   database.write(request, caller, (state, tx) => {
     viewer = access.writer_for(state, tx, matter, :collect)
     document = error.found(viewer.find(state, id))
+    if document.place is not none {
+      fail error.conflict("A document in a set can't be deleted.", code: "is_numbered")
+    }
 
     // Otherwise an accountant could overrule the reviewer, by deleting the copy that blocks
     // another.

@@ -17,6 +17,7 @@ import ./accounts
 import ./documents
 import ./matters
 import ./review
+import ./sets
 import ./state { database }
 
 // A stored document can only be read through access.stet, or by the rules on the data.
@@ -34,6 +35,7 @@ fn add_routes(edit router: http.Router<Text>) {
   matters.add_routes(edit router)
   documents.add_routes(edit router)
   review.add_routes(edit router)
+  sets.add_routes(edit router)
   router.health("/healthz", () => true)
 }
 

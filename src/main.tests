@@ -55,6 +55,18 @@ fn Team.withhold(self, id: Str) {
 
 fn Team.release(self, id: Str) { expect @mark(id, `{"withheld":false}`).status() == 200 }
 
+fn Team.close_set(self) -> Reply { @reviewer.post("{@path}/sets", "") }
+
+// A document's first and last references, without their prefix, such as "1-2".
+fn Team.pages_of(self, id: Str) -> Text {
+  saved = @document(id)
+  "{page_number(saved.text_at("first_reference"))}-{page_number(saved.text_at("last_reference"))}"
+}
+
+fn page_number(reference: Str) -> Int {
+  reference.trim_prefix("ACME-").to_int() else panic("bad reference")
+}
+
 // ## Matters
 
 test "a matter needs a member, a company and a plain prefix" with scenarios {
@@ -190,6 +202,70 @@ test "identical bytes that are marked both ways are listed until every copy agre
   })
 }
 
+// ## Sets
+
+test "attachments follow their letter, and pages run on from set to set" with scenarios {
+  with_server(() => {
+    team = open_matter()
+    (letter, memo) = (team.upload("letter", 2), team.upload("memo"))
+    (terms, invoice) = (team.upload("terms", 3, letter), team.upload("invoice", 1, letter))
+    team.withhold(terms)
+    expect team.close_set().text_at("last_reference") == "ACME-000007"
+    expect team.close_set().text_at("error") == "nothing_waiting"
+
+    notice = team.upload("notice", 2)
+    expect team.reviewer.get("{team.path}/waiting").text_at("items.0.id") == notice
+    expect team.close_set().int_at("number") == 2
+    expect [letter, terms, invoice, memo, notice].map(id => team.pages_of(id))
+      == ["1-2", "3-5", "6-6", "7-7", "8-9"]
+    expect team.lead.get("{team.path}/sets").text_at("items.1.first_reference") == "ACME-000008"
+    expect team.lead.get("{team.path}/sets/1/documents").int_at("items.size") == 4
+  })
+}
+
+test "only a whole family is a duplicate, in its own set or a later one" with scenarios {
+  with_server(() => {
+    team = open_matter()
+    letter = team.upload("letter")
+    _ = (team.upload("terms", 1, letter), team.upload("invoice", 1, letter))
+    (alone, alone_again) = (team.upload("letter"), team.upload("letter"))
+    expect team.close_set().int_at("duplicates") == 1
+    expect team.pages_of(alone) == "4-4" and team.pages_of(alone_again) == "4-4"
+
+    twin = team.upload("letter", source: "kim")
+    (invoice, terms) = (team.upload("invoice", 1, twin), team.upload("terms", 1, twin))
+    set = team.close_set()
+    expect set.int_at("duplicates") == 3 and set.json_at("first_reference") == "null"
+    expect [twin, terms, invoice].map(id => team.pages_of(id)) == ["1-1", "2-2", "3-3"]
+
+    _ = team.upload("terms", 1, team.upload("letter"))
+    expect team.close_set().int_at("originals") == 2
+  })
+}
+
+test "a family in a set can't gain or lose a document" with scenarios {
+  with_server(() => {
+    team = open_matter()
+    letter = team.upload("letter")
+    invoice = team.upload("invoice", 1, letter)
+    _ = team.close_set()
+    expect team.delete(invoice).text_at("error") == "is_numbered"
+    expect team.try_upload("late", "name=a&source=jo&pages=1&parent={letter}").text_at("error")
+      == "is_numbered"
+  })
+}
+
+test "a set is closed by a reviewer, who can insist that nothing has come in since" with scenarios {
+  with_server(() => {
+    team = open_matter()
+    (seen, late) = (team.upload("seen"), team.upload("late"))
+    expect team.accountant.post("{team.path}/sets", "").status() == 403
+    expect team.reviewer.post("{team.path}/sets?reviewed_through={seen}", "").text_at("error")
+      == "not_all_reviewed"
+    expect team.reviewer.post("{team.path}/sets?reviewed_through={late}", "").status() == 201
+  })
+}
+
 // ## Every route
 
 fn set_up_customer(name: Str) -> Customer {
@@ -197,6 +273,9 @@ fn set_up_customer(name: Str) -> Customer {
   (spare, spare_id) = sign_up("{name}-spare")
   expect team.set_role(spare_id, "accountant").status() == 200
   _ = team.upload("{name} invoice", 1, team.upload("{name} letter", 2))
+  _ = team.close_set()
+  seen = team.upload("{name} notice")
+  _ = team.reviewer.post("{team.path}/sets?reviewed_through={seen}", "")
   team.withhold(team.upload("{name} advice"))
   team.release(team.upload("{name} advice"))
   Customer {

@@ -15,6 +15,8 @@ pub type Register {
 
 pub Register is store.Tables
 
+pub fn Register.new() -> Register { Register {} }
+
 pub fn Register.pages_issued(self, matter: Str) -> Size { @totals.get(matter) else 0 }
 
 // Gives the item the matter's next pages, and returns the first of them.
@@ -61,4 +63,4 @@ spec fn Register.is_sound(self) -> Bool {
   }
 }
 
-pub proof fn a_new_register_is_sound() { claim Register {}.is_sound() }
+pub proof fn a_new_register_is_sound() { claim Register().is_sound() }

@@ -1,7 +1,7 @@
 fn item_of(pages: PageCount) -> Item { Item { document: "d", pages, parent_page: none } }
 
 test "each matter's pages run on from its last item" {
-  var register = Register {}
+  var register = Register()
   expect register.issue("a", item_of(3)) == 1
   expect register.issue("b", item_of(2)) == 1
   expect register.issue("a", item_of(1)) == 4

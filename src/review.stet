@@ -2,7 +2,6 @@
 import error
 import json { Json }
 import server/http { Request, Response, SignedIn }
-import server/private_rows { Private }
 import server/verbs { Verbs }
 import ./access { Viewer }
 import ./documents
@@ -31,10 +30,10 @@ fn mark(caller: SignedIn<Text>, request: Request, matter: Str, id: Str, new: New
     for each_id in ids {
       var document = viewer.get(state, each_id)
       document.withholding = withholding
-      state.documents.put((viewer.matter, each_id), Private(viewer.matter, document))
+      viewer.save(edit state, each_id, document)
     }
 
-    http.json_of(200, documents.view(id, viewer.get(state, id)))
+    http.json_of(200, documents.view(state, viewer, id, viewer.get(state, id)))
   })
 }
 
@@ -48,7 +47,11 @@ fn list_withheld(
     viewer = access.viewer_for(state, caller, matter)
     rows = state.documents.all_with_key(it => it.withheld, viewer.matter)
     paging.respond(
-      rows.page(wanted.from, wanted.limit, ((_, id), row) => documents.view(id, viewer.open(row)))
+      rows.page(
+        wanted.from,
+        wanted.limit,
+        ((_, id), row) => documents.view(state, viewer, id, viewer.open(row)),
+      )
     )
   })
 }

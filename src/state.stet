@@ -4,7 +4,7 @@ import server/attachments
 import server/private_rows { Private }
 import server/saved_state { Tx }
 import server/store
-import ./register { PageCount }
+import ./register { PageCount, Register }
 
 pub type Name = Text where not it.is_blank() and it.size <= 255, "must be 1 to 255 bytes"
 
@@ -43,6 +43,9 @@ pub type Reason = Text where not it.is_blank() and it.size <= 500, "must be 1 to
 pub data Withholding { reason: Reason, by: Text, at: Moment }
 pub Withholding is Json
 
+// Where a document went when its set was closed. A duplicate has its original's first page.
+pub data Place { set: Int, first_page: Int, is_duplicate: Bool }
+
 // One collected file. If it's an attachment, `parent` is its letter's id. It's releasable unless it
 // has a `withholding`.
 pub data Document {
@@ -52,26 +55,48 @@ pub data Document {
   parent: Text?,
   file: attachments.File,
   withholding: Withholding? = none,
+  place: Place? = none,
 }
 
-// Each of these keys begins with the matter's id too.
+// Each key is a matter's id, or begins with one.
 pub data DocumentIndexes {
   bytes: store.Index<(Text, Text)>,
   parent: store.Index<(Text, Text)>,
   withheld: store.Index<Text>,
   withheld_bytes: store.Index<(Text, Text)>,
+  waiting: store.Index<Text>,
+  waiting_letters: store.Index<Text>,
+  set: store.Index<(Text, Int)>,
 }
 
 pub DocumentIndexes is store.Indexes<(Text, Text), Private<Document>> {
   fn add_keys(edit self, key: (Text, Text), row: Private<Document>) {
+    matter = key.0
     document = row.read_for_index(@bytes)
-    @bytes.add((key.0, document.file.sha256))
-    if document.parent is some(parent) { @parent.add((key.0, parent)) }
+    @bytes.add((matter, document.file.sha256))
+    if document.parent is some(parent) { @parent.add((matter, parent)) }
     if document.withholding is not none {
-      @withheld.add(key.0)
-      @withheld_bytes.add((key.0, document.file.sha256))
+      @withheld.add(matter)
+      @withheld_bytes.add((matter, document.file.sha256))
+    }
+
+    if document.place is some(place) {
+      @set.add((matter, place.set))
+    } else {
+      @waiting.add(matter)
+      if document.parent is none { @waiting_letters.add(matter) }
     }
   }
+}
+
+// `originals` and `duplicates` count documents.
+pub data DisclosureSet {
+  first_page: Int,
+  pages: Int,
+  originals: Int,
+  duplicates: Int,
+  closed_by: Text,
+  closed_at: Moment,
 }
 
 // Every key begins with a matter's id.
@@ -80,6 +105,11 @@ pub type State {
   pub seats: store.Table<(Text, Text), Seat, store.InMemory, SeatIndexes> = store.Table(),
   pub documents: store.Table<(Text, Text), Private<Document>, store.InMemory, DocumentIndexes> =
     store.Table(),
+  pub sets: store.Table<(Text, Int), DisclosureSet> = store.Table(),
+  pub register: Register = Register(),
+
+  // The id of the letter of each family that has pages of its own, by its fingerprint's key.
+  pub originals: store.Table<(Text, [u8; 32]), Text> = store.Table(),
 }
 
 pub State is store.Tables
@@ -109,7 +139,7 @@ pub State is saved_state.Stored {
 
   fn rules(before: State, after: State, edit tx: Tx) {
     // A new table won't compile until it's listed here.
-    State { matters, seats, documents } = after
+    State { matters, seats, documents, sets, register, originals } = after
 
     matters_are_fixed = matters.all_changes(before.matters, (_, old_matter, new_matter) => {
       matter = old_matter else return true
@@ -145,5 +175,35 @@ pub State is saved_state.Stored {
     })
 
     tx.guard_rule("only a reviewer or the lead can change a mark", reviewers_mark)
+
+    issued_rows_are_fixed = register.items.all_old_rows(before.register.items, _ => false)
+      and sets.all_old_rows(before.sets, _ => false)
+      and originals.all_old_rows(before.originals, _ => false)
+
+    tx.guard_rule("what has been issued never changes", issued_rows_are_fixed)
+
+    only_marks_change = documents.all_changes(before.documents, ((matter, _), old_row, new_row) => {
+      reader = private_rows.read_as(matter)
+      was = old_row?.read(reader) else return true
+      was.place is none
+        or (new_row?.read(reader) is some(now)
+          and Document { ..now, withholding: was.withholding } == was)
+    })
+
+    tx.guard_rule("in a set, only a document's mark can change", only_marks_change)
+
+    places_are_true = documents.all_changes(before.documents, ((matter, _), _, row) => {
+      reader = private_rows.read_as(matter)
+      document = row?.read(reader) else return true
+      place = document.place else return true
+      item = register.items.get((matter, place.first_page)) else return false
+      original = documents.get((matter, item.document))?.read(reader) else return false
+      letter = documents.get((matter, document.parent else ""))?.read(reader)
+      original.file.sha256 == document.file.sha256
+        and item.pages == document.pages
+        and item.parent_page == letter?.place?.first_page
+    })
+
+    tx.guard_rule("a document's pages hold its bytes, under its letter", places_are_true)
   }
 }

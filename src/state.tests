@@ -1,7 +1,8 @@
 // These tests break each rule in `State.rules` on purpose. The routes never do, so nothing else
 // would notice if a rule were weakened or removed.
 
-// Ann leads the matter "m", with Cy as its accountant. It has a letter with one attachment.
+// Ann leads the matter "m", with Cy as its accountant. It has a letter with one attachment, and a
+// notice that's been given pages 1 and 2.
 fn sample_state() -> State {
   var sample = State {}
   sample.matters.insert("m", Matter { company: "Acme", prefix: "ACME", lead: "ann" })
@@ -9,7 +10,13 @@ fn sample_state() -> State {
   sample.seats.insert(("m", "cy"), Seat { name: "cy", role: :accountant })
   save(edit sample, "letter", document_of("letter"))
   save(edit sample, "invoice", Document { ..document_of("invoice"), parent: "letter" })
+  _ = sample.register.issue("m", register.Item { document: "notice", pages: 2, parent_page: none })
+  save(edit sample, "notice", on_page(1, document_of("notice")))
   sample
+}
+
+fn on_page(first_page: Int, document: Document) -> Document {
+  Document { ..document, place: Place { set: 1, first_page, is_duplicate: false } }
 }
 
 fn document_of(contents: Str) -> Document {
@@ -76,4 +83,33 @@ test "only a reviewer or the lead can change a mark" {
   expect broken_rule("cy", state => save(edit state, "memo", document_of("memo"))) == ""
   expect broken_rule("cy", state => save(edit state, "memo", withheld("memo")))
     == "only a reviewer or the lead can change a mark"
+}
+
+test "what has been issued never changes" {
+  expect broken_rule("ann", state => state.register = Register())
+    == "what has been issued never changes"
+}
+
+test "in a set, only a document's mark can change" {
+  rule = "in a set, only a document's mark can change"
+  expect broken_rule("ann", state => save(edit state, "notice", on_page(1, withheld("notice"))))
+    == ""
+  expect broken_rule("ann", state => save(edit state, "notice", document_of("notice"))) == rule
+  expect broken_rule("ann", state => save(edit state, "notice", on_page(1, document_of("b"))))
+    == rule
+  expect broken_rule("ann", state => state.documents.remove(("m", "notice"))) == rule
+}
+
+test "a document's pages hold its bytes, under its letter" {
+  rule = "a document's pages hold its bytes, under its letter"
+  twin = on_page(1, document_of("notice"))
+  expect broken_rule("ann", state => save(edit state, "twin", twin)) == ""
+  for bad in [
+    on_page(2, twin),
+    on_page(1, document_of("memo")),
+    Document { ..twin, pages: 1 },
+    Document { ..twin, parent: "notice" },
+  ] {
+    expect broken_rule("ann", state => save(edit state, "twin", bad)) == rule
+  }
 }

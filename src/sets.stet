@@ -1,0 +1,209 @@
+// Disclosure sets. Closing one collapses the waiting families that are duplicates, and gives the
+// others their page references.
+import error
+import json { Json }
+import server/http { Created, Reply, Request, Response, SignedIn }
+import server/verbs { Verbs }
+import ./access { Viewer }
+import ./documents
+import ./families
+import ./paging { Wanted }
+import ./register { Item }
+import ./state { database, DisclosureSet, Document, Place, State }
+
+// This keeps a change short, since other writers wait for it. The rest go in the next set.
+const max_documents_per_set = 5_000
+
+pub fn add_routes(edit router: http.Router<Text>) {
+  router.write("POST /matters/:matter/sets", close)
+  router.read("GET /matters/:matter/sets", list)
+  router.read("GET /matters/:matter/sets/:number/documents", list_documents)
+}
+
+// ## Numbering
+
+data Member { id: Text, document: Document }
+
+// The attachments are in the order that they were uploaded.
+data Family { letter: Member, attachments: List<Member> }
+
+fn family_of(state: State, viewer: Viewer, letter_id: Str) -> Family {
+  rows = state.documents.all_with_key(it => it.parent, (viewer.matter, letter_id))
+  Family {
+    letter: Member { id: letter_id, document: viewer.get(state, letter_id) },
+    attachments: rows.to_list().map((((_, id), row)) => Member { id, document: viewer.open(row) }),
+  }
+}
+
+fn Family.size(self) -> Int { 1 + @attachments.size }
+
+fn Family.key(self) -> [u8; 32] {
+  hashes: List<Text> = @attachments.map(member => member.document.file.sha256)
+  families.fingerprint(@letter.document.file.sha256, hashes).key()
+}
+
+// Two families that match have the same bytes at each position of this list.
+fn Family.in_order_of_bytes(self) -> List<Member> {
+  [@letter] + @attachments.sorted_by(member => member.document.file.sha256[..])
+}
+
+// Puts whole families in a new set, oldest first, until the next would take it over `limit`.
+fn close_set(
+  edit state: State,
+  viewer: Viewer,
+  number: Int,
+  limit: Int,
+  closed_by: Str,
+  now: Moment,
+) -> DisclosureSet {
+  pages_before = state.register.pages_issued(viewer.matter)
+  var originals = 0, duplicates = 0
+  waiting = state.documents.all_with_key(it => it.waiting_letters, viewer.matter)
+  for (_, letter_id) in waiting.limit(limit).keys() {
+    family = family_of(state, viewer, letter_id)
+    if originals + duplicates + family.size() > limit { break }
+
+    key = (viewer.matter, family.key())
+    if state.originals.get(key) is some(original_id) {
+      collapse(edit state, viewer, number, family, family_of(state, viewer, original_id))
+      duplicates += family.size()
+    } else {
+      state.originals.insert(key, letter_id)
+      letter_page = give_pages(edit state, viewer, number, family.letter, none)
+      for member in family.attachments {
+        _ = give_pages(edit state, viewer, number, member, letter_page)
+      }
+
+      originals += family.size()
+    }
+  }
+
+  pages = state.register.pages_issued(viewer.matter) - pages_before
+  set = DisclosureSet {
+    first_page: pages_before + 1,
+    pages,
+    originals,
+    duplicates,
+    closed_by,
+    closed_at: now,
+  }
+
+  state.sets.insert((viewer.matter, number), set)
+  set
+}
+
+fn give_pages(
+  edit state: State,
+  viewer: Viewer,
+  set: Int,
+  member: Member,
+  parent_page: Int?,
+) -> Int {
+  item = Item { document: member.id, pages: member.document.pages, parent_page }
+  first_page = state.register.issue(viewer.matter, item)
+  viewer.save(edit state, member.id, Document {
+    ..member.document,
+    place: Place { set, first_page, is_duplicate: false },
+  })
+
+  first_page
+}
+
+// Each of the duplicate's documents takes the references of its twin in the original.
+fn collapse(edit state: State, viewer: Viewer, set: Int, duplicate: Family, original: Family) {
+  twins = original.in_order_of_bytes()
+  for at, member in duplicate.in_order_of_bytes() {
+    first_page = twins[at].document.place?.first_page else panic("an original has its pages")
+    viewer.save(edit state, member.id, Document {
+      ..member.document,
+      place: Place { set, first_page, is_duplicate: true },
+    })
+  }
+}
+
+// ## Routes
+
+// A set of nothing but duplicates has no pages, and so no references.
+data SetView {
+  number: Int,
+  first_reference: Text?,
+  last_reference: Text?,
+  pages: Int,
+  originals: Int,
+  duplicates: Int,
+  closed_by: Text,
+  closed_at: Moment,
+}
+
+SetView is Json { writes_null = true }
+
+fn view(prefix: Str, number: Int, set: DisclosureSet) -> SetView {
+  DisclosureSet { first_page, pages, originals, duplicates, closed_by, closed_at } = set
+  SetView {
+    number,
+    first_reference: if pages > 0 { register.reference(prefix, first_page) } else { none },
+    last_reference: if pages > 0 {
+      register.reference(prefix, first_page + pages - 1)
+    } else {
+      none
+    },
+    pages,
+    originals,
+    duplicates,
+    closed_by,
+    closed_at,
+  }
+}
+
+// `reviewed_through` is the id of the last document that the reviewer has seen.
+data Closing { reviewed_through: Text? }
+Closing is http.Query { null_is_none = false }
+
+fn close(caller: SignedIn<Text>, request: Request, matter: Str, closing: Closing) -> Response {
+  database.write(request, caller, (state, tx) => {
+    viewer = access.writer_for(state, tx, matter, :review)
+    waiting = state.documents.all_with_key(it => it.waiting, viewer.matter)
+    [(_, newest)] = waiting.reversed().limit(1).keys()
+      else fail error.conflict("No documents are waiting for a set.", code: "nothing_waiting")
+
+    if closing.reviewed_through is some(seen) and seen != newest {
+      fail error.conflict("That isn't the newest waiting document.", code: "not_all_reviewed")
+    }
+
+    number = state.sets.count_under(viewer.matter) + 1
+    set = close_set(edit state, viewer, number, max_documents_per_set, tx.user_id, tx.now)
+    Created(view(state.matter(viewer.matter).prefix, number, set)).respond()
+  })
+}
+
+fn list(caller: SignedIn<Text>, request: Request, matter: Str, wanted: Wanted) -> Response {
+  database.read(request, state => {
+    viewer = access.viewer_for(state, caller, matter)
+    prefix = state.matter(viewer.matter).prefix
+    rows = state.sets.all().under(viewer.matter)
+    paging.respond(
+      rows.page(wanted.from, wanted.limit, ((_, number), set) => view(prefix, number, set))
+    )
+  })
+}
+
+fn list_documents(
+  caller: SignedIn<Text>,
+  request: Request,
+  matter: Str,
+  number: Int,
+  wanted: Wanted,
+) -> Response {
+  database.read(request, state => {
+    viewer = access.viewer_for(state, caller, matter)
+    _ = error.found(state.sets.get((viewer.matter, number)))
+    rows = state.documents.all_with_key(it => it.set, (viewer.matter, number))
+    paging.respond(
+      rows.page(
+        wanted.from,
+        wanted.limit,
+        ((_, id), row) => documents.view(state, viewer, id, viewer.open(row)),
+      )
+    )
+  })
+}

@@ -1,0 +1,26 @@
+import server/attachments
+import server/saved_state
+import ./state { Seat }
+
+test "a full set leaves whole families for the next one" {
+  var state = State {}
+  state.seats.insert(("m", "ann"), Seat { name: "ann", role: :lead })
+  viewer = access.writer_for(state, saved_state.fake_tx("ann", Moment.epoch()), "m", :review)
+  parents: List<(Text, Text?)> = [("a", none), ("b", none), ("c", none), ("d", "a"), ("e", "b")]
+  for (id, parent) in parents {
+    document = Document {
+      name: id,
+      source: "jo",
+      pages: 1,
+      parent,
+      file: attachments.fake_file(id),
+    }
+
+    viewer.save(edit state, id, document)
+  }
+
+  expect close_set(edit state, viewer, 1, 3, "ann", Moment.epoch()).originals == 2
+  expect close_set(edit state, viewer, 2, 3, "ann", Moment.epoch()).originals == 3
+  pages = ["a", "d", "b", "e", "c"].filter_map(id => viewer.get(state, id).place?.first_page)
+  expect pages == [1, 2, 3, 4, 5]
+}
