@@ -1,0 +1,80 @@
+// What goes in a recipient's next handover.
+
+// What that depends on, for one of a matter's documents. It has a `reason` if it's withheld, and a
+// `first_page` if it has pages of its own, which a duplicate or a waiting document doesn't.
+pub data Marked { sha256: Text, reason: Text?, first_page: Int? }
+
+// One item of a handover. With a `reason` it's a placeholder, and without one it's the file.
+pub data Line { first_page: Int, reason: Text? }
+
+// Identical bytes are marked both withheld and releasable.
+pub data Blocked {}
+
+// `documents` is all of the matter's, and `received` is the lines of the recipient's earlier
+// handovers. The result is in the order of its pages.
+pub fn plan(documents: [Marked], received: [Line]) -> List<Line> {
+  claim fails == any a in documents {
+    any b in documents {
+      a.sha256 == b.sha256 and a.reason is not none and b.reason is none
+    }
+  }
+
+  // Each line is a numbered document's, as it's marked. If it's a file, no copy is withheld.
+  claim if succeeds {
+    every line in result {
+      any document in documents {
+        document.first_page == some(line.first_page)
+          and document.reason == line.reason
+          and (line.reason is not none or not is_withheld_anywhere(documents, document.sha256))
+      }
+    }
+  }
+
+  // Nothing is sent again, except a file in place of its placeholder.
+  claim if succeeds {
+    every line in result {
+      every earlier in received {
+        if earlier.first_page == line.first_page {
+          earlier.reason is not none and line.reason is none
+        }
+      }
+    }
+  }
+
+  // Nothing is left out.
+  claim if succeeds {
+    every document in documents {
+      if document.first_page is some(page) {
+        accounts_for(received, page, document.reason) or accounts_for(result, page, document.reason)
+      }
+    }
+  }
+
+  claim if succeeds {
+    every at in 1..result.size { result[at - 1].first_page <= result[at].first_page }
+  }
+
+  withheld = Set.of(documents.filter(it => it.reason is not none).map(it => it.sha256))
+  if documents.any(it => it.reason is none and withheld.has(it.sha256)) { fail Blocked {} }
+
+  listed = Set.of(received.map(line => line.first_page))
+  files = Set.of(received.filter(line => line.reason is none).map(line => line.first_page))
+  lines = documents.filter_map(document => {
+    first_page = try document.first_page
+    has_it = if document.reason is none { files.has(first_page) } else { listed.has(first_page) }
+    if has_it { none } else { Line { first_page, reason: document.reason } }
+  })
+
+  lines.sorted_by(line => line.first_page)
+}
+
+spec fn is_withheld_anywhere(documents: [Marked], sha256: Text) -> Bool {
+  any document in documents { document.sha256 == sha256 and document.reason is not none }
+}
+
+// A releasable document needs its file. For one that's withheld, a placeholder will do.
+spec fn accounts_for(lines: [Line], page: Int, reason: Text?) -> Bool {
+  any line in lines {
+    line.first_page == page and (line.reason is none or reason is not none)
+  }
+}

@@ -1,0 +1,34 @@
+fn releasable(sha256: Str, first_page: Int?) -> Marked {
+  Marked { sha256, reason: none, first_page }
+}
+
+fn withheld(sha256: Str, first_page: Int?) -> Marked {
+  Marked { sha256, reason: "why", first_page }
+}
+
+fn file(first_page: Int) -> Line { Line { first_page, reason: none } }
+fn placeholder(first_page: Int) -> Line { Line { first_page, reason: "why" } }
+
+expect plan([], []) == []
+
+test "a first handover has each numbered document, in the order of its pages" {
+  documents = [releasable("a", 7), withheld("b", 3), releasable("c", 1), releasable("a", none)]
+  expect plan(documents, []) == [file(1), placeholder(3), file(7)]
+}
+
+test "a later handover has only what's new, or has been released since" {
+  documents = [
+    releasable("a", 1),
+    releasable("b", 2),
+    withheld("c", 3),
+    withheld("d", 4),
+    releasable("e", 5),
+  ]
+  expect plan(documents, [file(1), placeholder(2), placeholder(3), file(4)]) == [file(2), file(5)]
+}
+
+test "a conflict blocks a handover, even if one copy has no pages or was sent long ago" {
+  expect plan([releasable("a", 1), withheld("a", each(none, some(2)))], []) fails Blocked {}
+  expect plan([withheld("a", 1), releasable("a", none)], []) fails Blocked {}
+  expect plan([releasable("a", 1), withheld("a", none)], [file(1)]) fails Blocked {}
+}
