@@ -1,18 +1,19 @@
 // Who may do what. Handlers get a matter's id from a Viewer, and don't test the caller themselves.
 import error
+import sha256
 import server/http
 import server/private_rows { Private, Reader }
 import server/saved_state { Tx }
 import ./state { Document, Role, State }
 
-pub type Action = see | manage_team | collect | review
+pub type Action = see | manage_team | collect | review | hand_over
 
 table may(role: Role, action: Action) -> Bool {
-  :lead       | _        => true
-  _           | :see     => true
-  :accountant | :collect => true
-  :reviewer   | :review  => true
-  _           | _        => false
+  :lead       | _                      => true
+  _           | :see                   => true
+  :accountant | :collect or :hand_over => true
+  :reviewer   | :review                => true
+  _           | _                      => false
 }
 
 // A member of a matter's team, whose role allows what they've asked to do.
@@ -56,4 +57,17 @@ pub fn Viewer.get(self, state: State, id: Str) -> Document {
 
 pub fn Viewer.save(self, edit state: State, id: Str, take document: Document) {
   state.documents.put((@matter, id), Private(@matter, document))
+}
+
+// ## Recipients
+
+// The handovers of one recipient, whose `name` this has.
+pub check Inbox { pub readonly matter: Text, pub readonly recipient: Text, pub readonly name: Text }
+
+pub fn hash_of(token: Str) -> [u8; 32] { sha256.sha256(token) }
+
+// A link that was revoked gets the same 404 as one that never existed.
+pub fn inbox_for(state: State, token: Str) -> Inbox {
+  ((matter, id), recipient) = error.found(state.recipients.find(it => it.link, hash_of(token)))
+  Inbox { matter, recipient: id, name: recipient.name }
 }

@@ -15,7 +15,9 @@ import server/saved_state
 import ./access
 import ./accounts
 import ./documents
+import ./downloads
 import ./matters
+import ./recipients
 import ./review
 import ./sets
 import ./state { database }
@@ -36,6 +38,8 @@ fn add_routes(edit router: http.Router<Text>) {
   documents.add_routes(edit router)
   review.add_routes(edit router)
   sets.add_routes(edit router)
+  recipients.add_routes(edit router)
+  downloads.add_routes(edit router)
   router.health("/healthz", () => true)
 }
 

@@ -67,6 +67,14 @@ fn page_number(reference: Str) -> Int {
   reference.trim_prefix("ACME-").to_int() else panic("bad reference")
 }
 
+// `path` is the address that the team knows a recipient by, and `link` is their own.
+data Outsider { path: Text, link: Text }
+
+fn Team.add_recipient(self, name: Str = "Bank") -> Outsider {
+  reply = @accountant.post("{@path}/recipients", json.object().put("name", name).finish())
+  Outsider { path: "{@path}/recipients/{reply.text_at("id")}", link: reply.text_at("link") }
+}
+
 // ## Matters
 
 test "a matter needs a member, a company and a plain prefix" with scenarios {
@@ -266,6 +274,37 @@ test "a set is closed by a reviewer, who can insist that nothing has come in sin
   })
 }
 
+// ## Recipients
+
+test "a link works until it's replaced or revoked" with scenarios {
+  with_server(() => {
+    team = open_matter()
+    bank = team.add_recipient()
+    expect anonymous().get(bank.link).text_at("recipient") == "Bank"
+    expect anonymous().get("/inbox/{"0".repeat(64)}").status() == 404
+    expect team.reviewer.post("{bank.path}/link", "").status() == 403
+
+    new_link = team.accountant.post("{bank.path}/link", "").text_at("link")
+    expect anonymous().get(bank.link).status() == 404 and anonymous().get(new_link).status() == 200
+    expect team.accountant.delete("{bank.path}/link").status() == 204
+    expect anonymous().get(new_link).status() == 404
+    expect team.reviewer.get("{team.path}/recipients").json_at("items.0.has_link") == "false"
+  })
+}
+
+test "a link ends for good when its maker leaves the team" with scenarios {
+  with_server(() => {
+    team = open_matter()
+    bank = team.add_recipient()
+    other_link = team.lead.post("{team.path}/recipients", `{"name":"Court"}`).text_at("link")
+    accountant_id = team.lead.get("{team.path}/team").text_at("items.1.id")
+    expect team.lead.delete("{team.path}/team/{accountant_id}").status() == 204
+    expect team.set_role(accountant_id, "accountant").status() == 200
+    expect anonymous().get(bank.link).status() == 404
+      and anonymous().get(other_link).status() == 200
+  })
+}
+
 // ## Every route
 
 fn set_up_customer(name: Str) -> Customer {
@@ -276,6 +315,8 @@ fn set_up_customer(name: Str) -> Customer {
   _ = team.close_set()
   seen = team.upload("{name} notice")
   _ = team.reviewer.post("{team.path}/sets?reviewed_through={seen}", "")
+  bank = team.add_recipient("{name} Bank")
+  _ = anonymous().get(bank.link)
   team.withhold(team.upload("{name} advice"))
   team.release(team.upload("{name} advice"))
   Customer {
@@ -288,6 +329,7 @@ test "each route keeps matters apart" with scenarios {
   set_time_limit(5m)
   access_test.run(with_server, set_up_customer, [
     :shared_input("PUT /matters/:matter/team/:member", "member"),  // One may work on many matters.
+    :shared_input("GET /inbox/:token", "token"),  // A link works for whoever has it.
   ])
 }
 

@@ -5,6 +5,7 @@ import server/http { Created, Reply, Request, Response, SignedIn }
 import server/verbs { Verbs }
 import ./access { Viewer }
 import ./paging { Wanted }
+import ./recipients
 import ./state { database, Matter, Name, Prefix, Role, Seat, State }
 
 const max_matters_per_lead = 1_000
@@ -98,6 +99,8 @@ fn dismiss(caller: SignedIn<Text>, request: Request, matter: Str, member: Str) -
     viewer = access.writer_for(state, tx, matter, :manage_team)
     if error.found(state.seats.get((viewer.matter, member))).role == :lead { fail lead_is_fixed() }
     state.seats.remove((viewer.matter, member))
+    recipients.revoke_links_made_by(edit state, viewer, member)
+    tx.allow_when_full()
     tx.withhold_stored_responses(member)
     http.empty(204)
   })

@@ -99,6 +99,18 @@ pub data DisclosureSet {
   closed_at: Moment,
 }
 
+// A recipient's secret link. `made_by` is a member's id.
+pub data Link { hash: [u8; 32], made_by: Text }
+
+pub data Recipient { name: Name, link: Link? }
+pub data RecipientIndexes { link: store.Index<[u8; 32]> }
+
+pub RecipientIndexes is store.Indexes<(Text, Text), Recipient> {
+  fn add_keys(edit self, _key: (Text, Text), recipient: Recipient) {
+    if recipient.link is some(link) { @link.add_unique(link.hash) }
+  }
+}
+
 // Every key begins with a matter's id.
 pub type State {
   pub matters: store.Table<Text, Matter, store.InMemory, MatterIndexes> = store.Table(),
@@ -110,6 +122,9 @@ pub type State {
 
   // The id of the letter of each family that has pages of its own, by its fingerprint's key.
   pub originals: store.Table<(Text, [u8; 32]), Text> = store.Table(),
+
+  pub recipients: store.Table<(Text, Text), Recipient, store.InMemory, RecipientIndexes> =
+    store.Table(),
 }
 
 pub State is store.Tables
@@ -139,7 +154,7 @@ pub State is saved_state.Stored {
 
   fn rules(before: State, after: State, edit tx: Tx) {
     // A new table won't compile until it's listed here.
-    State { matters, seats, documents, sets, register, originals } = after
+    State { matters, seats, documents, sets, register, originals, recipients } = after
 
     matters_are_fixed = matters.all_changes(before.matters, (_, old_matter, new_matter) => {
       matter = old_matter else return true
@@ -205,5 +220,11 @@ pub State is saved_state.Stored {
     })
 
     tx.guard_rule("a document's pages hold its bytes, under its letter", places_are_true)
+
+    senders_only = recipients.all_changes(before.recipients, ((matter, _), _, _) => {
+      seats.get((matter, tx.user_id))?.role is some(:accountant | :lead)
+    })
+
+    tx.guard_rule("only an accountant or the lead can deal with recipients", senders_only)
   }
 }

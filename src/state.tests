@@ -113,3 +113,10 @@ test "a document's pages hold its bytes, under its letter" {
     expect broken_rule("ann", state => save(edit state, "twin", bad)) == rule
   }
 }
+
+test "only an accountant or the lead can deal with recipients" {
+  bank = Recipient { name: "Bank", link: none }
+  expect broken_rule(each("ann", "cy"), state => state.recipients.put(("m", "bank"), bank)) == ""
+  expect broken_rule("bo", state => state.recipients.put(("m", "bank"), bank))
+    == "only an accountant or the lead can deal with recipients"
+}
