@@ -71,3 +71,12 @@ pub fn inbox_for(state: State, token: Str) -> Inbox {
   ((matter, id), recipient) = error.found(state.recipients.find(it => it.link, hash_of(token)))
   Inbox { matter, recipient: id, name: recipient.name }
 }
+
+// The team can see all that a recipient can.
+pub fn Viewer.inbox(self, state: State, recipient: Str) -> Inbox {
+  name = error.found(state.recipients.get((@matter, recipient))).name
+  Inbox { matter: @matter, recipient, name }
+}
+
+// The key of one of the recipient's handovers.
+pub fn Inbox.key(self, number: Int) -> (Text, Text, Int) { (@matter, @recipient, number) }

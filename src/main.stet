@@ -16,6 +16,7 @@ import ./access
 import ./accounts
 import ./documents
 import ./downloads
+import ./handovers
 import ./matters
 import ./recipients
 import ./review
@@ -39,6 +40,7 @@ fn add_routes(edit router: http.Router<Text>) {
   review.add_routes(edit router)
   sets.add_routes(edit router)
   recipients.add_routes(edit router)
+  handovers.add_routes(edit router)
   downloads.add_routes(edit router)
   router.health("/healthz", () => true)
 }

@@ -1,5 +1,6 @@
 // These tests run the real server on a simulated network, disk and clock.
 import json
+import tasks
 import server/access_test { Customer }
 import server/request_search
 import server/scenarios { Reply, TestClient, anonymous, as_user, power_loss, start }
@@ -74,6 +75,8 @@ fn Team.add_recipient(self, name: Str = "Bank") -> Outsider {
   reply = @accountant.post("{@path}/recipients", json.object().put("name", name).finish())
   Outsider { path: "{@path}/recipients/{reply.text_at("id")}", link: reply.text_at("link") }
 }
+
+fn Team.hand_over(self, to: Outsider) -> Reply { @accountant.post("{to.path}/handovers", "") }
 
 // ## Matters
 
@@ -305,6 +308,82 @@ test "a link ends for good when its maker leaves the team" with scenarios {
   })
 }
 
+// ## Handovers
+
+fn counts(handover: Reply) -> (Int, Int) {
+  (handover.int_at("files"), handover.int_at("placeholders"))
+}
+
+test "each recipient is handed what's in a set and they haven't had yet" with scenarios {
+  with_server(() => {
+    team = open_matter()
+    (bank, court) = (team.add_recipient(), team.add_recipient("Court"))
+    advice = team.upload("advice", 1, team.upload("letter"))
+    team.withhold(advice)
+    expect team.hand_over(bank).text_at("error") == "nothing_new"
+
+    _ = team.close_set()
+    expect team.reviewer.post("{bank.path}/handovers", "").status() == 403
+    expect counts(team.hand_over(bank)) == (1, 1)
+    expect team.hand_over(bank).text_at("error") == "nothing_new"
+
+    _ = (team.upload("memo"), team.upload("memo"))
+    _ = team.close_set()
+    expect counts(team.hand_over(bank)) == (1, 0)
+    expect counts(team.hand_over(court)) == (2, 1)
+
+    team.release(advice)
+    expect counts(team.hand_over(bank)) == (1, 0)
+    expect anonymous().get(bank.link).int_at("handovers.size") == 3
+    expect team.reviewer.get("{court.path}/handovers").int_at("items.0.through_set") == 2
+  })
+}
+
+test "a handover is blocked while identical bytes are marked both ways" with scenarios {
+  with_server(() => {
+    team = open_matter()
+    bank = team.add_recipient()
+    (attached, loose) = (team.upload("advice", 1, team.upload("letter")), team.upload("advice"))
+    team.withhold(loose)
+    _ = team.close_set()
+    expect team.hand_over(bank).text_at("error") == "marks_conflict"
+
+    team.withhold(attached)
+    waiting = team.upload("advice")
+    expect team.hand_over(bank).text_at("error") == "marks_conflict"
+    expect anonymous().get(bank.link).int_at("handovers.size") == 0
+
+    team.withhold(waiting)
+    expect counts(team.hand_over(bank)) == (1, 2)
+  })
+}
+
+// This runs many times, with the server's tasks in another order.
+test "requests at the same time don't number or send anything twice" with scenarios {
+  with_server(() => {
+    team = open_matter()
+    bank = team.add_recipient()
+    letter = team.upload("letter", 2)
+    replies = simulate(only: [], () => tasks.map_index(5, i => match i {
+      0 => team.try_upload("invoice", "name=a&source=jo&pages=3&parent={letter}")
+      1 | 2 => team.close_set()
+      else => team.hand_over(bank)
+    }))
+
+    // The attachment either got in before the set was closed, or was refused.
+    is_attached = replies[0].status() == 201
+    expect is_attached or replies[0].text_at("error") == "is_numbered"
+    sets = team.lead.get("{team.path}/sets")
+    expect sets.int_at("items.size") == 1
+    expect sets.int_at("items.0.pages") == if is_attached { 5 } else { 2 }
+
+    _ = team.hand_over(bank)
+    inbox = anonymous().get(bank.link)
+    expect inbox.int_at("handovers.size") == 1
+    expect inbox.int_at("handovers.0.files") == if is_attached { 2 } else { 1 }
+  })
+}
+
 // ## Every route
 
 fn set_up_customer(name: Str) -> Customer {
@@ -316,6 +395,7 @@ fn set_up_customer(name: Str) -> Customer {
   seen = team.upload("{name} notice")
   _ = team.reviewer.post("{team.path}/sets?reviewed_through={seen}", "")
   bank = team.add_recipient("{name} Bank")
+  _ = team.hand_over(bank)
   _ = anonymous().get(bank.link)
   team.withhold(team.upload("{name} advice"))
   team.release(team.upload("{name} advice"))

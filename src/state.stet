@@ -4,6 +4,7 @@ import server/attachments
 import server/private_rows { Private }
 import server/saved_state { Tx }
 import server/store
+import ./delivery { Line }
 import ./register { PageCount, Register }
 
 pub type Name = Text where not it.is_blank() and it.size <= 255, "must be 1 to 255 bytes"
@@ -111,6 +112,18 @@ pub RecipientIndexes is store.Indexes<(Text, Text), Recipient> {
   }
 }
 
+// `through_set` is the matter's latest set when the handover was issued.
+pub data Handover {
+  through_set: Int,
+  files: Int,
+  placeholders: Int,
+  issued_by: Text,
+  issued_at: Moment,
+}
+
+// A handover's lines, in the order of their pages. They're kept apart since there may be many.
+pub data Manifest { lines: List<Line> }
+
 // Every key begins with a matter's id.
 pub type State {
   pub matters: store.Table<Text, Matter, store.InMemory, MatterIndexes> = store.Table(),
@@ -125,6 +138,10 @@ pub type State {
 
   pub recipients: store.Table<(Text, Text), Recipient, store.InMemory, RecipientIndexes> =
     store.Table(),
+
+  // These are by matter, recipient and the handover's number.
+  pub handovers: store.Table<(Text, Text, Int), Handover> = store.Table(),
+  pub manifests: store.Table<(Text, Text, Int), Manifest> = store.Table(),
 }
 
 pub State is store.Tables
@@ -148,13 +165,27 @@ pub fn State.first_withheld_copy(self, matter: Str, sha256: Str) -> Text? {
   (try keys.first()).1
 }
 
+fn State.is_sender(self, matter: Str, member: Str) -> Bool {
+  @seats.get((matter, member))?.role is some(:accountant | :lead)
+}
+
 pub State is saved_state.Stored {
   keeps_members = true
   keeps_files = true
 
   fn rules(before: State, after: State, edit tx: Tx) {
     // A new table won't compile until it's listed here.
-    State { matters, seats, documents, sets, register, originals, recipients } = after
+    State {
+      matters,
+      seats,
+      documents,
+      sets,
+      register,
+      originals,
+      recipients,
+      handovers,
+      manifests,
+    } = after
 
     matters_are_fixed = matters.all_changes(before.matters, (_, old_matter, new_matter) => {
       matter = old_matter else return true
@@ -194,6 +225,8 @@ pub State is saved_state.Stored {
     issued_rows_are_fixed = register.items.all_old_rows(before.register.items, _ => false)
       and sets.all_old_rows(before.sets, _ => false)
       and originals.all_old_rows(before.originals, _ => false)
+      and handovers.all_old_rows(before.handovers, _ => false)
+      and manifests.all_old_rows(before.manifests, _ => false)
 
     tx.guard_rule("what has been issued never changes", issued_rows_are_fixed)
 
@@ -221,9 +254,14 @@ pub State is saved_state.Stored {
 
     tx.guard_rule("a document's pages hold its bytes, under its letter", places_are_true)
 
-    senders_only = recipients.all_changes(before.recipients, ((matter, _), _, _) => {
-      seats.get((matter, tx.user_id))?.role is some(:accountant | :lead)
-    })
+    senders_only = recipients.all_changes(
+      before.recipients,
+      ((matter, _), _, _) => after.is_sender(matter, tx.user_id),
+    )
+      and manifests.all_changes(
+        before.manifests,
+        ((matter, _, _), _, _) => after.is_sender(matter, tx.user_id),
+      )
 
     tx.guard_rule("only an accountant or the lead can deal with recipients", senders_only)
   }

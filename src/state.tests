@@ -2,7 +2,7 @@
 // would notice if a rule were weakened or removed.
 
 // Ann leads the matter "m", with Cy as its accountant. It has a letter with one attachment, and a
-// notice that's been given pages 1 and 2.
+// notice that's been given pages 1 and 2 and handed over.
 fn sample_state() -> State {
   var sample = State {}
   sample.matters.insert("m", Matter { company: "Acme", prefix: "ACME", lead: "ann" })
@@ -12,6 +12,10 @@ fn sample_state() -> State {
   save(edit sample, "invoice", Document { ..document_of("invoice"), parent: "letter" })
   _ = sample.register.issue("m", register.Item { document: "notice", pages: 2, parent_page: none })
   save(edit sample, "notice", on_page(1, document_of("notice")))
+  sample.manifests.insert(("m", "bank", 1), Manifest {
+    lines: [Line { first_page: 1, reason: none }],
+  })
+
   sample
 }
 
@@ -86,8 +90,9 @@ test "only a reviewer or the lead can change a mark" {
 }
 
 test "what has been issued never changes" {
-  expect broken_rule("ann", state => state.register = Register())
-    == "what has been issued never changes"
+  rule = "what has been issued never changes"
+  expect broken_rule("ann", state => state.register = Register()) == rule
+  expect broken_rule("ann", state => state.manifests.remove(("m", "bank", 1))) == rule
 }
 
 test "in a set, only a document's mark can change" {
@@ -117,6 +122,8 @@ test "a document's pages hold its bytes, under its letter" {
 test "only an accountant or the lead can deal with recipients" {
   bank = Recipient { name: "Bank", link: none }
   expect broken_rule(each("ann", "cy"), state => state.recipients.put(("m", "bank"), bank)) == ""
-  expect broken_rule("bo", state => state.recipients.put(("m", "bank"), bank))
-    == "only an accountant or the lead can deal with recipients"
+  rule = "only an accountant or the lead can deal with recipients"
+  expect broken_rule("bo", state => state.recipients.put(("m", "bank"), bank)) == rule
+  expect broken_rule("bo", state => state.manifests.put(("m", "bank", 2), Manifest { lines: [] }))
+    == rule
 }
