@@ -4,6 +4,8 @@ import sha256
 import server/http
 import server/private_rows { Private, Reader }
 import server/saved_state { Tx }
+import ./delivery { Line }
+import ./register
 import ./state { Document, Role, State }
 
 pub type Action = see | manage_team | collect | review | hand_over
@@ -62,21 +64,75 @@ pub fn Viewer.save(self, edit state: State, id: Str, take document: Document) {
 // ## Recipients
 
 // The handovers of one recipient, whose `name` this has.
-pub check Inbox { pub readonly matter: Text, pub readonly recipient: Text, pub readonly name: Text }
+pub check Inbox {
+  pub readonly matter: Text,
+  pub readonly recipient: Text,
+  pub readonly name: Text,
+  reader: Reader,
+}
 
 pub fn hash_of(token: Str) -> [u8; 32] { sha256.sha256(token) }
 
 // A link that was revoked gets the same 404 as one that never existed.
 pub fn inbox_for(state: State, token: Str) -> Inbox {
   ((matter, id), recipient) = error.found(state.recipients.find(it => it.link, hash_of(token)))
-  Inbox { matter, recipient: id, name: recipient.name }
+  Inbox { matter, recipient: id, name: recipient.name, reader: private_rows.read_as(matter) }
 }
 
 // The team can see all that a recipient can.
 pub fn Viewer.inbox(self, state: State, recipient: Str) -> Inbox {
   name = error.found(state.recipients.get((@matter, recipient))).name
-  Inbox { matter: @matter, recipient, name }
+  Inbox { matter: @matter, recipient, name, reader: @reader }
 }
 
 // The key of one of the recipient's handovers.
 pub fn Inbox.key(self, number: Int) -> (Text, Text, Int) { (@matter, @recipient, number) }
+
+// What a recipient may know of one item in a handover.
+pub data Disclosure { first_page: Int, pages: Int, parent_page: Int?, set: Int, contents: Contents }
+
+// The last two hold the reason.
+pub type Contents = file(Document) | withheld(Text) | recalled(Text)
+
+// This is a recipient's only way to a document. `line` has to be from one of their handovers. The
+// marks are looked at again, since a reviewer may have withheld its bytes after it was issued.
+pub fn Inbox.disclose(self, state: State, line: Line) -> Disclosure {
+  claim if result.contents is :file(released) {
+    line.reason is none and state.first_withheld_copy(@matter, released.file.sha256) is none
+  }
+
+  item = state.register.items.get((@matter, line.first_page)) else panic("a line is for an item")
+  document = @document(state, item.document)
+  set = document.place?.set else panic("an item's document is in a set")
+  contents: Contents = if line.reason is some(reason) {
+    :withheld(reason)
+  } else if state.first_withheld_copy(@matter, document.file.sha256) is some(id) {
+    :recalled(@document(state, id).withholding?.reason else panic("that copy is withheld"))
+  } else {
+    :file(document)
+  }
+
+  Disclosure {
+    first_page: line.first_page,
+    pages: item.pages,
+    parent_page: item.parent_page,
+    set,
+    contents,
+  }
+}
+
+// Where a released item and its duplicates were found, leaving out those in later sets.
+pub fn Inbox.sources(self, state: State, first_page: Int, through_set: Int) -> List<Text> {
+  var sources = Set<Text>()
+  for (_, id) in state.documents.all_with_key(it => it.page, (@matter, first_page)).keys() {
+    document = @document(state, id)
+    if document.place is some(place) and place.set <= through_set { sources.add(document.source) }
+  }
+
+  sources.keys()
+}
+
+fn Inbox.document(self, state: State, id: Str) -> Document {
+  row = state.documents.get((@matter, id)) else panic("the document exists")
+  row.read(@reader) else panic("a document belongs to the matter in its key")
+}

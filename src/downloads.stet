@@ -1,12 +1,19 @@
 // The routes that a recipient reaches by their link.
+import error
 import json { Json }
+import server/attachments
 import server/http { Anyone, Request, Response }
 import server/verbs { Verbs }
-import ./access
+import ./access { Disclosure }
 import ./handovers { HandoverView }
-import ./state { database }
+import ./index { Entry }
+import ./state { database, State }
 
-pub fn add_routes(edit router: http.Router<Text>) { router.read("GET /inbox/:token", show_inbox) }
+pub fn add_routes(edit router: http.Router<Text>) {
+  router.read("GET /inbox/:token", show_inbox)
+  router.read("GET /inbox/:token/:number", show_index)
+  router.stream("GET /inbox/:token/:number/:file", download)
+}
 
 // A cached copy would outlive a revoked link.
 fn uncached(take response: Response) -> Response { response.header("cache-control", "no-store") }
@@ -24,4 +31,57 @@ fn show_inbox(_: Anyone, request: Request, token: Str) -> Response {
   })
 
   uncached(http.json_of(200, view))
+}
+
+fn show_index(_: Anyone, request: Request, token: Str, number: Int) -> Response {
+  uncached(database.read(request, state => {
+    http.json_of(200, index.index_of(state, access.inbox_for(state, token), number))
+  }))
+}
+
+// Sends an item's file or its placeholder, by the name that the index gives it now.
+fn download(
+  _: Anyone,
+  edit out: http.Stream,
+  request: Request,
+  token: Str,
+  number: Int,
+  file: Str,
+) {
+  (item, entry) = database.read(request, state => find_item(state, token, number, file))
+  :file(document) = item.contents else {
+    text = index.placeholder(entry).into_bytes()
+    return out.send(uncached(http.user_file_download("text/plain; charset=utf-8", file, text)))
+  }
+
+  // A slow download is cut off if the link is revoked, or the bytes are withheld, in the meantime.
+  out.abort_unless(
+    1s,
+    () => is_on_offer(database.state(), token, number, file),
+    stream => {
+      attachments.send(
+        request,
+        database.upload_folder(),
+        document.file,
+        "application/octet-stream",
+        file,
+        edit stream,
+      )
+    },
+  )
+}
+
+fn find_item(state: State, token: Str, number: Int, file: Str) -> (Disclosure, Entry) {
+  inbox = access.inbox_for(state, token)
+  page = error.found(index.page_in(file))
+  line = error.found(error.found(state.manifests.read(inbox.key(number), it => it.line_at(page))))
+  item = inbox.disclose(state, line)
+  entry = index.entry_for(state.matter(inbox.matter).prefix, item)
+  if entry.file != file { fail error.not_found() }
+  (item, entry)
+}
+
+fn is_on_offer(state: State, token: Str, number: Int, file: Str) -> Bool {
+  _ = find_item(state, token, number, file) catch error.Error { status: 404, .. } { return false }
+  true
 }

@@ -6,12 +6,14 @@ import server/http { Created, Reply, Request, Response, SignedIn }
 import server/verbs { Verbs }
 import ./access { Inbox, Viewer }
 import ./delivery { Line, Marked }
+import ./index
 import ./paging { Wanted }
 import ./state { database, Handover, Manifest, State }
 
 pub fn add_routes(edit router: http.Router<Text>) {
   router.write("POST /matters/:matter/recipients/:id/handovers", issue)
   router.read("GET /matters/:matter/recipients/:id/handovers", list)
+  router.read("GET /matters/:matter/recipients/:id/handovers/:number", show_index)
 }
 
 // Nothing is sent from here, since the recipient fetches the handover by their link.
@@ -105,5 +107,18 @@ fn list(
     paging.respond(rows.page(wanted.from, wanted.limit, ((_, _, number), handover) => {
       IssuedView { handover: format.Flat(view(number, handover)), issued_by: handover.issued_by }
     }))
+  })
+}
+
+fn show_index(
+  caller: SignedIn<Text>,
+  request: Request,
+  matter: Str,
+  id: Str,
+  number: Int,
+) -> Response {
+  database.read(request, state => {
+    inbox = access.viewer_for(state, caller, matter).inbox(state, id)
+    http.json_of(200, index.index_of(state, inbox, number))
   })
 }

@@ -27,6 +27,7 @@ import ./state { database }
 claim never uses private_rows.read_as except [
   access.viewer_for,
   access.writer_for,
+  access.inbox_for,
   state.State.rules,
 ]
 

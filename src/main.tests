@@ -78,6 +78,8 @@ fn Team.add_recipient(self, name: Str = "Bank") -> Outsider {
 
 fn Team.hand_over(self, to: Outsider) -> Reply { @accountant.post("{to.path}/handovers", "") }
 
+fn Outsider.get(self, path: Str) -> Reply { anonymous().get("{@link}/{path}") }
+
 // ## Matters
 
 test "a matter needs a member, a company and a plain prefix" with scenarios {
@@ -384,6 +386,82 @@ test "requests at the same time don't number or send anything twice" with scenar
   })
 }
 
+// ## Downloads
+
+test "a handover has an index, its files, and placeholders that give nothing away" with scenarios {
+  with_server(() => {
+    team = open_matter()
+    bank = team.add_recipient()
+    for source in ["jo", "kim"] {
+      team.withhold(
+        team.upload("secret", 3, team.upload("letter", 2, source: source), source: "solicitor")
+      )
+    }
+
+    _ = (team.close_set(), team.hand_over(bank))
+    listed = bank.get("1")
+    expect listed.int_at("entries.size") == 2
+    expect listed.text_at("entries.0.name") == "letter.txt"
+    expect listed.json_at("entries.0.sources") == `["jo","kim"]`
+    expect listed.text_at("entries.1.status") == "withheld"
+    expect listed.text_at("entries.1.parent_reference") == "ACME-000001"
+    expect not listed.contains("secret") and not listed.contains("solicitor")
+    expect team.reviewer.get("{bank.path}/handovers/1").body == listed.body
+
+    expect bank.get("1/ACME-000001.txt").body == "letter"
+    expect bank.get("1/ACME-000003-withheld.txt").body == """
+      WITHHELD
+
+      References: ACME-000003 to ACME-000005
+      Pages: 3
+      Attached to: ACME-000001
+      Reason: Legal advice
+
+      """
+    for path in [
+      "1/ACME-000003.txt", "1/ACME-000002.txt", "1/ACME-000001", "2/ACME-000001.txt", "2", "0",
+    ] {
+      expect bank.get(path).status() == 404
+    }
+
+    expect team.add_recipient("Court").get("1/ACME-000001.txt").status() == 404
+  })
+}
+
+test "a later release or duplicate leaves an earlier handover as it was" with scenarios {
+  with_server(() => {
+    team = open_matter()
+    bank = team.add_recipient()
+    (_, advice) = (team.upload("letter"), team.upload("advice"))
+    team.withhold(advice)
+    _ = (team.close_set(), team.hand_over(bank))
+    first = bank.get("1").body
+
+    team.release(advice)
+    _ = (team.upload("letter", source: "kim"), team.close_set(), team.hand_over(bank))
+    expect bank.get("1").body == first and bank.get("1/ACME-000002.txt").status() == 404
+    expect bank.get("2").int_at("entries.size") == 1
+    expect bank.get("2/ACME-000002.txt").body == "advice"
+  })
+}
+
+test "withholding any copy of a file recalls it from the handovers that had it" with scenarios {
+  with_server(() => {
+    team = open_matter()
+    bank = team.add_recipient()
+    _ = (team.upload("advice"), team.close_set(), team.hand_over(bank))
+    late_copy = team.upload("advice")
+    team.withhold(late_copy)
+    expect bank.get("1/ACME-000001.txt").status() == 404
+    expect bank.get("1").text_at("entries.0.status") == "recalled"
+      and not bank.get("1").contains("advice.txt")
+    expect bank.get("1/ACME-000001-withheld.txt").contains("after the handover was issued")
+
+    team.release(late_copy)
+    expect bank.get("1/ACME-000001.txt").body == "advice"
+  })
+}
+
 // ## Every route
 
 fn set_up_customer(name: Str) -> Customer {
@@ -391,12 +469,14 @@ fn set_up_customer(name: Str) -> Customer {
   (spare, spare_id) = sign_up("{name}-spare")
   expect team.set_role(spare_id, "accountant").status() == 200
   _ = team.upload("{name} invoice", 1, team.upload("{name} letter", 2))
-  _ = team.close_set()
+  _ = (team.close_set(), team.lead.get("{team.path}/sets/1/documents"))
   seen = team.upload("{name} notice")
   _ = team.reviewer.post("{team.path}/sets?reviewed_through={seen}", "")
-  bank = team.add_recipient("{name} Bank")
+
+  // The member who will leave makes this link, so it has to stop working when they do.
+  bank = Team { ..team, accountant: spare }.add_recipient("{name} Bank")
   _ = team.hand_over(bank)
-  _ = anonymous().get(bank.link)
+  _ = (anonymous().get(bank.link), bank.get("1"), bank.get("1/ACME-000001.txt"))
   team.withhold(team.upload("{name} advice"))
   team.release(team.upload("{name} advice"))
   Customer {
@@ -409,7 +489,7 @@ test "each route keeps matters apart" with scenarios {
   set_time_limit(5m)
   access_test.run(with_server, set_up_customer, [
     :shared_input("PUT /matters/:matter/team/:member", "member"),  // One may work on many matters.
-    :shared_input("GET /inbox/:token", "token"),  // A link works for whoever has it.
+    :shared_input("/inbox/*", "token"),  // A link works for whoever has it.
   ])
 }
 

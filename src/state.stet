@@ -68,6 +68,7 @@ pub data DocumentIndexes {
   waiting: store.Index<Text>,
   waiting_letters: store.Index<Text>,
   set: store.Index<(Text, Int)>,
+  page: store.Index<(Text, Int)>,
 }
 
 pub DocumentIndexes is store.Indexes<(Text, Text), Private<Document>> {
@@ -83,6 +84,7 @@ pub DocumentIndexes is store.Indexes<(Text, Text), Private<Document>> {
 
     if document.place is some(place) {
       @set.add((matter, place.set))
+      @page.add((matter, place.first_page))
     } else {
       @waiting.add(matter)
       if document.parent is none { @waiting_letters.add(matter) }
@@ -123,6 +125,11 @@ pub data Handover {
 
 // A handover's lines, in the order of their pages. They're kept apart since there may be many.
 pub data Manifest { lines: List<Line> }
+
+pub fn Manifest.line_at(self, first_page: Int) -> Line? {
+  line = try @lines.get(@lines.partition_point(it => it.first_page < first_page))
+  if line.first_page == first_page { line } else { none }
+}
 
 // Every key begins with a matter's id.
 pub type State {

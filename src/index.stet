@@ -1,0 +1,119 @@
+// A handover's index, which accounts for each of its items, and the placeholders that it refers to.
+import error
+import json { Json }
+import ./access { Disclosure, Inbox }
+import ./register
+import ./state { State }
+
+// An item is `recalled` if it was handed over as a file, but its bytes are now withheld.
+pub type Status = released | withheld | recalled
+
+// `file` is what to download, from beside the index. That's a placeholder unless the item is
+// released, and the entry then has a `reason` in place of anything about the document's contents.
+pub data Entry {
+  first_reference: Text,
+  last_reference: Text,
+  pages: Int,
+  parent_reference: Text?,
+  set: Int,
+  status: Status,
+  file: Text,
+  reason: Text? = none,
+  name: Text? = none,
+  sources: List<Text>? = none,
+  size: Int? = none,
+  sha256: Text? = none,
+}
+
+pub Entry is Json { writes_null = true }
+
+pub data Index {
+  company: Text,
+  recipient: Text,
+  number: Int,
+  issued_at: Moment,
+  entries: List<Entry>,
+}
+
+pub Index is Json
+
+pub fn index_of(state: State, inbox: Inbox, number: Int) -> Index {
+  handover = error.found(state.handovers.get(inbox.key(number)))
+  manifest = state.manifests.get(inbox.key(number)) else panic("a handover has a manifest")
+  matter = state.matter(inbox.matter)
+  entries = manifest.lines.map(line => {
+    var entry = entry_for(matter.prefix, inbox.disclose(state, line))
+    if entry.status == :released {
+      entry.sources = inbox.sources(state, line.first_page, handover.through_set)
+    }
+
+    entry
+  })
+
+  Index {
+    company: matter.company,
+    recipient: inbox.name,
+    number,
+    issued_at: handover.issued_at,
+    entries,
+  }
+}
+
+// This leaves out the sources, which only an index needs.
+pub fn entry_for(prefix: Str, item: Disclosure) -> Entry {
+  claim if item.contents is not :file(_) {
+    result.name is none and result.sources is none and result.size is none and result.sha256 is none
+  }
+
+  first_reference = register.reference(prefix, item.first_page)
+  entry = Entry {
+    first_reference,
+    last_reference: register.reference(prefix, item.first_page + item.pages - 1),
+    pages: item.pages,
+    parent_reference: item.parent_page.map(page => register.reference(prefix, page)),
+    set: item.set,
+    status: :withheld,
+    file: "{first_reference}-withheld.txt",
+  }
+
+  match item.contents {
+    :withheld(reason) => Entry { ..entry, reason }
+    :recalled(reason) => Entry { ..entry, status: :recalled, reason }
+    :file(document) => Entry {
+      ..entry,
+      status: :released,
+      file: "{first_reference}{extension_of(document.name)}",
+      name: document.name,
+      size: document.file.blob.size,
+      sha256: document.file.sha256,
+    }
+  }
+}
+
+// Returns a name's ending, such as ".pdf", if it's plain enough for any address or file system.
+fn extension_of(name: Str) -> Text {
+  (_, ending) = name.cut_last('.')
+  letters = ending else return ""
+  is_plain =
+    1 <= letters.size <= 10 and letters.bytes.all(byte => byte.is_letter() or byte.is_digit())
+  if is_plain { ".{letters.lower_ascii()}" } else { "" }
+}
+
+// Returns the page that an entry's `file` is named after, such as 12 for ACME-000012.pdf.
+pub fn page_in(file: Str) -> Int? {
+  (_, rest) = file.cut('-')
+  (try (try rest).split_in(ascii_set("-.")).first()).to_int()
+}
+
+// The text of the file that stands in for an item that isn't released.
+pub fn placeholder(entry: Entry) -> Text {
+  reason = entry.reason else panic("only a released item has no reason")
+  var text = "WITHHELD\n\nReferences: {entry.first_reference} to {entry.last_reference}\nPages: {entry.pages}\n"
+  if entry.parent_reference is some(parent) { text.add("Attached to: {parent}\n") }
+  text.add("Reason: {reason}\n")
+  if entry.status == :recalled {
+    text.add("\nThis item was withheld after the handover was issued.\n")
+  }
+
+  text
+}
