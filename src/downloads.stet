@@ -3,15 +3,20 @@ import error
 import json { Json }
 import server/attachments
 import server/http { Anyone, Request, Response }
+import server/page
+import server/sheets
 import server/verbs { Verbs }
 import ./access { Disclosure }
 import ./handovers { HandoverView }
-import ./index { Entry }
+import ./index { Entry, Index }
+import ./index_formats
 import ./state { database, State }
 
 pub fn add_routes(edit router: http.Router<Text>) {
   router.read("GET /inbox/:token", show_inbox)
-  router.read("GET /inbox/:token/:number", show_index)
+  router.read("GET /inbox/:token/:number", index_as_json)
+  router.read("GET /inbox/:token/:number/index.html", index_as_page)
+  router.read("GET /inbox/:token/:number/index.csv", index_as_sheet)
   router.stream("GET /inbox/:token/:number/:file", download)
 }
 
@@ -33,10 +38,33 @@ fn show_inbox(_: Anyone, request: Request, token: Str) -> Response {
   uncached(http.json_of(200, view))
 }
 
-fn show_index(_: Anyone, request: Request, token: Str, number: Int) -> Response {
-  uncached(database.read(request, state => {
-    http.json_of(200, index.index_of(state, access.inbox_for(state, token), number))
-  }))
+fn read_index(state: State, token: Str, number: Int) -> Index {
+  index.index_of(state, access.inbox_for(state, token), number)
+}
+
+fn index_as_json(_: Anyone, request: Request, token: Str, number: Int) -> Response {
+  uncached(database.read(request, state => http.json_of(200, read_index(state, token, number))))
+}
+
+fn index_as_page(_: Anyone, request: Request, token: Str, number: Int) -> Response {
+  uncached(
+    database.read(
+      request,
+      state => page.html(200, index_formats.as_page(read_index(state, token, number))),
+    )
+  )
+}
+
+fn index_as_sheet(_: Anyone, request: Request, token: Str, number: Int) -> Response {
+  uncached(
+    database.read(
+      request,
+      state => sheets.download(
+        "index.csv",
+        index_formats.as_sheet(read_index(state, token, number)),
+      ),
+    )
+  )
 }
 
 // Sends an item's file or its placeholder, by the name that the index gives it now.
@@ -73,8 +101,9 @@ fn download(
 
 fn find_item(state: State, token: Str, number: Int, file: Str) -> (Disclosure, Entry) {
   inbox = access.inbox_for(state, token)
-  page = error.found(index.page_in(file))
-  line = error.found(error.found(state.manifests.read(inbox.key(number), it => it.line_at(page))))
+  first_page = error.found(index.page_in(file))
+  line =
+    error.found(error.found(state.manifests.read(inbox.key(number), it => it.line_at(first_page))))
   item = inbox.disclose(state, line)
   entry = index.entry_for(state.matter(inbox.matter).prefix, item)
   if entry.file != file { fail error.not_found() }

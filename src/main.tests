@@ -462,6 +462,26 @@ test "withholding any copy of a file recalls it from the handovers that had it" 
   })
 }
 
+test "the index comes as a page and a spreadsheet, in which a file's name can't run"
+    with scenarios {
+  with_server(() => {
+    team = open_matter()
+    bank = team.add_recipient()
+    team.withhold(team.upload("secret", 3, team.upload("=<b>", 2)))
+    _ = (team.close_set(), team.hand_over(bank))
+
+    (web_page, sheet) = (bank.get("1/index.html"), bank.get("1/index.csv"))
+    expect web_page.body.contains(`<a href="./ACME-000003-withheld.txt">ACME-000003</a>`)
+    expect web_page.body.contains("=&lt;b&gt;.txt") and not web_page.contains("secret")
+    expect sheet.body.contains("'=<b>.txt")
+    expect sheet.body.lines()[2]
+      == "ACME-000003,ACME-000005,3,ACME-000001,1,withheld,ACME-000003-withheld.txt,Legal advice,,,"
+    for reply in [web_page, sheet, bank.get("1/ACME-000001.txt")] {
+      expect reply.header("cache-control").contains("no-store")
+    }
+  })
+}
+
 // ## Every route
 
 fn set_up_customer(name: Str) -> Customer {
@@ -469,14 +489,16 @@ fn set_up_customer(name: Str) -> Customer {
   (spare, spare_id) = sign_up("{name}-spare")
   expect team.set_role(spare_id, "accountant").status() == 200
   _ = team.upload("{name} invoice", 1, team.upload("{name} letter", 2))
-  _ = (team.close_set(), team.lead.get("{team.path}/sets/1/documents"))
+  _ = team.close_set()
+  for list in ["sets", "sets/1/documents"] { _ = team.lead.get("{team.path}/{list}") }
   seen = team.upload("{name} notice")
   _ = team.reviewer.post("{team.path}/sets?reviewed_through={seen}", "")
 
   // The member who will leave makes this link, so it has to stop working when they do.
   bank = Team { ..team, accountant: spare }.add_recipient("{name} Bank")
   _ = team.hand_over(bank)
-  _ = (anonymous().get(bank.link), bank.get("1"), bank.get("1/ACME-000001.txt"))
+  _ = anonymous().get(bank.link)
+  for path in ["1", "1/index.html", "1/index.csv", "1/ACME-000001.txt"] { _ = bank.get(path) }
   team.withhold(team.upload("{name} advice"))
   team.release(team.upload("{name} advice"))
   Customer {
