@@ -4,6 +4,7 @@ import tasks
 import server/access_test { Customer }
 import server/request_search
 import server/scenarios { Reply, TestClient, anonymous, as_user, power_loss, start }
+import ./model { Contents, Model, Sent }
 
 fn with_server(scene: fn()) { scenarios.run(main, scene) }
 
@@ -478,6 +479,140 @@ test "the index comes as a page and a spreadsheet, in which a file's name can't 
       == "ACME-000003,ACME-000005,3,ACME-000001,1,withheld,ACME-000003-withheld.txt,Legal advice,,,"
     for reply in [web_page, sheet, bank.get("1/ACME-000001.txt")] {
       expect reply.header("cache-control").contains("no-store")
+    }
+  })
+}
+
+// ## Failures
+
+// Each step has its own idempotency key, so it's safe to send again.
+fn send_steps(team: Team, to: Outsider) -> List<Reply> {
+  upload_path = "{team.path}/documents?name=a.txt&source=jo&pages=3"
+  [
+    team.lead.with_header("idempotency-key", "upload").call_with_bytes("POST", upload_path, "memo"),
+    team.lead.with_header("idempotency-key", "set").post("{team.path}/sets", ""),
+    team.lead.with_header("idempotency-key", "handover").post("{to.path}/handovers", ""),
+  ]
+}
+
+// This runs many times, each with a crash, a power cut, a full disk or a lost reply somewhere.
+test "whatever fails, what was acknowledged is kept and a retry issues nothing twice"
+    with scenarios {
+  set_time_limit(120s)
+  with_server(() => {
+    team = open_matter()
+    bank = team.add_recipient()
+    _ = (team.upload("letter", 2), team.close_set(), team.hand_over(bank))
+    replies = simulate(() => send_steps(team, bank))
+
+    saved = ["{team.path}/documents", "{team.path}/sets", "{bank.path}/handovers"]
+    for at, reply in replies {
+      if reply.end is :status(201) { expect team.lead.get(saved[at]).int_at("items.size") == 2 }
+    }
+
+    expect send_steps(team, bank).all(reply => reply.status() == 201)
+    for path in saved { expect team.lead.get(path).int_at("items.size") == 2 }
+    expect bank.get("2").int_at("entries.size") == 1
+    expect bank.get("2").text_at("entries.0.last_reference") == "ACME-000005"
+    expect bank.get("2/ACME-000003.txt").body == "memo"
+  })
+}
+
+// ## Against a model
+
+type Step =
+  | upload(letter: Contents, attachments: [Contents?; 3])
+  | mark(pick: u8, is_withheld: Bool, all_copies: Bool)
+  | close_set
+  | hand_over(is_to_court: Bool)
+  | close_and_hand_over(is_to_court: Bool)
+
+fn upload_in_both(team: Team, edit plain: Model, letter: Contents, attachments: [Contents?]) {
+  letter_id = team.upload(letter.name, letter.pages)
+  var files: List<model.File> = [model.File { id: letter_id, contents: letter }]
+  for contents in attachments.filter_map(it => it) {
+    files.push(model.File { id: team.upload(contents.name, contents.pages, letter_id), contents })
+  }
+
+  plain.families.push(model.Family { files })
+}
+
+fn mark_in_both(team: Team, edit plain: Model, pick: u8, is_withheld: Bool, all_copies: Bool) {
+  files = plain.files()
+  if files.is_empty() { return }
+  picked = files[Int(pick) % files.size]
+  var body = json.object().put("withheld", is_withheld).put("all_copies", all_copies)
+  if is_withheld { body = body.put("reason", "Private") }
+  expect team.mark(picked.id, body.finish()).status() == 200
+  plain.mark(
+    is_withheld,
+    file => file.id == picked.id or (all_copies and file.contents == picked.contents),
+  )
+}
+
+fn hand_over_in_both(team: Team, plain: Model, to: Outsider, edit handovers: List<List<Sent>>) {
+  (reply, due) = (team.hand_over(to), plain.next_handover(handovers.flat_map(it => it)))
+  if plain.is_blocked() {
+    expect reply.text_at("error") == "marks_conflict"
+  } else if due.is_empty() {
+    expect reply.text_at("error") == "nothing_new"
+  } else {
+    handovers.push(due)
+    expect reply.int_at("number") == handovers.size
+  }
+}
+
+fn expect_handover(plain: Model, to: Outsider, number: Int, items: [Sent]) {
+  listed = to.get("{number}")
+  expect listed.int_at("entries.size") == items.size
+  for at, item in items {
+    entry = "entries.{at}"
+    expect page_number(listed.text_at("{entry}.first_reference")) == item.first_page
+    expect listed.int_at("{entry}.pages") == item.contents.pages
+    expect listed.json_at("{entry}.parent_reference")
+      == if item.letter_page == 0 { "null" } else { "\"ACME-{item.letter_page.zero_pad(6)}\"" }
+
+    body = to.get("{number}/{listed.text_at("{entry}.file")}").body
+    if item.is_placeholder or plain.is_withheld(item.contents) {
+      expect body.starts_with("WITHHELD")
+    } else {
+      expect body == item.contents.name
+    }
+  }
+}
+
+test "numbering and handovers agree with a plain model" (steps: [Step; 20]) with scenarios {
+  set_time_limit(120s)
+  with_server(() => {
+    team = open_matter()
+    recipients = [team.add_recipient(), team.add_recipient("Court")]
+    var plain = Model {}, handovers = List.filled(2, List<List<Sent>>())
+    for step in steps {
+      if step is :upload(letter, attachments) {
+        upload_in_both(team, edit plain, letter, attachments)
+      }
+
+      if step is :mark(pick, is_withheld, all_copies) {
+        mark_in_both(team, edit plain, pick, is_withheld, all_copies)
+      }
+
+      if step is :close_set | :close_and_hand_over(_) {
+        expect team.close_set().status() == if plain.close_set() { 201 } else { 409 }
+      }
+
+      if step is :hand_over(is_to_court) | :close_and_hand_over(is_to_court) {
+        who = if is_to_court { 1 } else { 0 }
+        hand_over_in_both(team, plain, recipients[who], edit handovers[who])
+      }
+    }
+
+    for file in plain.files().filter(it => it.first_page > 0) {
+      expect team.pages_of(file.id)
+        == "{file.first_page}-{file.first_page + file.contents.pages - 1}"
+    }
+
+    for who, to in recipients {
+      for at, items in handovers[who] { expect_handover(plain, to, at + 1, items) }
     }
   })
 }
