@@ -3,25 +3,23 @@ import error
 import json { Json }
 import server/attachments
 import server/http { Anyone, Request, Response }
-import server/page
-import server/sheets
 import server/verbs { Verbs }
 import ./access { Disclosure }
 import ./handovers { HandoverView }
-import ./index { Entry, Index }
-import ./index_formats
+import ./index { Entry }
+import ./index_formats { uncached }
 import ./state { database, State }
 
 pub fn add_routes(edit router: http.Router<Text>) {
   router.read("GET /inbox/:token", show_inbox)
-  router.read("GET /inbox/:token/:number", index_as_json)
-  router.read("GET /inbox/:token/:number/index.html", index_as_page)
-  router.read("GET /inbox/:token/:number/index.csv", index_as_sheet)
+  router.with(index_formats.options, group => {
+    group.stream("GET /inbox/:token/:number", index_as_json)
+    group.stream("GET /inbox/:token/:number/index.html", index_as_page)
+    group.stream("GET /inbox/:token/:number/index.csv", index_as_sheet)
+  })
+
   router.stream("GET /inbox/:token/:number/:file", download)
 }
-
-// A cached copy would outlive a revoked link.
-fn uncached(take response: Response) -> Response { response.header("cache-control", "no-store") }
 
 data InboxView is Json { company: Text, recipient: Text, handovers: List<HandoverView> }
 
@@ -38,33 +36,16 @@ fn show_inbox(_: Anyone, request: Request, token: Str) -> Response {
   uncached(http.json_of(200, view))
 }
 
-fn read_index(state: State, token: Str, number: Int) -> Index {
-  index.index_of(state, access.inbox_for(state, token), number)
+fn index_as_json(_: Anyone, edit out: http.Stream, request: Request, token: Str, number: Int) {
+  index_formats.send_json(edit out, request, number, state => access.inbox_for(state, token))
 }
 
-fn index_as_json(_: Anyone, request: Request, token: Str, number: Int) -> Response {
-  uncached(database.read(request, state => http.json_of(200, read_index(state, token, number))))
+fn index_as_page(_: Anyone, edit out: http.Stream, request: Request, token: Str, number: Int) {
+  index_formats.send_page(edit out, request, number, state => access.inbox_for(state, token))
 }
 
-fn index_as_page(_: Anyone, request: Request, token: Str, number: Int) -> Response {
-  uncached(
-    database.read(
-      request,
-      state => page.html(200, index_formats.as_page(read_index(state, token, number))),
-    )
-  )
-}
-
-fn index_as_sheet(_: Anyone, request: Request, token: Str, number: Int) -> Response {
-  uncached(
-    database.read(
-      request,
-      state => sheets.download(
-        "index.csv",
-        index_formats.as_sheet(read_index(state, token, number)),
-      ),
-    )
-  )
+fn index_as_sheet(_: Anyone, edit out: http.Stream, request: Request, token: Str, number: Int) {
+  index_formats.send_sheet(edit out, request, number, state => access.inbox_for(state, token))
 }
 
 // Sends an item's file or its placeholder, by the name that the index gives it now.

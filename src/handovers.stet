@@ -6,14 +6,16 @@ import server/http { Created, Reply, Request, Response, SignedIn }
 import server/verbs { Verbs }
 import ./access { Inbox, Viewer }
 import ./delivery { Line, Marked }
-import ./index
+import ./index_formats
 import ./paging { Wanted }
 import ./state { database, Handover, Manifest, State }
 
 pub fn add_routes(edit router: http.Router<Text>) {
   router.write("POST /matters/:matter/recipients/:id/handovers", issue)
   router.read("GET /matters/:matter/recipients/:id/handovers", list)
-  router.read("GET /matters/:matter/recipients/:id/handovers/:number", show_index)
+  router.with(index_formats.options, group => {
+    group.stream("GET /matters/:matter/recipients/:id/handovers/:number", show_index)
+  })
 }
 
 // Nothing is sent from here, since the recipient fetches the handover by their link.
@@ -112,13 +114,13 @@ fn list(
 
 fn show_index(
   caller: SignedIn<Text>,
+  edit out: http.Stream,
   request: Request,
   matter: Str,
   id: Str,
   number: Int,
-) -> Response {
-  database.read(request, state => {
-    inbox = access.viewer_for(state, caller, matter).inbox(state, id)
-    http.json_of(200, index.index_of(state, inbox, number))
+) {
+  index_formats.send_json(edit out, request, number, state => {
+    access.viewer_for(state, caller, matter).inbox(state, id)
   })
 }

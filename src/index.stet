@@ -2,6 +2,7 @@
 import error
 import json { Json }
 import ./access { Disclosure, Inbox }
+import ./delivery { Line }
 import ./register
 import ./state { State }
 
@@ -27,36 +28,31 @@ pub data Entry {
 
 pub Entry is Json { writes_null = true }
 
-pub data Index {
-  company: Text,
-  recipient: Text,
-  number: Int,
-  issued_at: Moment,
-  entries: List<Entry>,
+pub data Heading { company: Text, recipient: Text, number: Int, issued_at: Moment }
+pub Heading is Json
+
+pub fn heading_of(state: State, inbox: Inbox, number: Int) -> Heading {
+  issued_at = error.found(state.handovers.get(inbox.key(number))).issued_at
+  Heading { company: state.matter(inbox.matter).company, recipient: inbox.name, number, issued_at }
 }
 
-pub Index is Json
+// Returns at most `limit` of the handover's entries, leaving out the first `skip`.
+pub fn entries_of(state: State, inbox: Inbox, number: Int, skip: Size, limit: Size) -> List<Entry> {
+  through_set = error.found(state.handovers.get(inbox.key(number))).through_set
+  lines: List<Line> = state.manifests.read(
+    inbox.key(number),
+    it => copy it.lines[skip..].first_items(limit),
+  ) else panic("a handover has a manifest")
 
-pub fn index_of(state: State, inbox: Inbox, number: Int) -> Index {
-  handover = error.found(state.handovers.get(inbox.key(number)))
-  manifest = state.manifests.get(inbox.key(number)) else panic("a handover has a manifest")
-  matter = state.matter(inbox.matter)
-  entries = manifest.lines.map(line => {
-    var entry = entry_for(matter.prefix, inbox.disclose(state, line))
+  prefix = state.matter(inbox.matter).prefix
+  lines.map(line => {
+    var entry = entry_for(prefix, inbox.disclose(state, line))
     if entry.status == :released {
-      entry.sources = inbox.sources(state, line.first_page, handover.through_set)
+      entry.sources = inbox.sources(state, line.first_page, through_set)
     }
 
     entry
   })
-
-  Index {
-    company: matter.company,
-    recipient: inbox.name,
-    number,
-    issued_at: handover.issued_at,
-    entries,
-  }
 }
 
 // This leaves out the sources, which only an index needs.

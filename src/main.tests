@@ -483,6 +483,20 @@ test "the index comes as a page and a spreadsheet, in which a file's name can't 
   })
 }
 
+test "an index of several batches has each item once" with scenarios {
+  with_server(() => {
+    team = open_matter()
+    bank = team.add_recipient()
+    count = each(200, 201)
+    for i in 0..count { _ = team.upload("memo {i}") }
+    _ = (team.close_set(), team.hand_over(bank))
+    listed = bank.get("1")
+    expect listed.int_at("entries.size") == count
+    expect page_number(listed.text_at("entries.{count - 1}.first_reference")) == count
+    expect bank.get("1/index.csv").body.lines().size == 1 + count
+  })
+}
+
 // ## Failures
 
 // Each step has its own idempotency key, so it's safe to send again.

@@ -1,44 +1,62 @@
 #!/usr/bin/env python3
-"""Runs the built server, for what a simulation can't show: real sockets, files and sizes."""
-import http.client
-import json
-import os
-import subprocess
+"""Takes the largest file through the built server, from its upload to a recipient, across a kill."""
+import hashlib
+import sys
+import time
+
+sys.dont_write_bytecode = True
+from service import Client, open_matter, start
+
+MEBIBYTE = 1 << 20
 
 
-def start():
-    server = subprocess.Popen([os.environ["PROGRAM"]], stdout=subprocess.PIPE, stderr=open("log", "a"))
-    assert server.stdout.readline(), "the server didn't start"
-    return server
+def largest_file():
+    for number in range(1024):
+        yield bytes([number % 251]) * MEBIBYTE
 
 
-class Client:
-    def __init__(self, token=None):
-        self.connection = http.client.HTTPConnection("127.0.0.1", int(os.environ["PORT"]), timeout=120)
-        self.headers = {"authorization": f"Bearer {token}"} if token else {}
-
-    def send(self, method, path, body=None, status=200):
-        headers = dict(self.headers)
-        if isinstance(body, dict):
-            body, headers["content-type"] = json.dumps(body), "application/json"
-        self.connection.request(method, path, body, headers)
-        response = self.connection.getresponse()
-        content = response.read()
-        assert response.status == status, (method, path, response.status, content[:300])
-        return content
-
-    def get(self, path):
-        return json.loads(self.send("GET", path))
-
-    def post(self, path, body, status=201):
-        return json.loads(self.send("POST", path, body, status))
+def hash_of(chunks):
+    digest = hashlib.sha256()
+    for chunk in chunks:
+        digest.update(chunk)
+    return digest.hexdigest()
 
 
 server = start()
 try:
-    token = Client().post("/join", {"name": "ann", "password": "a long password"}, 200)["token"]
-    Client(token).post("/matters", {"company": "Acme Ltd", "prefix": "ACME"})
+    token, matter = open_matter()
+    ann = Client(token)
+    scan = ann.upload(matter, largest_file(), name="scan.pdf", source="jo", pages=1_000_000)
+    advice = ann.upload(matter, b"advice", name="advice.txt", source="jo", pages=2, parent=scan["id"])
+    ann.withhold(matter, advice["id"], "Legal advice")
+    ann.post(f"{matter}/sets")
+    bank = ann.post(f"{matter}/recipients", {"name": "Bank"})
+    ann.post(f"{matter}/recipients/{bank['id']}/handovers")
+
+    server.kill()
+    server.wait()
+    server = start()
+
+    outsider, folder = Client(), f"{bank['link']}/1"
+    released, withheld = outsider.get(folder)["entries"]
+    assert withheld["last_reference"] == "ACME-1000002"
+    assert b"Reason: Legal advice" in outsider.download(f"{folder}/{withheld['file']}")
+    download = outsider.open("GET", f"{folder}/{released['file']}")
+    received = hash_of(iter(lambda: download.read(MEBIBYTE), b""))
+    assert received == released["sha256"] == hash_of(largest_file())
+
+    # A download that's under way is cut off once its bytes are withheld.
+    download = outsider.open("GET", f"{folder}/{released['file']}")
+    Client(token).withhold(matter, scan["id"], "Sent by mistake")
+    time.sleep(3)
+    try:
+        size = sum(len(chunk) for chunk in iter(lambda: download.read(MEBIBYTE), b""))
+        assert size < released["size"], "a recalled file was sent whole"
+    except ConnectionResetError:
+        pass
+
     server.terminate()
     assert server.wait(30) == 0, "the server didn't stop cleanly"
+    assert bank["link"].split("/")[-1] not in open("server.log").read(), "a link was logged"
 finally:
     server.kill()

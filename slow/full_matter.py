@@ -1,0 +1,77 @@
+#!/usr/bin/env python3
+"""Fills a matter to its limit with the longest texts, and times each route that works on all of it.
+
+Run it in an empty folder, with the built server's path in PROGRAM and a free port in PORT.
+"""
+import os
+import sys
+import time
+from concurrent.futures import ThreadPoolExecutor
+
+sys.dont_write_bytecode = True
+sys.path.insert(0, os.path.join(os.path.dirname(os.path.abspath(__file__)), "..", "test"))
+from service import Client, open_matter, start
+
+DOCUMENTS, UPLOADERS = 50_000, 10
+TEXTS = {"name": "n" * 251 + ".pdf", "source": "s" * 1000, "pages": 3}
+
+
+def timed(label, work):
+    started = time.time()
+    result = work()
+    print(f"{time.time() - started:7.2f} s  {label}", flush=True)
+    return result
+
+
+def upload_share(uploader):
+    """Uploads distinct letters that all have the same logo. Returns the id of one of the logos."""
+    client = Client(token)
+    for number in range(DOCUMENTS // UPLOADERS // 2):
+        letter = client.upload(matter, f"letter {uploader} {number}".encode(), **TEXTS)
+        logo = client.upload(matter, b"logo", parent=letter["id"], **TEXTS)
+    return logo["id"]
+
+
+def hand_over(name):
+    recipient = ann.post(f"{matter}/recipients", {"name": name})
+    path = f"{matter}/recipients/{recipient['id']}/handovers"
+    handover = timed("issue a handover", lambda: ann.post(path))
+    assert handover["files"] + handover["placeholders"] == DOCUMENTS
+    assert timed("find nothing new", lambda: ann.post(path, status=409))["error"] == "nothing_new"
+    timed("the team's index", lambda: ann.download(f"{path}/1"))
+    return f"{recipient['link']}/1"
+
+
+def fetch(folder):
+    outsider = Client()
+    for name in ["index.html", "index.csv"]:
+        timed(name, lambda: outsider.download(f"{folder}/{name}"))
+    entries = timed("the index as JSON", lambda: outsider.get(folder))["entries"]
+    pages = [entry["first_reference"] for entry in entries]
+    assert pages == [f"ACME-{3 * number + 1:06}" for number in range(DOCUMENTS)]
+    timed("every file", lambda: [outsider.download(f"{folder}/{entry['file']}") for entry in entries])
+    return entries
+
+
+server = start()
+try:
+    token, matter = open_matter()
+    with ThreadPoolExecutor(UPLOADERS) as pool:
+        logo, *_ = timed("upload", lambda: list(pool.map(upload_share, range(UPLOADERS))))
+    assert Client(token).upload(matter, b"x", 409, **TEXTS)["error"] == "too_many_documents"
+
+    ann = Client(token)
+    for _ in range(10):
+        assert timed("close a set", lambda: ann.post(f"{matter}/sets"))["originals"] == 5_000
+    assert all(entry["status"] == "released" for entry in fetch(hand_over("Bank")))
+
+    timed("withhold every logo", lambda: ann.withhold(matter, logo, "r" * 500))
+    assert timed("list conflicts", lambda: ann.get(f"{matter}/conflicts"))["items"] == []
+    folder = hand_over("Court")
+
+    server.kill()
+    server.wait()
+    server = timed("restart", start)
+    assert sum(entry["status"] == "withheld" for entry in fetch(folder)) == DOCUMENTS // 2
+finally:
+    server.kill()

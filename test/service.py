@@ -1,0 +1,52 @@
+"""Starts and calls the built server, for the scripts in test/ and slow/."""
+import http.client
+import json
+import os
+import subprocess
+from urllib.parse import urlencode
+
+
+def start():
+    with open("server.log", "a") as log:
+        server = subprocess.Popen([os.environ["PROGRAM"]], stdout=subprocess.PIPE, stderr=log)
+    assert server.stdout.readline(), "the server didn't start"
+    return server
+
+
+class Client:
+    def __init__(self, token=None):
+        self.connection = http.client.HTTPConnection("127.0.0.1", int(os.environ["PORT"]), timeout=120)
+        self.headers = {"authorization": f"Bearer {token}"} if token else {}
+
+    def open(self, method, path, body=None, status=200):
+        headers = dict(self.headers)
+        if isinstance(body, dict):
+            body, headers["content-type"] = json.dumps(body), "application/json"
+        self.connection.request(method, path, body, headers)
+        response = self.connection.getresponse()
+        assert response.status == status, (method, path, response.status, response.read(300))
+        return response
+
+    def download(self, path):
+        return self.open("GET", path).read()
+
+    def get(self, path):
+        return json.loads(self.download(path))
+
+    def post(self, path, body=None, status=201):
+        return json.load(self.open("POST", path, body, status))
+
+    def upload(self, matter, contents, status=201, **fields):
+        return self.post(f"{matter}/documents?{urlencode(fields)}", contents, status)
+
+    def withhold(self, matter, document, reason):
+        """Withholds every copy of the document."""
+        mark = {"withheld": True, "reason": reason, "all_copies": True}
+        self.open("PUT", f"{matter}/documents/{document}/mark", mark).read()
+
+
+def open_matter():
+    """Returns a new member's token, and the path of a matter that they lead."""
+    token = Client().post("/join", {"name": "ann", "password": "a long password"}, 200)["token"]
+    matter = Client(token).post("/matters", {"company": "Acme Ltd", "prefix": "ACME"})
+    return token, f"/matters/{matter['id']}"
