@@ -6,7 +6,10 @@ import server/verbs { Verbs }
 import ./access { Viewer }
 import ./documents
 import ./paging { Wanted }
-import ./state { database, Reason, State, Withholding }
+import ./state { database, Document, Reason, State, Withholding }
+
+// This keeps a change short, since other writers wait for it.
+const max_copies_per_request = 5_000
 
 pub fn add_routes(edit router: http.Router<Text>) {
   router.write("PUT /matters/:matter/documents/:id/mark", mark)
@@ -17,6 +20,9 @@ pub fn add_routes(edit router: http.Router<Text>) {
 // With `all_copies`, the mark goes on each of the matter's documents that has the same bytes.
 data NewMark is Json { withheld: Bool, reason: Reason? = none, all_copies: Bool = false }
 
+// If any copies are left, the same request marks more of them.
+data MarkView is Json { document: documents.DocumentView, copies_left: Int }
+
 fn mark(caller: SignedIn<Text>, request: Request, matter: Str, id: Str, new: NewMark) -> Response {
   if new.withheld != (new.reason is not none) {
     fail error.bad_request("Give a reason to withhold a document, and none to release it.")
@@ -26,15 +32,30 @@ fn mark(caller: SignedIn<Text>, request: Request, matter: Str, id: Str, new: New
     viewer = access.writer_for(state, tx, matter, :review)
     sha256 = error.found(viewer.find(state, id)).file.sha256
     withholding = new.reason.map(reason => Withholding { reason, by: tx.user_id, at: tx.now })
-    ids: List<Text> = if new.all_copies { state.copies_of(viewer.matter, sha256) } else { [id] }
-    for each_id in ids {
-      var document = viewer.get(state, each_id)
-      document.withholding = withholding
-      viewer.save(edit state, each_id, document)
-    }
-
-    http.json_of(200, documents.view(state, viewer, id, viewer.get(state, id)))
+    others: List<Text> = if new.all_copies { state.copies_of(viewer.matter, sha256) } else { [] }
+    set_mark(edit state, viewer, id, withholding)
+    copies_left = set_marks(edit state, viewer, others, withholding, max_copies_per_request)
+    document = documents.view(state, viewer, id, viewer.get(state, id))
+    http.json_of(200, MarkView { document, copies_left })
   })
+}
+
+fn set_mark(edit state: State, viewer: Viewer, id: Str, withholding: Withholding?) {
+  viewer.save(edit state, id, Document { ..viewer.get(state, id), withholding })
+}
+
+// Marks at most `limit` of the documents that are marked otherwise, and returns how many are left.
+fn set_marks(
+  edit state: State,
+  viewer: Viewer,
+  ids: [Text],
+  withholding: Withholding?,
+  limit: Size,
+) -> Int {
+  due = ids.filter(id => viewer.get(state, id).withholding?.reason != withholding?.reason)
+  batch = due.first_items(limit)
+  for id in batch { set_mark(edit state, viewer, id, withholding) }
+  due.size - batch.size
 }
 
 fn list_withheld(

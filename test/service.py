@@ -42,7 +42,8 @@ class Client:
     def withhold(self, matter, document, reason):
         """Withholds every copy of the document."""
         mark = {"withheld": True, "reason": reason, "all_copies": True}
-        self.open("PUT", f"{matter}/documents/{document}/mark", mark).read()
+        while json.load(self.open("PUT", f"{matter}/documents/{document}/mark", mark))["copies_left"]:
+            pass
 
 
 def open_matter():

@@ -1,0 +1,24 @@
+import server/attachments
+import server/saved_state
+import ./state { Seat }
+
+test "many copies are marked a batch at a time" {
+  var state = State {}
+  state.seats.insert(("m", "ann"), Seat { name: "ann", role: :lead })
+  viewer = access.writer_for(state, saved_state.fake_tx("ann", Moment.epoch()), "m", :review)
+  ids: List<Text> = ["a", "b", "c"]
+  logo = Document {
+    name: "logo",
+    source: "jo",
+    pages: 1,
+    parent: none,
+    file: attachments.fake_file(),
+  }
+
+  for id in ids { viewer.save(edit state, id, logo) }
+
+  withholding = Withholding { reason: "Private", by: "ann", at: Moment.epoch() }
+  expect set_marks(edit state, viewer, ids, withholding, 2) == 1
+  expect set_marks(edit state, viewer, ids, withholding, 2) == 0
+  expect ids.all(id => viewer.get(state, id).withholding == withholding)
+}
