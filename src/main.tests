@@ -536,6 +536,7 @@ test "whatever fails, what was acknowledged is kept and a retry issues nothing t
 
 type Step =
   | upload(letter: Contents, attachments: [Contents?; 3])
+  | upload_again(pick: u8)
   | mark(pick: u8, is_withheld: Bool, all_copies: Bool)
   | close_set
   | hand_over(is_to_court: Bool)
@@ -549,6 +550,13 @@ fn upload_in_both(team: Team, edit plain: Model, letter: Contents, attachments: 
   }
 
   plain.families.push(model.Family { files })
+}
+
+// Uploads a duplicate of an earlier family, with its attachments in the opposite order.
+fn upload_again_in_both(team: Team, edit plain: Model, pick: u8) {
+  if plain.families.is_empty() { return }
+  contents = plain.families[Int(pick) % plain.families.size].files.map(file => file.contents)
+  upload_in_both(team, edit plain, contents[0], contents[1..].reversed().map(it => some(it)))
 }
 
 fn mark_in_both(team: Team, edit plain: Model, pick: u8, is_withheld: Bool, all_copies: Bool) {
@@ -606,6 +614,7 @@ test "numbering and handovers agree with a plain model" (steps: [Step; 20]) with
         upload_in_both(team, edit plain, letter, attachments)
       }
 
+      if step is :upload_again(pick) { upload_again_in_both(team, edit plain, pick) }
       if step is :mark(pick, is_withheld, all_copies) {
         mark_in_both(team, edit plain, pick, is_withheld, all_copies)
       }
