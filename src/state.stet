@@ -199,7 +199,9 @@ pub State is saved_state.Stored {
       new_matter?.prefix == matter.prefix and new_matter?.lead == matter.lead
     })
 
-    tx.guard_rule("a matter keeps its prefix and its lead", matters_are_fixed)
+    kept_matters_are_fixed =
+      tx.keeps_rule("a matter keeps its prefix and its lead", matters_are_fixed)
+    proved require kept_matters_are_fixed
 
     lead_picks_team = seats.all_changes(before.seats, ((matter, _), _, _) => {
       matters.get(matter)?.lead == tx.user_id
@@ -235,7 +237,9 @@ pub State is saved_state.Stored {
       and handovers.all_old_rows(before.handovers, _ => false)
       and manifests.all_old_rows(before.manifests, _ => false)
 
-    tx.guard_rule("what has been issued never changes", issued_rows_are_fixed)
+    kept_issued_rows_are_fixed =
+      tx.keeps_rule("what has been issued never changes", issued_rows_are_fixed)
+    proved require kept_issued_rows_are_fixed
 
     only_marks_change = documents.all_changes(before.documents, ((matter, _), old_row, new_row) => {
       reader = private_rows.read_as(matter)
@@ -270,6 +274,8 @@ pub State is saved_state.Stored {
         ((matter, _, _), _, _) => after.is_sender(matter, tx.user_id),
       )
 
-    tx.guard_rule("only an accountant or the lead can deal with recipients", senders_only)
+    kept_senders_only =
+      tx.keeps_rule("only an accountant or the lead can deal with recipients", senders_only)
+    proved require kept_senders_only
   }
 }
