@@ -23,3 +23,33 @@
 5. A recipient can account for every page: each is a file or a placeholder in one of their handovers.
 6. A recipient isn't sent again what they've already received.
 7. Only a matter's team can see or change it, and a recipient sees only their own handovers.
+
+## Other rules
+
+- The order of a family's attachments doesn't matter to whether it's a duplicate, but how often each
+  appears does. Names and sources don't matter.
+- Families are numbered in the order that their letters were uploaded, each letter followed by its
+  attachments. A duplicate takes its original's references, even from an earlier set, and adds its
+  source to the index of handovers that are issued afterward.
+- Once a family is in a set, it can't gain or lose a document. To add a late attachment, upload the
+  whole family again.
+- Identical bytes have to be uploaded with the same page count.
+- A letter can't be deleted while it has attachments, nor any document while it's withheld.
+- A withheld item keeps all of its pages, and a mark can be changed at any time.
+- A mark is on one document. Withholding a letter doesn't withhold its attachments.
+- A conflict anywhere in a matter blocks all of its handovers, even if a copy isn't in a set yet.
+  Sets can still be closed.
+- Of a withheld item, a recipient learns its references, its letter, its set and the reason, but not
+  its name, source, size or hash. The whole team can read withheld files.
+- A handover counts as received once it's issued, and stays there to be downloaded again.
+- An item that's released later goes in each recipient's next handover, under the same references.
+- If any copy of a file is withheld after it was handed over, earlier handovers show it as `recalled`
+  and offer a placeholder, for as long as that mark stands. The recipient isn't told in any other way.
+- A link lasts until it's replaced or revoked, or the member who made it leaves the team.
+- Anyone can sign up. Accounts, matters and recipients can't be deleted, and a lead can't be replaced.
+- A set takes whole families, up to 5,000 documents, and the rest wait for the next.
+- `all_copies` marks up to 5,000 other copies, and the reply's `copies_left` says if it needs repeating.
+- A file may have 1 GiB and 1,000,000 pages, and a letter 1,000 attachments. A name may have 255
+  bytes, a source 1,000 and a reason 500.
+- A matter may have 50,000 documents, 1,000 members and 1,000 recipients. A member may lead 1,000
+  matters, with 200 GiB in 1,000,000 files between them.
