@@ -499,36 +499,78 @@ test "an index of several batches has each item once" with scenarios {
 
 // ## Failures
 
-// Each step has its own idempotency key, so it's safe to send again.
-fn send_steps(team: Team, to: Outsider) -> List<Reply> {
-  upload_path = "{team.path}/documents?name=a.txt&source=jo&pages=3"
-  [
-    team.lead.with_header("idempotency-key", "upload").call_with_bytes("POST", upload_path, "memo"),
-    team.lead.with_header("idempotency-key", "set").post("{team.path}/sets", ""),
-    team.lead.with_header("idempotency-key", "handover").post("{to.path}/handovers", ""),
-  ]
+// The writes that take a file to a recipient, in order. Each has a simulation of its own, which is
+// short enough to be given every single fault.
+type Write = upload | close_set | hand_over
+
+// Each write has its own idempotency key, so it's safe to send again.
+fn Write.send(self, team: Team, to: Outsider) -> Reply {
+  lead = team.lead.with_header("idempotency-key", @name)
+  match self {
+    :upload =>
+      lead.call_with_bytes("POST", "{team.path}/documents?name=a.txt&source=jo&pages=3", "memo")
+    :close_set => lead.post("{team.path}/sets", "")
+    :hand_over => lead.post("{to.path}/handovers", "")
+  }
+}
+
+// How many rows there are in the list that the write adds to.
+fn Write.saved(self, team: Team, to: Outsider) -> Int {
+  path = match self {
+    :upload => "{team.path}/documents"
+    :close_set => "{team.path}/sets"
+    :hand_over => "{to.path}/handovers"
+  }
+
+  team.lead.get(path).int_at("items.size")
 }
 
 // This runs many times, each with a crash, a power cut, a full disk or a lost reply somewhere.
-test "whatever fails, what was acknowledged is kept and a retry issues nothing twice"
-    with scenarios {
-  set_time_limit(120s)
+fn expect_kept_and_done_once(faulty: Write) {
   with_server(() => {
     team = open_matter()
     bank = team.add_recipient()
     _ = (team.upload("letter", 2), team.close_set(), team.hand_over(bank))
-    replies = simulate(() => send_steps(team, bank))
+    for write in Write.all[..Int(faulty)] { expect write.send(team, bank).status() == 201 }
 
-    saved = ["{team.path}/documents", "{team.path}/sets", "{bank.path}/handovers"]
-    for at, reply in replies {
-      if reply.end is :status(201) { expect team.lead.get(saved[at]).int_at("items.size") == 2 }
-    }
+    reply = simulate(() => faulty.send(team, bank))
+    if reply.end is :status(201) { expect faulty.saved(team, bank) == 2 }
 
-    expect send_steps(team, bank).all(reply => reply.status() == 201)
-    for path in saved { expect team.lead.get(path).int_at("items.size") == 2 }
+    for write in Write.all { expect write.send(team, bank).status() == 201 }
+    for write in Write.all { expect write.saved(team, bank) == 2 }
     expect bank.get("2").int_at("entries.size") == 1
     expect bank.get("2").text_at("entries.0.last_reference") == "ACME-000005"
     expect bank.get("2/ACME-000003.txt").body == "memo"
+  })
+}
+
+test "whatever fails, an acknowledged upload is kept and a retry adds no other" with scenarios {
+  set_time_limit(120s)
+  expect_kept_and_done_once(:upload)
+}
+
+test "whatever fails, an acknowledged set is kept and a retry adds no other" with scenarios {
+  set_time_limit(120s)
+  expect_kept_and_done_once(:close_set)
+}
+
+test "whatever fails, an acknowledged handover is kept and a retry adds no other" with scenarios {
+  set_time_limit(120s)
+  expect_kept_and_done_once(:hand_over)
+}
+
+test "whatever fails, an acknowledged mark keeps the file from the recipient" with scenarios {
+  set_time_limit(120s)
+  with_server(() => {
+    team = open_matter()
+    bank = team.add_recipient()
+    advice = team.upload("advice")
+    _ = (team.close_set(), team.hand_over(bank))
+
+    reply = simulate(() => team.mark(advice, `{"withheld":true,"reason":"Legal advice"}`))
+    is_withheld = team.document(advice).json_at("withheld") != "null"
+    if reply.end is :status(200) { expect is_withheld }
+    expect bank.get("1/ACME-000001.txt").status() == if is_withheld { 404 } else { 200 }
   })
 }
 
