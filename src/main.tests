@@ -3,7 +3,7 @@ import json
 import tasks
 import server/access_test { Customer }
 import server/request_search
-import server/scenarios { Reply, TestClient, anonymous, as_user, power_loss, start }
+import server/scenarios { Reply, TestClient, anonymous, as_user, power_loss, start, wait }
 import ./model { Contents, Model, Sent }
 
 fn with_server(scene: fn()) { scenarios.run(main, scene) }
@@ -494,6 +494,85 @@ test "an index of several batches has each item once" with scenarios {
     expect listed.int_at("entries.size") == count
     expect page_number(listed.text_at("entries.{count - 1}.first_reference")) == count
     expect bank.get("1/index.csv").body.lines().size == 1 + count
+  })
+}
+
+// ## Limits
+// The numbers are from NOTES.md. slow/full_matter.py reaches the limit on a matter's documents.
+
+test "a letter takes 1,000 attachments, and its duplicate is still found" with scenarios {
+  set_time_limit(120s)
+  with_server(() => {
+    team = open_matter()
+    (letter, twin) = (team.upload("letter"), team.upload("letter"))
+    ids = List.filled_by(1_000, i => team.upload("page {i}", 1, letter))
+    one_more = "name=a&source=jo&pages=1&parent={letter}"
+    expect team.try_upload("page 0", one_more).text_at("error") == "too_many_attachments"
+
+    // The limit is for each letter, and deleting an attachment makes room.
+    for i in reverse 0..1_000 { _ = team.upload("page {i}", 1, twin) }
+    expect team.delete(ids[0]).status() == 204
+    expect team.try_upload("page 0", one_more).status() == 201
+
+    set = team.close_set()
+    expect set.int_at("originals") == 1_001 and set.int_at("duplicates") == 1_001
+  })
+}
+
+test "a team takes 1,000 members" with scenarios {
+  set_time_limit(120s)
+  with_server(() => {
+    team = open_matter()
+    ids = List.filled_by(998, i => {
+      if i == 500 { wait(1h) }  // One address can only sign up 600 members in an hour.
+      sign_up("member-{i}").1
+    })
+
+    for id in ids[1..] { expect team.set_role(id, "reviewer").status() == 200 }
+    expect team.set_role(ids[0], "reviewer").text_at("error") == "team_full"
+    expect open_matter("other").set_role(ids[0], "reviewer").status() == 200
+
+    // A full team's roles can still change, and dismissing a member makes room.
+    expect team.set_role(ids[1], "accountant").status() == 200
+    expect team.lead.delete("{team.path}/team/{ids[1]}").status() == 204
+    expect team.set_role(ids[0], "reviewer").status() == 200
+  })
+}
+
+test "a matter takes 1,000 recipients" with scenarios {
+  set_time_limit(120s)
+  with_server(() => {
+    team = open_matter()
+    banks = List.filled_by(1_000, i => team.add_recipient("Bank {i}"))
+    expect team.accountant.post("{team.path}/recipients", `{"name":"Court"}`).text_at("error")
+      == "too_many_recipients"
+    expect team.accountant.post("{banks[0].path}/link", "").status() == 201
+    expect anonymous().get(open_matter("other").add_recipient().link).status() == 200
+  })
+}
+
+test "a member leads 1,000 matters, not counting those that they only work on" with scenarios {
+  set_time_limit(120s)
+  with_server(() => {
+    team = open_matter()
+    body = `{"company":"Acme Ltd","prefix":"ACME"}`
+    for _ in 0..1_000 { expect team.reviewer.post("/matters", body).status() == 201 }
+    expect team.reviewer.post("/matters", body).text_at("error") == "too_many_matters"
+    expect team.lead.post("/matters", body).status() == 201
+  })
+}
+
+test "a name takes 255 bytes, a source 1,000 and a reason 500" with scenarios {
+  with_server(() => {
+    team = open_matter()
+    (name, source, reason) = ("n".repeat(255), "s".repeat(1_000), "r".repeat(500))
+    id = team.try_upload("memo", "name={name}&source={source}&pages=1").text_at("id")
+    expect team.try_upload("memo", "name={name}n&source={source}&pages=1").status() == 400
+    expect team.try_upload("memo", "name={name}&source={source}s&pages=1").status() == 400
+
+    mark = json.object().put("withheld", true)
+    expect team.mark(id, mark.put("reason", reason).finish()).status() == 200
+    expect team.mark(id, mark.put("reason", "{reason}r").finish()).status() == 400
   })
 }
 

@@ -25,6 +25,10 @@ def hash_of(chunks):
 server = start()
 try:
     token, matter = open_matter()
+    too_large = Client(token)
+    too_large.headers["content-length"] = str(1024 * MEBIBYTE + 1)
+    too_large.upload(matter, None, 413, name="scan.pdf", source="jo", pages=1)
+
     ann = Client(token)
     scan = ann.upload(matter, largest_file(), name="scan.pdf", source="jo", pages=1_000_000)
     advice = ann.upload(matter, b"advice", name="advice.txt", source="jo", pages=2, parent=scan["id"])
