@@ -3,8 +3,8 @@ import json
 import tasks
 import server/access_test { Customer }
 import server/request_search
-import server/scenarios { Reply, TestClient, anonymous, as_user, power_loss, start, wait }
-import ./model { Contents, Model, Sent }
+import server/scenarios { Reply, TestClient, anonymous, as_user, kill, power_loss, start, wait }
+import ./model { Contents, Model, Reason, Sent, Source }
 
 fn with_server(scene: fn()) { scenarios.run(main, scene) }
 
@@ -655,40 +655,72 @@ test "whatever fails, an acknowledged mark keeps the file from the recipient" wi
 
 // ## Against a model
 
+// A `pick` chooses among the families or files that there are so far, counting back from the
+// newest.
 type Step =
-  | upload(letter: Contents, attachments: [Contents?; 3])
-  | upload_again(pick: u8)
-  | mark(pick: u8, is_withheld: Bool, all_copies: Bool)
+  | upload(letter: Contents, attachments: [Contents?; 3], source: Source)
+  | upload_again(pick: u8, source: Source)
+  | attach(pick: u8, contents: Contents, source: Source)
+  | delete(pick: u8)
+  | mark(pick: u8, reason: Reason?, all_copies: Bool)
   | close_set
   | hand_over(is_to_court: Bool)
   | close_and_hand_over(is_to_court: Bool)
+  | restart(is_power_cut: Bool)
 
-fn upload_in_both(team: Team, edit plain: Model, letter: Contents, attachments: [Contents?]) {
-  letter_id = team.upload(letter.name, letter.pages)
-  var files: List<model.File> = [model.File { id: letter_id, contents: letter }]
-  for contents in attachments.filter_map(it => it) {
-    files.push(model.File { id: team.upload(contents.name, contents.pages, letter_id), contents })
+fn position(pick: u8, size: Int) -> Int? {
+  if size == 0 { none } else { size - 1 - Int(pick) % size }
+}
+
+fn attach_in_both(team: Team, edit plain: Model, family: Int, contents: Contents, source: Source) {
+  letter = plain.families[family].files[0]
+  query = "name={contents.name}.txt&source={source.name}&pages={contents.pages}&parent={letter.id}"
+  reply = team.try_upload(contents.name, query)
+  if letter.set > 0 {
+    expect reply.text_at("error") == "is_numbered"
+  } else {
+    plain.upload(reply.text_at("id"), contents, source, family)
   }
+}
 
-  plain.families.push(model.Family { files })
+fn upload_in_both(
+  team: Team,
+  edit plain: Model,
+  letter: Contents,
+  attachments: [Contents],
+  source: Source,
+) {
+  plain.upload(team.upload(letter.name, letter.pages, source: source.name), letter, source, none)
+  family = plain.families.size - 1
+  for contents in attachments { attach_in_both(team, edit plain, family, contents, source) }
 }
 
 // Uploads a duplicate of an earlier family, with its attachments in the opposite order.
-fn upload_again_in_both(team: Team, edit plain: Model, pick: u8) {
-  if plain.families.is_empty() { return }
-  contents = plain.families[Int(pick) % plain.families.size].files.map(file => file.contents)
-  upload_in_both(team, edit plain, contents[0], contents[1..].reversed().map(it => some(it)))
+fn upload_again_in_both(team: Team, edit plain: Model, pick: u8, source: Source) {
+  family = position(pick, plain.families.size) else return
+  contents = plain.families[family].files.map(file => file.contents)
+  upload_in_both(team, edit plain, contents[0], contents[1..].reversed(), source)
 }
 
-fn mark_in_both(team: Team, edit plain: Model, pick: u8, is_withheld: Bool, all_copies: Bool) {
+fn delete_in_both(team: Team, edit plain: Model, pick: u8) {
   files = plain.files()
-  if files.is_empty() { return }
-  picked = files[Int(pick) % files.size]
-  var body = json.object().put("withheld", is_withheld).put("all_copies", all_copies)
-  if is_withheld { body = body.put("reason", "Private") }
+  picked = files[position(pick, files.size) else return]
+  reply = team.delete(picked.id)
+  if plain.delete(picked) is some(refusal) {
+    expect reply.text_at("error") == refusal
+  } else {
+    expect reply.status() == 204
+  }
+}
+
+fn mark_in_both(team: Team, edit plain: Model, pick: u8, reason: Reason?, all_copies: Bool) {
+  files = plain.files()
+  picked = files[position(pick, files.size) else return]
+  var body = json.object().put("withheld", reason is not none).put("all_copies", all_copies)
+  if reason is some(why) { body = body.put("reason", why.name) }
   expect team.mark(picked.id, body.finish()).status() == 200
   plain.mark(
-    is_withheld,
+    reason,
     file => file.id == picked.id or (all_copies and file.contents == picked.contents),
   )
 }
@@ -702,6 +734,49 @@ fn hand_over_in_both(team: Team, plain: Model, to: Outsider, edit handovers: Lis
   } else {
     handovers.push(due)
     expect reply.int_at("number") == handovers.size
+    files = due.count(item => item.reason is none)
+    expect counts(reply) == (files, due.size - files)
+  }
+}
+
+// The reference in a reply's field, as a page number, or 0 if it's null.
+fn page_at(reply: Reply, field: Str) -> Int {
+  if reply.json_at(field) == "null" { 0 } else { page_number(reply.text_at(field)) }
+}
+
+fn expect_documents(team: Team, plain: Model) {
+  (listed, files) = (team.reviewer.get("{team.path}/documents"), plain.files())
+  expect listed.int_at("items.size") == files.size
+  for at, file in files {
+    item = "items.{at}"
+    expect listed.text_at("{item}.id") == file.id
+    expect listed.text_at("{item}.source") == file.source.name
+    expect listed.json_at("{item}.set") == if file.set == 0 { "null" } else { "{file.set}" }
+    expect page_at(listed, "{item}.first_reference") == file.first_page
+    expect page_at(listed, "{item}.last_reference")
+      == if file.set == 0 { 0 } else { file.first_page + file.contents.pages - 1 }
+
+    if file.reason is some(reason) {
+      expect listed.text_at("{item}.withheld.reason") == reason.name
+    } else {
+      expect listed.json_at("{item}.withheld") == "null"
+    }
+  }
+}
+
+fn expect_sets(team: Team, plain: Model) {
+  listed = team.reviewer.get("{team.path}/sets")
+  expect listed.int_at("items.size") == plain.set_ends.size
+  for at, last in plain.set_ends {
+    (item, first) = ("items.{at}", if at == 0 { 1 } else { plain.set_ends[at - 1] + 1 })
+    expect (page_at(listed, "{item}.first_reference"), page_at(listed, "{item}.last_reference"))
+      == if first <= last { (first, last) } else { (0, 0) }
+
+    families = plain.families.filter(family => family.files[0].set == at + 1)
+    duplicates = families.filter(family => family.is_duplicate).sum(family => family.files.size)
+    expect listed.int_at("{item}.duplicates") == duplicates
+    expect listed.int_at("{item}.originals")
+      == families.sum(family => family.files.size) - duplicates
   }
 }
 
@@ -710,53 +785,64 @@ fn expect_handover(plain: Model, to: Outsider, number: Int, items: [Sent]) {
   expect listed.int_at("entries.size") == items.size
   for at, item in items {
     entry = "entries.{at}"
-    expect page_number(listed.text_at("{entry}.first_reference")) == item.first_page
+    expect page_at(listed, "{entry}.first_reference") == item.first_page
+    expect page_at(listed, "{entry}.parent_reference") == item.letter_page
     expect listed.int_at("{entry}.pages") == item.contents.pages
-    expect listed.json_at("{entry}.parent_reference")
-      == if item.letter_page == 0 { "null" } else { "\"ACME-{item.letter_page.zero_pad(6)}\"" }
+    expect listed.int_at("{entry}.set") == item.set
 
+    status = listed.text_at("{entry}.status")
     body = to.get("{number}/{listed.text_at("{entry}.file")}").body
-    if item.is_placeholder or plain.is_withheld(item.contents) {
-      expect body.starts_with("WITHHELD")
+    if (item.reason else plain.reason_for(item.contents)) is some(reason) {
+      expect status == if item.reason is none { "recalled" } else { "withheld" }
+      expect listed.text_at("{entry}.reason") == reason.name
+      expect ["name", "sources", "size", "sha256"].all(
+        it => listed.json_at("{entry}.{it}") == "null"
+      )
+      expect body.starts_with("WITHHELD") and body.contains("Reason: {reason.name}\n")
     } else {
+      expect status == "released" and listed.json_at("{entry}.reason") == "null"
+      expect listed.text_at("{entry}.name") == "{item.contents.name}.txt"
+      expect listed.json_at("{entry}.sources") == json.encode(item.sources.map(it => "{it.name}"))
       expect body == item.contents.name
     }
   }
 }
 
-test "numbering and handovers agree with a plain model" (steps: [Step; 20]) with scenarios {
+test "numbering and handovers agree with a plain model" (steps: [Step; 24]) with scenarios {
   set_time_limit(120s)
   with_server(() => {
     team = open_matter()
     recipients = [team.add_recipient(), team.add_recipient("Court")]
     var plain = Model {}, handovers = List.filled(2, List<List<Sent>>())
     for step in steps {
-      if step is :upload(letter, attachments) {
-        upload_in_both(team, edit plain, letter, attachments)
-      }
-
-      if step is :upload_again(pick) { upload_again_in_both(team, edit plain, pick) }
-      if step is :mark(pick, is_withheld, all_copies) {
-        mark_in_both(team, edit plain, pick, is_withheld, all_copies)
-      }
-
-      if step is :close_set | :close_and_hand_over(_) {
-        expect team.close_set().status() == if plain.close_set() { 201 } else { 409 }
+      match step {
+        :upload(letter, attachments, source) =>
+          upload_in_both(team, edit plain, letter, attachments.filter_map(it => it), source)
+        :upload_again(pick, source) => upload_again_in_both(team, edit plain, pick, source)
+        :attach(pick, contents, source) => if position(pick, plain.families.size) is some(family) {
+          attach_in_both(team, edit plain, family, contents, source)
+        }
+        :delete(pick) => delete_in_both(team, edit plain, pick)
+        :mark(pick, reason, all_copies) => mark_in_both(team, edit plain, pick, reason, all_copies)
+        :close_set | :close_and_hand_over(_) => expect team.close_set().status()
+          == if plain.close_set() { 201 } else { 409 }
+        :hand_over(_) => {}
+        :restart(is_power_cut) => {
+          if is_power_cut { power_loss() } else { kill() }
+          start([])
+        }
       }
 
       if step is :hand_over(is_to_court) | :close_and_hand_over(is_to_court) {
         who = if is_to_court { 1 } else { 0 }
         hand_over_in_both(team, plain, recipients[who], edit handovers[who])
       }
-    }
 
-    for file in plain.files().filter(it => it.first_page > 0) {
-      expect team.pages_of(file.id)
-        == "{file.first_page}-{file.first_page + file.contents.pages - 1}"
-    }
-
-    for who, to in recipients {
-      for at, items in handovers[who] { expect_handover(plain, to, at + 1, items) }
+      expect_documents(team, plain)
+      expect_sets(team, plain)
+      for who, to in recipients {
+        for at, items in handovers[who] { expect_handover(plain, to, at + 1, items) }
+      }
     }
   })
 }

@@ -7,31 +7,81 @@ pub table Contents | pages: Int {
   cheque           | 3
 }
 
-// `first_page` is 0 until the file is in a set.
-pub data File { id: Text, contents: Contents, is_withheld: Bool = false, first_page: Int = 0 }
+pub type Source = jo | kim | lee
+pub type Reason = privileged | personal
+
+// `arrival` goes up with each upload. `set` and `first_page` are 0 until the file is in a set.
+pub data File {
+  id: Text,
+  contents: Contents,
+  source: Source,
+  arrival: Int,
+  reason: Reason? = none,
+  set: Int = 0,
+  first_page: Int = 0,
+}
 
 // The letter comes first.
 pub data Family { files: List<File>, is_duplicate: Bool = false }
 
-// `letter_page` is 0 for a letter.
-pub data Sent { first_page: Int, contents: Contents, letter_page: Int, is_placeholder: Bool }
+// One item as it was handed over. `letter_page` is 0 for a letter, and a placeholder has a
+// `reason`.
+pub data Sent {
+  first_page: Int,
+  contents: Contents,
+  letter_page: Int,
+  set: Int,
+  reason: Reason?,
+  sources: List<Source>,
+}
 
-pub data Model { families: List<Family> = [], pages: Int = 0 }
+// `set_ends` has the number of pages that had been issued after each set.
+pub data Model {
+  families: List<Family> = [],
+  uploads: Int = 0,
+  pages: Int = 0,
+  set_ends: List<Int> = [],
+}
 
-pub fn Model.files(self) -> List<File> { @families.flat_map(family => family.files) }
+// In the order of their uploads.
+pub fn Model.files(self) -> List<File> {
+  @families.flat_map(family => family.files).sorted_by(file => file.arrival)
+}
 
-pub fn Model.is_withheld(self, contents: Contents) -> Bool {
-  @files().any(file => file.contents == contents and file.is_withheld)
+// The reason on the earliest copy that's withheld.
+pub fn Model.reason_for(self, contents: Contents) -> Reason? {
+  @files().first_where(file => file.contents == contents and file.reason is not none)?.reason
 }
 
 pub fn Model.is_blocked(self) -> Bool {
-  @files().any(file => not file.is_withheld and @is_withheld(file.contents))
+  @files().any(file => file.reason is none and @reason_for(file.contents) is not none)
 }
 
-pub fn Model.mark(edit self, is_withheld: Bool, applies: fn(File) -> Bool) {
+// Adds a file to the family at that position, or else as the letter of a new one.
+pub fn Model.upload(edit self, id: Str, contents: Contents, source: Source, family: Int?) {
+  @uploads += 1
+  file = File { id, contents, source, arrival: @uploads }
+  if family is some(at) {
+    @families[at].files.push(file)
+  } else {
+    @families.push(Family { files: [file] })
+  }
+}
+
+// Returns the error's code if the file can't be deleted.
+pub fn Model.delete(edit self, file: File) -> Text? {
+  if file.set > 0 { return "is_numbered" }
+  if file.reason is not none { return "is_withheld" }
+  if @families.any(it => it.files[0] == file and it.files.size > 1) { return "has_attachments" }
+  for edit family in @families { family.files.retain(it => it != file) }
+  @families.retain(family => not family.files.is_empty())
+  none
+}
+
+pub fn Model.mark(edit self, reason: Reason?, applies: fn(File) -> Bool) {
   for edit family in @families {
     for edit file in family.files {
-      if applies(file) { file.is_withheld = is_withheld }
+      if applies(file) { file.reason = reason }
     }
   }
 }
@@ -50,6 +100,7 @@ pub fn Model.close_set(edit self) -> Bool {
   start = @families.find_where(family => family.files[0].first_page == 0) else return false
   for at in start..@families.size {
     var family = copy @families[at]
+    for edit file in family.files { file.set = @set_ends.size + 1 }
     if @families[..at].first_where(earlier => earlier.matches(family)) is some(original) {
       family.is_duplicate = true
       family.files[0].first_page = original.files[0].first_page
@@ -68,7 +119,17 @@ pub fn Model.close_set(edit self) -> Bool {
     @families[at] = family
   }
 
+  @set_ends.push(@pages)
   true
+}
+
+fn Model.sources_at(self, first_page: Int) -> List<Source> {
+  var sources = List<Source>()
+  for file in @files() {
+    if file.first_page == first_page { sources.push_unique(file.source) }
+  }
+
+  sources
 }
 
 pub fn Model.next_handover(self, received: [Sent]) -> List<Sent> {
@@ -76,17 +137,16 @@ pub fn Model.next_handover(self, received: [Sent]) -> List<Sent> {
   for family in @families {
     if family.is_duplicate or family.files[0].first_page == 0 { continue }
     for at, file in family.files {
-      letter_page = if at == 0 { 0 } else { family.files[0].first_page }
-      item = Sent {
+      earlier = received.filter(it => it.first_page == file.first_page)
+      if earlier.any(it => it.reason is none or file.reason is not none) { continue }
+      due.push(Sent {
         first_page: file.first_page,
         contents: file.contents,
-        letter_page,
-        is_placeholder: file.is_withheld,
-      }
-
-      if not received.has(item) and not received.has(Sent { ..item, is_placeholder: false }) {
-        due.push(item)
-      }
+        letter_page: if at == 0 { 0 } else { family.files[0].first_page },
+        set: file.set,
+        reason: file.reason,
+        sources: @sources_at(file.first_page),
+      })
     }
   }
 
