@@ -49,7 +49,7 @@ spec fn Register.covers(self, matter: Text, first_page: Int, page: Int) -> Bool 
 }
 
 // Each page that has been issued belongs to exactly one item, and no other page belongs to any.
-spec fn Register.is_sound(self) -> Bool {
+pub spec fn Register.is_sound(self) -> Bool {
   every matter: Text {
     every page: Int {
       (1 <= page <= (@totals.row(matter) else 0))

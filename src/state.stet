@@ -153,6 +153,8 @@ pub type State {
 
 pub State is store.Tables
 
+pub proof fn a_new_store_has_a_sound_register() { claim State {}.register.is_sound() }
+
 pub const database = saved_state.Database<State>.new()
 
 // `id` has to come from a stored row. A matter is never removed.
@@ -171,6 +173,8 @@ pub fn State.first_withheld_copy(self, matter: Str, sha256: Str) -> Text? {
   keys = @documents.all_with_key(it => it.withheld_bytes, (matter, sha256)).limit(1).keys()
   (try keys.first()).1
 }
+
+fn State.next_set(self, matter: Str) -> Int { @sets.count_under(matter) + 1 }
 
 fn State.is_sender(self, matter: Str, member: Str) -> Bool {
   @seats.get((matter, member))?.role is some(:accountant | :lead)
@@ -241,6 +245,25 @@ pub State is saved_state.Stored {
       tx.keeps_rule("what has been issued never changes", issued_rows_are_fixed)
     proved require kept_issued_rows_are_fixed
 
+    sets_hold_new_pages = sets.all_changes(before.sets, ((matter, number), _, new_set) => {
+      set = new_set else return true
+      pages_before = before.register.pages_issued(matter)
+      number == before.next_set(matter)
+        and set.first_page == pages_before + 1
+        and set.pages == register.pages_issued(matter) - pages_before
+    })
+
+    new_pages_have_a_set = register.totals.all_changes(before.register.totals, (matter, _, _) => {
+      number = before.next_set(matter)
+      sets.has((matter, number)) and not before.sets.has((matter, number))
+    })
+
+    kept_sets_match_register = tx.keeps_rule(
+      "pages are only issued with the next set, whose range is just those pages",
+      sets_hold_new_pages and new_pages_have_a_set,
+    )
+    proved require kept_sets_match_register
+
     only_marks_change = documents.all_changes(before.documents, ((matter, _), old_row, new_row) => {
       reader = private_rows.read_as(matter)
       was = old_row?.read(reader) else return true
@@ -277,5 +300,11 @@ pub State is saved_state.Stored {
     kept_senders_only =
       tx.keeps_rule("only an accountant or the lead can deal with recipients", senders_only)
     proved require kept_senders_only
+
+    // This is proved and never runs. Tests skip the proofs, since they break the rules on purpose,
+    // and package.stet keeps a route from doing so.
+    if not tx.skips_proof {
+      proved require if before.register.is_sound() { register.is_sound() }
+    }
   }
 }

@@ -12,11 +12,23 @@ fn sample_state() -> State {
   save(edit sample, "invoice", Document { ..document_of("invoice"), parent: "letter" })
   _ = sample.register.issue("m", register.Item { document: "notice", pages: 2, parent_page: none })
   save(edit sample, "notice", on_page(1, document_of("notice")))
+  sample.sets.insert(("m", 1), set_of(1, 2))
   sample.manifests.insert(("m", "bank", 1), Manifest {
     lines: [Line { first_page: 1, reason: none }],
   })
 
   sample
+}
+
+fn set_of(first_page: Int, pages: Int) -> DisclosureSet {
+  DisclosureSet {
+    first_page,
+    pages,
+    originals: 1,
+    duplicates: 0,
+    closed_by: "ann",
+    closed_at: Moment.epoch(),
+  }
 }
 
 fn on_page(first_page: Int, document: Document) -> Document {
@@ -93,6 +105,34 @@ test "what has been issued never changes" {
   rule = "what has been issued never changes"
   expect broken_rule("ann", state => state.register = Register()) == rule
   expect broken_rule("ann", state => state.manifests.remove(("m", "bank", 1))) == rule
+}
+
+// Gives a memo the matter's next two pages, and saves a set that says it has this range.
+fn close_with_memo(edit current: State, number: Int, first_page: Int, pages: Int) {
+  page =
+    current.register.issue("m", register.Item { document: "memo", pages: 2, parent_page: none })
+  save(edit current, "memo", Document {
+    ..document_of("memo"),
+    place: Place { set: number, first_page: page, is_duplicate: false },
+  })
+
+  current.sets.put(("m", number), set_of(first_page, pages))
+}
+
+test "pages are only issued with the next set, whose range is just those pages" {
+  rule = "pages are only issued with the next set, whose range is just those pages"
+  expect broken_rule("ann", state => close_with_memo(edit state, 2, 3, 2)) == ""
+  expect broken_rule("ann", state => state.sets.put(("m", 2), set_of(3, 0))) == ""
+  expect broken_rule("ann", state => state.sets.put(("m", 2), set_of(3, 1))) == rule
+  for (number, first_page, pages) in [(3, 3, 2), (2, 2, 2), (2, 4, 2), (2, 3, 1), (2, 3, 3)] {
+    expect broken_rule("ann", state => close_with_memo(edit state, number, first_page, pages))
+      == rule
+  }
+
+  expect broken_rule("ann", state => {
+    close_with_memo(edit state, 2, 3, 2)
+    state.sets.remove(("m", 2))
+  }) == rule
 }
 
 test "in a set, only a document's mark can change" {
