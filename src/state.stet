@@ -1,4 +1,6 @@
 // The stored data, and the rules that every change to it has to follow.
+part family_rules
+
 import json { Json }
 import server/attachments
 import server/private_rows { Private }
@@ -287,6 +289,36 @@ pub State is saved_state.Stored {
     })
 
     tx.guard_rule("a document's pages hold its bytes, under its letter", places_are_true)
+
+    families_move_together = documents.all_changes(
+      before.documents,
+      ((matter, id), old_row, new_row) => {
+        reader = private_rows.read_as(matter)
+        document = new_row?.read(reader) else return true
+        old_row?.read(reader)?.place is not none
+          or moves_with_family(before, after, matter, id, document)
+      },
+    )
+
+    tx.guard_rule(
+      "a family is one letter and its attachments, which go in a set together",
+      families_move_together,
+    )
+
+    duplicates_are_whole = documents.all_changes(
+      before.documents,
+      ((matter, id), old_row, new_row) => {
+        reader = private_rows.read_as(matter)
+        document = new_row?.read(reader) else return true
+        place = document.place else return true
+        is_new_duplicate = place.is_duplicate and old_row?.read(reader)?.place is none
+        not is_new_duplicate
+          or document.parent is not none
+          or after.matches_original(matter, id, place.first_page)
+      },
+    )
+
+    tx.guard_rule("only a whole family is a duplicate", duplicates_are_whole)
 
     senders_only = recipients.all_changes(
       before.recipients,

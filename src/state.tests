@@ -35,6 +35,14 @@ fn on_page(first_page: Int, document: Document) -> Document {
   Document { ..document, place: Place { set: 1, first_page, is_duplicate: false } }
 }
 
+fn duplicate_on(first_page: Int, document: Document) -> Document {
+  Document { ..document, place: Place { set: 2, first_page, is_duplicate: true } }
+}
+
+fn attached_to(letter: Str, contents: Str) -> Document {
+  Document { ..document_of(contents), parent: letter }
+}
+
 fn document_of(contents: Str) -> Document {
   Document {
     name: "a.txt",
@@ -51,7 +59,10 @@ fn save(edit current: State, id: Str, take document: Document) {
 
 // Returns the rule that stops `user_id` from making this edit, or "" if none does.
 fn broken_rule(user_id: Str, make_edit: fn(edit State)) -> Text {
-  before = sample_state()
+  rule_broken_from(sample_state(), user_id, make_edit)
+}
+
+fn rule_broken_from(before: State, user_id: Str, make_edit: fn(edit State)) -> Text {
   var after = copy before, tx = saved_state.fake_tx(user_id, Moment.epoch())
   make_edit(edit after)
   saved_state.run_rules(before, after, edit tx)
@@ -158,6 +169,82 @@ test "a document's pages hold its bytes, under its letter" {
     expect broken_rule("ann", state => save(edit state, "twin", bad)) == rule
   }
 }
+
+// ## Families
+
+// Returns the rule that stops this edit, once a report on pages 3 and 4 is in a set with its two
+// attachments: a chart from page 5, and a map from page 7.
+fn broken_family_rule(make_edit: fn(edit State)) -> Text {
+  var before = sample_state()
+  for id in ["report", "chart", "map"] {
+    parent: Text? = if id == "report" { none } else { "report" }
+    item = register.Item { document: id, pages: 2, parent_page: parent.map(_ => 3) }
+    first_page = before.register.issue("m", item)
+    save(edit before, id, on_page(first_page, Document { ..document_of(id), parent }))
+  }
+
+  rule_broken_from(before, "ann", make_edit)
+}
+
+// Saves another report, with these attachments, as a duplicate in the next set.
+fn collapse_report(edit current: State, attached: [(Str, Int)]) {
+  current.sets.put(("m", 2), set_of(9, 0))
+  save(edit current, "twin", duplicate_on(3, document_of("report")))
+  for at, (contents, first_page) in attached {
+    save(edit current, "twin {at}", duplicate_on(first_page, attached_to("twin", contents)))
+  }
+}
+
+test "only a whole family is a duplicate" {
+  rule = "only a whole family is a duplicate"
+  chart: (Str, Int) = ("chart", 5)
+  map: (Str, Int) = ("map", 7)
+  expect broken_family_rule(state => collapse_report(edit state, [map, chart])) == ""
+  expect broken_family_rule(state => collapse_report(edit state, [])) == rule
+  expect broken_family_rule(state => collapse_report(edit state, [chart])) == rule
+  expect broken_family_rule(state => collapse_report(edit state, [chart, chart])) == rule
+  expect broken_family_rule(state => collapse_report(edit state, [chart, map, map])) == rule
+}
+
+const moves_together = "a family is one letter and its attachments, which go in a set together"
+
+test "an attachment can't have attachments" {
+  expect broken_rule("ann", state => save(edit state, "memo", attached_to("letter", "memo"))) == ""
+  expect broken_rule("ann", state => save(edit state, "memo", attached_to("invoice", "memo")))
+    == moves_together
+  expect broken_rule("ann", state => {
+    save(edit state, "memo", document_of("memo"))
+    save(edit state, "letter", attached_to("memo", "letter"))
+  }) == moves_together
+}
+
+test "a family can't be split between sets, or grow once it's in one" {
+  // The letter goes without one of its attachments.
+  expect broken_family_rule(state => {
+    collapse_report(edit state, [("chart", 5), ("map", 7)])
+    save(edit state, "memo", attached_to("twin", "memo"))
+  }) == moves_together
+
+  expect broken_rule("ann", state => {
+    state.sets.put(("m", 2), set_of(3, 0))
+    save(edit state, "letter", duplicate_on(1, document_of("notice")))
+  }) == moves_together
+
+  // An attachment goes without its letter.
+  expect broken_rule("ann", state => {
+    state.sets.put(("m", 2), set_of(3, 0))
+    save(edit state, "invoice", duplicate_on(1, attached_to("letter", "notice")))
+  }) == moves_together
+
+  expect broken_rule("ann", state => save(edit state, "late", attached_to("notice", "late")))
+    == moves_together
+  expect broken_family_rule(state => {
+    state.sets.put(("m", 2), set_of(9, 0))
+    save(edit state, "late", duplicate_on(5, attached_to("report", "chart")))
+  }) == moves_together
+}
+
+// ## Recipients
 
 test "only an accountant or the lead can deal with recipients" {
   bank = Recipient { name: "Bank", link: none }
