@@ -6,7 +6,7 @@ import server/private_rows { Private, Reader }
 import server/saved_state { Tx }
 import ./delivery { Line }
 import ./register
-import ./state { Document, Role, State }
+import ./state { Document, document_in, Documents, Place, Role, State, Withholding }
 
 pub type Action = see | manage_team | collect | review | hand_over
 
@@ -19,7 +19,7 @@ table may(role: Role, action: Action) -> Bool {
 }
 
 // A member of a matter's team, whose role allows what they've asked to do.
-pub check Viewer { pub readonly matter: Text, reader: Reader }
+pub check Viewer { pub readonly matter: Text, reader: Reader } where reader.owner == matter
 
 pub fn viewer_for(state: State, caller: http.SignedIn<Text>, matter: Str) -> Viewer {
   admit(state, caller.id, matter, :see)
@@ -49,6 +49,8 @@ pub fn Viewer.open(self, row: Private<Document>) -> Document {
 }
 
 pub fn Viewer.find(self, state: State, id: Str) -> Document? {
+  claim identical(result, document_in(state.documents, @matter, id))
+
   @open(try state.documents.get((@matter, id)))
 }
 
@@ -57,8 +59,32 @@ pub fn Viewer.get(self, state: State, id: Str) -> Document {
   @find(state, id) else panic("the document exists")
 }
 
-pub fn Viewer.save(self, edit state: State, id: Str, take document: Document) {
-  state.documents.put((@matter, id), Private(@matter, document))
+pub fn Viewer.add(self, edit state: State, id: Str, take document: Document) {
+  state.documents.insert((@matter, id), Private(@matter, document))
+}
+
+pub fn Viewer.set_mark(self, edit state: State, id: Str, withholding: Withholding?) {
+  @replace(edit state.documents, id, Document { ..@get(state, id), withholding })
+}
+
+// The document has to be waiting for a set.
+pub fn Viewer.set_place(self, edit state: State, id: Str, place: Place) {
+  document = @get(state, id)
+  if document.place is not none { panic("a document only goes in one set") }
+  @replace(edit state.documents, id, Document { ..document, place })
+}
+
+fn Viewer.replace(self, edit documents: Documents, id: Str, take document: Document) {
+  claim identical(document_in(documents, @matter, id), some(old document))
+  claim every matter: Text {
+    every other: Text {
+      if matter != @matter or other != id {
+        identical(document_in(documents, matter, other), document_in(old documents, matter, other))
+      }
+    }
+  }
+
+  documents.put((@matter, id), Private(@matter, document))
 }
 
 // ## Recipients

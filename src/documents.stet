@@ -103,7 +103,7 @@ fn upload(
         file,
       }
 
-      viewer.save(edit state, id, document)
+      viewer.add(edit state, id, document)
       Created(view(state, viewer, id, document)).respond()
     },
   )

@@ -8,6 +8,8 @@ pub type PageCount = Int where 1 <= it <= 1_000_000
 // is the first page of its letter.
 pub data Item { document: Text, pages: PageCount, parent_page: Int? }
 
+pub type Items = store.Table<(Text, Int), Item>
+
 pub type Register {
   pub readonly items: store.Table<(Text, Int), Item> = store.Table(),  // by matter and first page
   pub readonly totals: store.Table<Text, Size> = store.Table(),        // pages issued, by matter

@@ -6,7 +6,7 @@ import server/verbs { Verbs }
 import ./access { Viewer }
 import ./documents
 import ./paging { Wanted }
-import ./state { database, Document, Reason, State, Withholding }
+import ./state { database, differ_only_in_marks, Reason, State, Withholding }
 
 // This keeps a change short, since other writers wait for it.
 const max_copies_per_request = 5_000
@@ -33,15 +33,11 @@ fn mark(caller: SignedIn<Text>, request: Request, matter: Str, id: Str, new: New
     sha256 = error.found(viewer.find(state, id)).file.sha256
     withholding = new.reason.map(reason => Withholding { reason, by: tx.user_id, at: tx.now })
     others: List<Text> = if new.all_copies { state.copies_of(viewer.matter, sha256) } else { [] }
-    set_mark(edit state, viewer, id, withholding)
+    viewer.set_mark(edit state, id, withholding)
     copies_left = set_marks(edit state, viewer, others, withholding, max_copies_per_request)
     document = documents.view(state, viewer, id, viewer.get(state, id))
     http.json_of(200, MarkView { document, copies_left })
   })
-}
-
-fn set_mark(edit state: State, viewer: Viewer, id: Str, withholding: Withholding?) {
-  viewer.save(edit state, id, Document { ..viewer.get(state, id), withholding })
 }
 
 // Marks at most `limit` of the documents that are marked otherwise, and returns how many are left.
@@ -52,9 +48,16 @@ fn set_marks(
   withholding: Withholding?,
   limit: Size,
 ) -> Int {
+  claim differ_only_in_marks(old state.documents, state.documents)
+
   due = ids.filter(id => viewer.get(state, id).withholding?.reason != withholding?.reason)
   batch = due.first_items(limit)
-  for id in batch { set_mark(edit state, viewer, id, withholding) }
+  for id in batch {
+    invariant differ_only_in_marks(old state.documents, state.documents)
+
+    viewer.set_mark(edit state, id, withholding)
+  }
+
   due.size - batch.size
 }
 

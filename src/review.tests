@@ -1,6 +1,6 @@
 import server/attachments
 import server/saved_state
-import ./state { Seat }
+import ./state { Document, Seat }
 
 test "many copies are marked a batch at a time" {
   var state = State {}
@@ -15,7 +15,7 @@ test "many copies are marked a batch at a time" {
     file: attachments.fake_file(),
   }
 
-  for id in ids { viewer.save(edit state, id, logo) }
+  for id in ids { viewer.add(edit state, id, logo) }
 
   withholding = Withholding { reason: "Private", by: "ann", at: Moment.epoch() }
   expect set_marks(edit state, viewer, ids, withholding, 2) == 1

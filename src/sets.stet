@@ -56,6 +56,8 @@ fn close_set(
   closed_by: Str,
   now: Moment,
 ) -> DisclosureSet {
+  claim if (old state).items_match_documents() { state.items_match_documents() }
+
   pages_before = state.register.pages_issued(viewer.matter)
   var originals = 0, duplicates = 0
   waiting = state.documents.all_with_key(it => it.waiting_letters, viewer.matter)
@@ -99,25 +101,22 @@ fn give_pages(
   member: Member,
   parent_page: Int?,
 ) -> Int {
+  claim if (old state).items_match_documents() { state.items_match_documents() }
+
   item = Item { document: member.id, pages: member.document.pages, parent_page }
   first_page = state.register.issue(viewer.matter, item)
-  viewer.save(edit state, member.id, Document {
-    ..member.document,
-    place: Place { set, first_page, is_duplicate: false },
-  })
-
+  viewer.set_place(edit state, member.id, Place { set, first_page, is_duplicate: false })
   first_page
 }
 
 // Each of the duplicate's documents takes the references of its twin in the original.
 fn collapse(edit state: State, viewer: Viewer, set: Int, duplicate: Family, original: Family) {
+  claim if (old state).items_match_documents() { state.items_match_documents() }
+
   twins = original.in_order_of_bytes()
   for at, member in duplicate.in_order_of_bytes() {
     first_page = twins[at].document.place?.first_page else panic("an original has its pages")
-    viewer.save(edit state, member.id, Document {
-      ..member.document,
-      place: Place { set, first_page, is_duplicate: true },
-    })
+    viewer.set_place(edit state, member.id, Place { set, first_page, is_duplicate: true })
   }
 }
 

@@ -16,7 +16,7 @@ test "a full set leaves whole families for the next one" {
       file: attachments.fake_file(id),
     }
 
-    viewer.save(edit state, id, document)
+    viewer.add(edit state, id, document)
   }
 
   expect close_set(edit state, viewer, 1, 3, "ann", Moment.epoch()).originals == 2

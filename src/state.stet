@@ -1,5 +1,5 @@
 // The stored data, and the rules that every change to it has to follow.
-part family_rules
+part family_rules, invariants
 
 import json { Json }
 import server/attachments
@@ -94,6 +94,8 @@ pub DocumentIndexes is store.Indexes<(Text, Text), Private<Document>> {
   }
 }
 
+pub type Documents = store.Table<(Text, Text), Private<Document>, store.InMemory, DocumentIndexes>
+
 // `originals` and `duplicates` count documents.
 pub data DisclosureSet {
   first_page: Int,
@@ -154,8 +156,6 @@ pub type State {
 }
 
 pub State is store.Tables
-
-pub proof fn a_new_store_has_a_sound_register() { claim State {}.register.is_sound() }
 
 pub const database = saved_state.Database<State>.new()
 
@@ -219,7 +219,8 @@ pub State is saved_state.Stored {
       seats.has((matter, tx.user_id)) and (row is none or row?.owner == matter)
     })
 
-    tx.guard_rule("only its team can change a matter's documents", team_only)
+    kept_team_only = tx.keeps_rule("only its team can change a matter's documents", team_only)
+    proved require kept_team_only
 
     families_are_whole = documents.all_changes(before.documents, ((matter, id), _, row) => {
       stored = row else return after.attachment_count(matter, id) == 0
@@ -235,7 +236,9 @@ pub State is saved_state.Stored {
         or seats.get((matter, tx.user_id))?.role is some(:reviewer | :lead)
     })
 
-    tx.guard_rule("only a reviewer or the lead can change a mark", reviewers_mark)
+    kept_reviewers_mark =
+      tx.keeps_rule("only a reviewer or the lead can change a mark", reviewers_mark)
+    proved require kept_reviewers_mark
 
     issued_rows_are_fixed = register.items.all_old_rows(before.register.items, _ => false)
       and sets.all_old_rows(before.sets, _ => false)
@@ -274,7 +277,9 @@ pub State is saved_state.Stored {
           and Document { ..now, withholding: was.withholding } == was)
     })
 
-    tx.guard_rule("in a set, only a document's mark can change", only_marks_change)
+    kept_only_marks_change =
+      tx.keeps_rule("in a set, only a document's mark can change", only_marks_change)
+    proved require kept_only_marks_change
 
     places_are_true = documents.all_changes(before.documents, ((matter, _), _, row) => {
       reader = private_rows.read_as(matter)
@@ -333,10 +338,11 @@ pub State is saved_state.Stored {
       tx.keeps_rule("only an accountant or the lead can deal with recipients", senders_only)
     proved require kept_senders_only
 
-    // This is proved and never runs. Tests skip the proofs, since they break the rules on purpose,
+    // These are proved and never run. Tests skip the proofs, since they break the rules on purpose,
     // and package.stet keeps a route from doing so.
     if not tx.skips_proof {
       proved require if before.register.is_sound() { register.is_sound() }
+      proved require if before.items_match_documents() { after.items_match_documents() }
     }
   }
 }
