@@ -54,6 +54,11 @@ pub fn plan(documents: [Marked], received: [Line]) -> List<Line> {
     every at in 1..result.size { result[at - 1].first_page <= result[at].first_page }
   }
 
+  // No page is listed twice.
+  claim if succeeds and have_own_pages(documents) {
+    every at in 1..result.size { result[at - 1].first_page < result[at].first_page }
+  }
+
   withheld = Set.of(documents.filter(it => it.reason is not none).map(it => it.sha256))
   if documents.any(it => it.reason is none and withheld.has(it.sha256)) { fail Blocked {} }
 
@@ -65,7 +70,20 @@ pub fn plan(documents: [Marked], received: [Line]) -> List<Line> {
     if has_it { none } else { Line { first_page, reason: document.reason } }
   })
 
-  lines.sorted_by(line => line.first_page)
+  prove if have_own_pages(documents) { lines.all_distinct(line => line.first_page) }
+  spec unsorted = lines
+  sorted = lines.sorted_by(line => line.first_page)
+  proof permutation_distinct(sorted, unsorted, line => line.first_page)
+  sorted
+}
+
+// No two documents have the same first page.
+pub spec fn have_own_pages(documents: [Marked]) -> Bool {
+  every i in 0..documents.size {
+    every j in 0..i {
+      documents[i].first_page is none or documents[i].first_page != documents[j].first_page
+    }
+  }
 }
 
 spec fn is_withheld_anywhere(documents: [Marked], sha256: Text) -> Bool {

@@ -8,7 +8,10 @@ import ./access { Inbox, Viewer }
 import ./delivery { Line, Marked }
 import ./index_formats
 import ./paging { Wanted }
-import ./state { database, Handover, Manifest, State }
+import ./state {
+  database, Document, document_in, Handover, has_conflict, is_right_handover, Manifest, own_page,
+  State, was_sent,
+}
 
 pub fn add_routes(edit router: http.Router<Text>) {
   router.write("POST /matters/:matter/recipients/:id/handovers", issue)
@@ -23,7 +26,7 @@ fn issue(caller: SignedIn<Text>, request: Request, matter: Str, id: Str) -> Resp
   database.write(request, caller, (state, tx) => {
     viewer = access.writer_for(state, tx, matter, :hand_over)
     inbox = viewer.inbox(state, id)
-    lines = delivery.plan(marks_in(state, viewer), received_by(state, inbox)) catch _ {
+    lines = lines_due(state, viewer, inbox) catch _ {
       fail error.conflict(
         "Identical bytes are marked both withheld and releasable. See the matter's conflicts.",
         code: "marks_conflict",
@@ -49,28 +52,99 @@ fn issue(caller: SignedIn<Text>, request: Request, matter: Str, id: Str) -> Resp
   })
 }
 
-fn marks_in(state: State, viewer: Viewer) -> List<Marked> {
-  var marks = List<Marked>()
-  for row in state.documents.all().under(viewer.matter) {
-    document = viewer.open(row.value())
-    own_page = if document.place is some(place) and not place.is_duplicate {
-      some(place.first_page)
-    } else {
-      none
-    }
+// It fails if identical bytes are marked both ways.
+fn lines_due(state: State, viewer: Viewer, inbox: Inbox) -> List<Line> {
+  require inbox.matter == viewer.matter
+  claim fails == has_conflict(state.documents, viewer.matter)
+  claim if succeeds and state.items_match_documents() {
+    is_right_handover(
+      state.register.items, state.documents, state.manifests, viewer.matter, inbox.recipient,
+      result,
+    )
+  }
 
-    marks.push(Marked {
-      sha256: document.file.sha256,
-      reason: document.withholding?.reason,
-      first_page: own_page,
-    })
+  delivery.plan(marks_in(state, viewer), received_by(state, inbox))
+}
+
+fn marks_in(state: State, viewer: Viewer) -> List<Marked> {
+  claim every mark in result {
+    any id: Text {
+      document_in(state.documents, viewer.matter, id) is some(document)
+        and describes(mark, document)
+    }
+  }
+
+  claim every id: Text {
+    if document_in(state.documents, viewer.matter, id) is some(document) {
+      any mark in result { describes(mark, document) }
+    }
+  }
+
+  claim if state.items_match_documents() { delivery.have_own_pages(result) }
+
+  keys = state.documents.all().under(viewer.matter).keys()
+  marks = keys.map(key => mark_on(viewer.get(state, key.1)))
+  prove every i in 0..keys.size { keys[i].0 == viewer.matter }
+  prove every i in 0..keys.size {
+    every j in 0..i { keys[i] != keys[j] }
+  }
+
+  prove every i in 0..keys.size {
+    every j in 0..i { keys[i].1 != keys[j].1 }
+  }
+
+  prove every i in 0..keys.size {
+    document_in(state.documents, viewer.matter, keys[i].1) is some(document)
+      and marks[i].first_page == own_page(document)
+  }
+
+  prove if state.items_match_documents() {
+    every i in 0..keys.size {
+      if marks[i].first_page is some(page) {
+        state.register.items.row((viewer.matter, page))?.document == keys[i].1
+      }
+    }
   }
 
   marks
 }
 
+fn mark_on(document: Document) -> Marked {
+  claim describes(result, document)
+
+  first_page = if document.place is some(place) and not place.is_duplicate {
+    some(place.first_page)
+  } else {
+    none
+  }
+
+  Marked { sha256: document.file.sha256, reason: document.withholding?.reason, first_page }
+}
+
+spec fn describes(mark: Marked, document: Document) -> Bool {
+  mark.sha256 == document.file.sha256
+    and mark.reason == document.withholding?.reason
+    and mark.first_page == own_page(document)
+}
+
 fn received_by(state: State, inbox: Inbox) -> List<Line> {
-  state.manifests.all().under((inbox.matter, inbox.recipient)).values().flat_map(it => it.lines)
+  claim every line: Line {
+    result.has(line) == was_sent(state.manifests, inbox.matter, inbox.recipient, line)
+  }
+
+  rows = state.manifests.all().under((inbox.matter, inbox.recipient)).to_list()
+  prove every (key, _) in rows { key.0 == inbox.matter and key.1 == inbox.recipient }
+  prove every (key, manifest) in rows {
+    identical(state.manifests.row((inbox.matter, inbox.recipient, key.2)), some(manifest))
+  }
+
+  prove every (_, manifest) in rows {
+    every line in manifest.lines {
+      was_sent(state.manifests, inbox.matter, inbox.recipient, line)
+    }
+  }
+
+  rows.flat_map(row => row.1.lines)
 }
 
 // Recipients are shown this too, so it doesn't say who issued the handover.

@@ -63,3 +63,102 @@ pub spec fn differ_only_in_marks(before: Documents, after: Documents) -> Bool {
     }
   }
 }
+
+// ## Handovers
+
+pub spec fn has_conflict(documents: Documents, matter: Text) -> Bool {
+  any a: Text {
+    any b: Text {
+      document_in(documents, matter, a) is some(withheld)
+        and document_in(documents, matter, b) is some(releasable)
+        and withheld.file.sha256 == releasable.file.sha256
+        and withheld.withholding is not none
+        and releasable.withholding is none
+    }
+  }
+}
+
+// Whether one of the recipient's handovers has this line.
+pub spec fn was_sent(manifests: Manifests, matter: Text, recipient: Text, line: Line) -> Bool {
+  any number: Int {
+    manifests.row((matter, recipient, number)) is some(manifest) and manifest.lines.has(line)
+  }
+}
+
+// All that a new handover's lines have to be, given the `earlier` handovers.
+pub spec fn is_right_handover(
+  items: register.Items,
+  documents: Documents,
+  earlier: Manifests,
+  matter: Text,
+  recipient: Text,
+  lines: [Line],
+) -> Bool {
+  opaque
+  not has_conflict(documents, matter)
+    and lists_each_page_once(lines)
+    and follows_marks(items, documents, matter, lines)
+    and repeats_nothing(earlier, matter, recipient, lines)
+    and leaves_nothing_out(items, documents, earlier, matter, recipient, lines)
+}
+
+spec fn lists_each_page_once(lines: [Line]) -> Bool {
+  every at in 1..lines.size { lines[at - 1].first_page < lines[at].first_page }
+}
+
+// Each line is for an item in the register, and has its document's mark.
+spec fn follows_marks(
+  items: register.Items,
+  documents: Documents,
+  matter: Text,
+  lines: [Line],
+) -> Bool {
+  every line in lines {
+    items.row((matter, line.first_page)) is some(item)
+      and document_in(documents, matter, item.document) is some(document)
+      and line.reason == document.withholding?.reason
+  }
+}
+
+// An item is only sent again as a file in place of its placeholder.
+spec fn repeats_nothing(earlier: Manifests, matter: Text, recipient: Text, lines: [Line]) -> Bool {
+  every line in lines {
+    every sent: Line {
+      if sent.first_page == line.first_page and was_sent(earlier, matter, recipient, sent) {
+        sent.reason is not none and line.reason is none
+      }
+    }
+  }
+}
+
+// The recipient now has each item's file, or else it's withheld and they have its placeholder.
+spec fn leaves_nothing_out(
+  items: register.Items,
+  documents: Documents,
+  earlier: Manifests,
+  matter: Text,
+  recipient: Text,
+  lines: [Line],
+) -> Bool {
+  every page: Int {
+    if items.row((matter, page)) is some(item)
+        and document_in(documents, matter, item.document) is some(document) {
+      any line: Line {
+        (lines.has(line) or was_sent(earlier, matter, recipient, line))
+          and line.first_page == page
+          and (line.reason is none or document.withholding is not none)
+      }
+    }
+  }
+}
+
+// Whether each handover that a change adds is right for the marks as that change leaves them.
+spec fn new_handovers_are_right(before: State, after: State) -> Bool {
+  every key: (Text, Text, Int) {
+    if before.manifests.row(key) is none and after.manifests.row(key) is some(manifest) {
+      is_right_handover(
+        after.register.items, after.documents, before.manifests, key.0, key.1, manifest.lines,
+      )
+    }
+  }
+}

@@ -130,6 +130,8 @@ pub data Handover {
 // A handover's lines, in the order of their pages. They're kept apart since there may be many.
 pub data Manifest { lines: List<Line> }
 
+pub type Manifests = store.Table<(Text, Text, Int), Manifest>
+
 pub fn Manifest.line_at(self, first_page: Int) -> Line? {
   line = try @lines.get(@lines.partition_point(it => it.first_page < first_page))
   if line.first_page == first_page { line } else { none }
@@ -343,6 +345,7 @@ pub State is saved_state.Stored {
     if not tx.skips_proof {
       proved require if before.register.is_sound() { register.is_sound() }
       proved require if before.items_match_documents() { after.items_match_documents() }
+      proved require if before.items_match_documents() { new_handovers_are_right(before, after) }
     }
   }
 }
