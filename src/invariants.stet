@@ -3,7 +3,18 @@ part of state
 
 // `State.rules` has every route prove that these stay true.
 pub proof fn a_new_store_is_valid() {
-  claim State {}.register.is_sound() and State {}.items_match_documents()
+  claim State {}.register.is_sound()
+    and State {}.items_match_documents()
+    and State {}.has_true_leads()
+}
+
+// Only the member who opened a matter has the lead's role in it.
+spec fn State.has_true_leads(self) -> Bool {
+  every matter: Text {
+    every member: Text {
+      if @seats.row((matter, member))?.role == :lead { @matters.row(matter)?.lead == member }
+    }
+  }
 }
 
 pub spec fn document_in(documents: Documents, matter: Text, id: Text) -> Document? {

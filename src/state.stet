@@ -340,9 +340,24 @@ pub State is saved_state.Stored {
       tx.keeps_rule("only an accountant or the lead can deal with recipients", senders_only)
     proved require kept_senders_only
 
+    // So one change can't issue two to a recipient, neither of which would know of the other.
+    handovers_are_in_turn = manifests.all_changes(before.manifests, (key, _, _) => {
+      key.2 == before.handovers.count_under((key.0, key.1)) + 1 and handovers.has(key)
+    })
+      and handovers.all_changes(before.handovers, (key, _, _) => {
+        manifests.has(key) and not before.manifests.has(key)
+      })
+
+    kept_handovers_are_in_turn = tx.keeps_rule(
+      "a handover is the recipient's next, and is saved with its lines",
+      handovers_are_in_turn,
+    )
+    proved require kept_handovers_are_in_turn
+
     // These are proved and never run. Tests skip the proofs, since they break the rules on purpose,
     // and package.stet keeps a route from doing so.
     if not tx.skips_proof {
+      proved require if before.has_true_leads() { after.has_true_leads() and lead_picks_team }
       proved require if before.register.is_sound() { register.is_sound() }
       proved require if before.items_match_documents() { after.items_match_documents() }
       proved require if before.items_match_documents() { new_handovers_are_right(before, after) }

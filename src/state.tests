@@ -13,11 +13,23 @@ fn sample_state() -> State {
   _ = sample.register.issue("m", register.Item { document: "notice", pages: 2, parent_page: none })
   save(edit sample, "notice", on_page(1, document_of("notice")))
   sample.sets.insert(("m", 1), set_of(1, 2))
-  sample.manifests.insert(("m", "bank", 1), Manifest {
+  hand_over(edit sample, 1)
+  sample
+}
+
+fn hand_over(edit current: State, number: Int) {
+  handover = Handover {
+    through_set: 1,
+    files: 1,
+    placeholders: 0,
+    issued_by: "ann",
+    issued_at: Moment.epoch(),
+  }
+
+  current.handovers.insert(("m", "bank", number), handover)
+  current.manifests.insert(("m", "bank", number), Manifest {
     lines: [Line { first_page: 1, reason: none }],
   })
-
-  sample
 }
 
 fn set_of(first_page: Int, pages: Int) -> DisclosureSet {
@@ -253,4 +265,23 @@ test "only an accountant or the lead can deal with recipients" {
   expect broken_rule("bo", state => state.recipients.put(("m", "bank"), bank)) == rule
   expect broken_rule("bo", state => state.manifests.put(("m", "bank", 2), Manifest { lines: [] }))
     == rule
+}
+
+test "a handover is the recipient's next, and is saved with its lines" {
+  rule = "a handover is the recipient's next, and is saved with its lines"
+  expect broken_rule("ann", state => hand_over(edit state, 2)) == ""
+  expect broken_rule("ann", state => hand_over(edit state, 3)) == rule
+  expect broken_rule("ann", state => {
+    hand_over(edit state, 2)
+    hand_over(edit state, 3)
+  }) == rule
+
+  expect broken_rule("ann", state => {
+    hand_over(edit state, 2)
+    if each(false, true) {
+      state.handovers.remove(("m", "bank", 2))
+    } else {
+      state.manifests.remove(("m", "bank", 2))
+    }
+  }) == rule
 }
