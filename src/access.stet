@@ -6,7 +6,9 @@ import server/private_rows { Private, Reader }
 import server/saved_state { Tx }
 import ./delivery { Line }
 import ./register
-import ./state { Document, document_in, Documents, Place, Role, State, Withholding }
+import ./state {
+  Document, document_in, Documents, has_withheld_copy, Place, Role, State, Withholding,
+}
 
 pub type Action = see | manage_team | collect | review | hand_over
 
@@ -95,12 +97,21 @@ pub check Inbox {
   pub readonly recipient: Text,
   pub readonly name: Text,
   reader: Reader,
-}
+} where reader.owner == matter
 
 pub fn hash_of(token: Str) -> [u8; 32] { sha256.sha256(token) }
 
+pub spec fn has_link(state: State, matter: Text, recipient: Text, token: Str) -> Bool {
+  state.recipients.row((matter, recipient))?.link?.hash == hash_of(token)
+}
+
 // A link that was revoked gets the same 404 as one that never existed.
 pub fn inbox_for(state: State, token: Str) -> Inbox {
+  claim if succeeds { has_link(state, result.matter, result.recipient, token) }
+  claim if fails {
+    every key: (Text, Text) { not has_link(state, key.0, key.1, token) }
+  }
+
   ((matter, id), recipient) = error.found(state.recipients.find(it => it.link, hash_of(token)))
   Inbox { matter, recipient: id, name: recipient.name, reader: private_rows.read_as(matter) }
 }
@@ -123,6 +134,7 @@ pub type Contents = file(Document) | withheld(Text) | recalled(Text)
 // This is a recipient's only way to a document. `line` has to be from one of their handovers. The
 // marks are looked at again, since a reviewer may have withheld its bytes after it was issued.
 pub fn Inbox.disclose(self, state: State, line: Line) -> Disclosure {
+  claim is_disclosure_of(state, @matter, line, result)
   claim if result.contents is :file(released) {
     line.reason is none and state.first_withheld_copy(@matter, released.file.sha256) is none
   }
@@ -147,6 +159,23 @@ pub fn Inbox.disclose(self, state: State, line: Line) -> Disclosure {
   }
 }
 
+// The item is as the register has it. It's the file exactly when the line isn't a placeholder, and
+// no copy is withheld now.
+pub spec fn is_disclosure_of(state: State, matter: Text, line: Line, shown: Disclosure) -> Bool {
+  item = state.register.items.row((matter, line.first_page)) else return false
+  document = document_in(state.documents, matter, item.document) else return false
+  is_recalled = has_withheld_copy(state.documents, matter, document.file.sha256)
+  shown.first_page == line.first_page
+    and shown.pages == item.pages
+    and shown.parent_page == item.parent_page
+    and document.place?.set == shown.set
+    and match shown.contents {
+      :file(released) => line.reason is none and not is_recalled and identical(released, document)
+      :withheld(reason) => line.reason == reason
+      :recalled(_) => line.reason is none and is_recalled
+    }
+}
+
 // Where a released item and its duplicates were found, leaving out those in later sets.
 pub fn Inbox.sources(self, state: State, first_page: Int, through_set: Int) -> List<Text> {
   var sources = Set<Text>()
@@ -159,6 +188,8 @@ pub fn Inbox.sources(self, state: State, first_page: Int, through_set: Int) -> L
 }
 
 fn Inbox.document(self, state: State, id: Str) -> Document {
+  claim identical(some(result), document_in(state.documents, @matter, id))
+
   row = state.documents.get((@matter, id)) else panic("the document exists")
   row.read(@reader) else panic("a document belongs to the matter in its key")
 }

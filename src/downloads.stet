@@ -57,6 +57,15 @@ fn download(
   number: Int,
   file: Str,
 ) {
+  claim before attachments.send(_, _, sent, _, _, _) {
+    any find_item(_, used_token, used_number, _) returned found {
+      used_token == token
+        and used_number == number
+        and found.0.contents is :file(released)
+        and identical(released.file, sent)
+    }
+  }
+
   (item, entry) = database.read(request, state => find_item(state, token, number, file))
   :file(document) = item.contents else {
     text = index.placeholder(entry).into_bytes()
@@ -81,6 +90,15 @@ fn download(
 }
 
 fn find_item(state: State, token: Str, number: Int, file: Str) -> (Disclosure, Entry) {
+  // The item is from that handover of the recipient whose link this is.
+  claim if succeeds {
+    any key: (Text, Text) {
+      access.has_link(state, key.0, key.1, token)
+        and state.manifests.row((key.0, key.1, number)) is some(manifest)
+        and any line in manifest.lines { access.is_disclosure_of(state, key.0, line, result.0) }
+    }
+  }
+
   inbox = access.inbox_for(state, token)
   first_page = error.found(index.page_in(file))
   line =

@@ -38,6 +38,10 @@ pub fn heading_of(state: State, inbox: Inbox, number: Int) -> Heading {
 
 // Returns at most `limit` of the handover's entries, leaving out the first `skip`.
 pub fn entries_of(state: State, inbox: Inbox, number: Int, skip: Size, limit: Size) -> List<Entry> {
+  claim if succeeds {
+    every entry in result { entry.status == :released or hides_document(entry) }
+  }
+
   through_set = error.found(state.handovers.get(inbox.key(number))).through_set
   lines: List<Line> = state.manifests.read(
     inbox.key(number),
@@ -57,9 +61,8 @@ pub fn entries_of(state: State, inbox: Inbox, number: Int, skip: Size, limit: Si
 
 // This leaves out the sources, which only an index needs.
 pub fn entry_for(prefix: Str, item: Disclosure) -> Entry {
-  claim if item.contents is not :file(_) {
-    result.name is none and result.sources is none and result.size is none and result.sha256 is none
-  }
+  claim (result.status == :released) == (item.contents is :file(_))
+  claim if item.contents is not :file(_) { hides_document(result) }
 
   first_reference = register.reference(prefix, item.first_page)
   entry = Entry {
@@ -84,6 +87,10 @@ pub fn entry_for(prefix: Str, item: Disclosure) -> Entry {
       sha256: document.file.sha256,
     }
   }
+}
+
+spec fn hides_document(entry: Entry) -> Bool {
+  entry.name is none and entry.sources is none and entry.size is none and entry.sha256 is none
 }
 
 // Returns a name's ending, such as ".pdf", if it's plain enough for any address or file system.

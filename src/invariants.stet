@@ -77,6 +77,15 @@ pub spec fn differ_only_in_marks(before: Documents, after: Documents) -> Bool {
 
 // ## Handovers
 
+// Whether any of the matter's documents that has these bytes is withheld.
+pub spec fn has_withheld_copy(documents: Documents, matter: Text, sha256: Text) -> Bool {
+  any id: Text {
+    document_in(documents, matter, id) is some(other)
+      and other.file.sha256 == sha256
+      and other.withholding is not none
+  }
+}
+
 pub spec fn has_conflict(documents: Documents, matter: Text) -> Bool {
   any a: Text {
     any b: Text {

@@ -133,6 +133,11 @@ pub data Manifest { lines: List<Line> }
 pub type Manifests = store.Table<(Text, Text, Int), Manifest>
 
 pub fn Manifest.line_at(self, first_page: Int) -> Line? {
+  claim if result is some(found) { @lines.has(found) and found.first_page == first_page }
+  claim if result is none and lists_each_page_once(@lines) {
+    every line in @lines { line.first_page != first_page }
+  }
+
   line = try @lines.get(@lines.partition_point(it => it.first_page < first_page))
   if line.first_page == first_page { line } else { none }
 }
@@ -174,6 +179,11 @@ pub fn State.copies_of(self, matter: Str, sha256: Str) -> List<Text> {
 }
 
 pub fn State.first_withheld_copy(self, matter: Str, sha256: Str) -> Text? {
+  claim if result is none { not has_withheld_copy(@documents, matter, sha256) }
+  claim if result is some(id) and document_in(@documents, matter, id) is some(found) {
+    found.file.sha256 == sha256 and found.withholding is not none
+  }
+
   keys = @documents.all_with_key(it => it.withheld_bytes, (matter, sha256)).limit(1).keys()
   (try keys.first()).1
 }
