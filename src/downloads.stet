@@ -1,4 +1,6 @@
 // The routes that a recipient reaches by their link.
+part secrecy
+
 import error
 import json { Json }
 import server/attachments
@@ -8,7 +10,7 @@ import ./access { Disclosure }
 import ./handovers { HandoverView }
 import ./index { Entry }
 import ./index_formats { uncached }
-import ./state { database, State }
+import ./state { database, document_in, Handover, Manifest, State }
 
 pub fn add_routes(edit router: http.Router<Text>) {
   router.read("GET /inbox/:token", show_inbox)
