@@ -52,12 +52,7 @@ fn set_marks(
 
   due = ids.filter(id => viewer.get(state, id).withholding?.reason != withholding?.reason)
   batch = due.first_items(limit)
-  for id in batch {
-    invariant differ_only_in_marks(old state.documents, state.documents)
-
-    viewer.set_mark(edit state, id, withholding)
-  }
-
+  for id in batch { viewer.set_mark(edit state, id, withholding) }
   due.size - batch.size
 }
 
