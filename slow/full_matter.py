@@ -32,6 +32,25 @@ def upload_share(uploader):
     return logo["id"]
 
 
+def collapse_duplicates(attachments):
+    """Numbers one family in a new matter, and then closes a full set of its duplicates."""
+    client = Client(token)
+    path = f"/matters/{client.post('/matters', {'company': 'Twins Ltd', 'prefix': 'TWIN'})['id']}"
+
+    def upload_family(_):
+        uploader = Client(token)
+        letter = uploader.upload(path, b"letter", **TEXTS)
+        for number in range(attachments):
+            uploader.upload(path, f"page {number}".encode(), parent=letter["id"], **TEXTS)
+
+    upload_family(0)
+    assert Client(token).post(f"{path}/sets")["originals"] == attachments + 1
+    with ThreadPoolExecutor(UPLOADERS) as pool:
+        list(pool.map(upload_family, range(5_000 // (attachments + 1))))
+    closed = timed(f"collapse families of {attachments + 1}", lambda: Client(token).post(f"{path}/sets"))
+    assert (closed["duplicates"], closed["pages"]) == (5_000, 0)
+
+
 def hand_over(name):
     recipient = ann.post(f"{matter}/recipients", {"name": name})
     path = f"{matter}/recipients/{recipient['id']}/handovers"
@@ -73,5 +92,8 @@ try:
     server.wait()
     server = timed("restart", start)
     assert sum(entry["status"] == "withheld" for entry in fetch(folder)) == DOCUMENTS // 2
+
+    for attachments in [0, 1, 999]:
+        collapse_duplicates(attachments)
 finally:
     server.kill()
