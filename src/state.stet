@@ -307,6 +307,15 @@ pub State is saved_state.Stored {
 
     tx.guard_rule("a document's pages hold its bytes, under its letter", places_are_true)
 
+    joins_new_set = documents.all_changes(before.documents, ((matter, _), old_row, new_row) => {
+      reader = private_rows.read_as(matter)
+      place = new_row?.read(reader)?.place else return true
+      old_row?.read(reader)?.place is not none
+        or (sets.has((matter, place.set)) and not before.sets.has((matter, place.set)))
+    })
+
+    tx.guard_rule("a document can only go in the set that's being closed", joins_new_set)
+
     families_move_together = documents.all_changes(
       before.documents,
       ((matter, id), old_row, new_row) => {

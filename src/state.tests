@@ -168,18 +168,32 @@ test "in a set, only a document's mark can change" {
   expect broken_rule("ann", state => state.documents.remove(("m", "notice"))) == rule
 }
 
+// Saves the next set, with no pages of its own, and this document.
+fn close_with(edit current: State, twin: Document) {
+  current.sets.put(("m", 2), set_of(3, 0))
+  save(edit current, "twin", twin)
+}
+
 test "a document's pages hold its bytes, under its letter" {
   rule = "a document's pages hold its bytes, under its letter"
-  twin = on_page(1, document_of("notice"))
-  expect broken_rule("ann", state => save(edit state, "twin", twin)) == ""
+  twin = duplicate_on(1, document_of("notice"))
+  expect broken_rule("ann", state => close_with(edit state, twin)) == ""
   for bad in [
-    on_page(2, twin),
-    on_page(1, document_of("memo")),
+    duplicate_on(2, twin),
+    duplicate_on(1, document_of("memo")),
     Document { ..twin, pages: 1 },
     Document { ..twin, parent: "notice" },
   ] {
-    expect broken_rule("ann", state => save(edit state, "twin", bad)) == rule
+    expect broken_rule("ann", state => close_with(edit state, bad)) == rule
   }
+}
+
+test "a document can only go in the set that's being closed" {
+  place = Place { set: each(1, 3), first_page: 1, is_duplicate: true }
+  expect broken_rule("ann", state => close_with(edit state, Document {
+    ..document_of("notice"),
+    place,
+  })) == "a document can only go in the set that's being closed"
 }
 
 // ## Families
