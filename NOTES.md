@@ -11,6 +11,9 @@
   links to each file and placeholder. It isn't packed into an archive.
 - **Can an attachment have attachments?** No. The spec's family is a letter with its attachments, so
   link a nested file to the letter itself.
+- **May a recipient tell that withheld files are the same as each other?** Collapsing goes by bytes,
+  withheld or not, so they sometimes can. If two copies of a letter each have a withheld attachment,
+  they share one set of references only when those attachments are identical.
 
 ## Rules that must always hold
 
@@ -45,6 +48,7 @@
 - An item that's released later goes in each recipient's next handover, under the same references.
 - If any copy of a file is withheld after it was handed over, earlier handovers show it as `recalled`
   and offer a placeholder, for as long as that mark stands. The recipient isn't told in any other way.
+  If several copies are withheld, the reason is that of the one which was uploaded first.
 - A link lasts until it's replaced or revoked, or the member who made it leaves the team.
 - Anyone can sign up. Accounts, matters and recipients can't be deleted, and a lead can't be replaced.
 - A set takes whole families, up to 5,000 documents, and the rest wait for the next.
