@@ -46,8 +46,13 @@ class Client:
             pass
 
 
-def open_matter():
+def sign_up(name):
+    """Returns the new member's `id` and `token`."""
+    return Client().post("/join", {"name": name, "password": "a long password"}, 200)
+
+
+def open_matter(lead="ann"):
     """Returns a new member's token, and the path of a matter that they lead."""
-    token = Client().post("/join", {"name": "ann", "password": "a long password"}, 200)["token"]
+    token = sign_up(lead)["token"]
     matter = Client(token).post("/matters", {"company": "Acme Ltd", "prefix": "ACME"})
     return token, f"/matters/{matter['id']}"
