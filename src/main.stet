@@ -10,6 +10,7 @@ import server/auth
 import server/config
 import server/http
 import server/members
+import server/page
 import server/private_rows
 import server/saved_state
 import ./access
@@ -30,6 +31,12 @@ claim never uses private_rows.read_as except [
   access.inbox_for,
   state.State.rules,
 ]
+
+// A file or an index goes out only as fast as its caller reads, so they may lose access meanwhile.
+// It's never sent without a check that can cut it off.
+claim before attachments.send(_, _, _, _, _, _) inside http.Stream.abort_unless { true }
+claim before http.Stream.send_with(_, _, _) inside http.Stream.abort_unless { true }
+claim before page.send_with(_, _, _, _, _) inside http.Stream.abort_unless { true }
 
 // The files in all the matters that one member leads.
 const quota = attachments.Options { max_bytes_per_owner: 200 << 30, max_files_per_owner: 1_000_000 }

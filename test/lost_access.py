@@ -1,11 +1,47 @@
 #!/usr/bin/env python3
-"""Takes a caller's access away while they're slowly reading a long reply, which has to break off."""
+"""Takes a caller's access away, in each way, while they're slowly reading each kind of long reply.
+
+Their replies have to break off, and everyone else's have to arrive whole.
+"""
 import http.client
 import sys
 import time
+from concurrent.futures import ThreadPoolExecutor
 
 sys.dont_write_bytecode = True
 from service import Client, open_matter, sign_up, start
+
+
+def upload_copy(number):
+    """Each copy adds 2 KB or more to one entry of the index, so that it outgrows a socket's buffers."""
+    Client(token).upload(matter, b"circular", name="a.txt", source=f"{number:04}" + '"' * 996, pages=1)
+
+
+def set_role(member, role):
+    ann.call("PUT", f"{matter}/team/{member['id']}", {"role": role})
+
+
+def add_member(name):
+    member = sign_up(name)
+    set_role(member, "accountant")
+    return member
+
+
+def add_recipient(by):
+    recipient = by.post(f"{matter}/recipients", {"name": "Bank"})
+    recipient["path"] = f"{matter}/recipients/{recipient['id']}"
+    by.post(f"{recipient['path']}/handovers")
+    return recipient
+
+
+def begin_as_member(member):
+    paths = [f"{matter}/documents/{scan['id']}/file", f"{kept['path']}/handovers/1"]
+    return [(path, Client(member["token"]).open("GET", path)) for path in paths]
+
+
+def begin_as_recipient(recipient):
+    paths = ["1", "1/index.html", "1/index.csv", "1/ACME-000001.pdf"]
+    return [(path, Client().open("GET", f"{recipient['link']}/{path}")) for path in paths]
 
 
 def arrives_whole(reply):
@@ -19,14 +55,38 @@ def arrives_whole(reply):
 server = start()
 try:
     token, matter = open_matter()
-    ann, bo = Client(token), sign_up("bo")
-    advice = ann.upload(matter, bytes(64 << 20), name="advice.pdf", source="jo", pages=1)
-    ann.withhold(matter, advice["id"], "Legal advice")
-    ann.open("PUT", f"{matter}/team/{bo['id']}", {"role": "reviewer"}).read()
+    scan = Client(token).upload(matter, bytes(64 << 20), name="scan.pdf", source="jo", pages=1)
+    with ThreadPoolExecutor(10) as pool:
+        list(pool.map(upload_copy, range(8_000)))
 
-    download = Client(bo["token"]).open("GET", f"{matter}/documents/{advice['id']}/file")
-    ann.open("DELETE", f"{matter}/team/{bo['id']}", status=204).read()
+    ann = Client(token)
+    for _ in range(2):
+        ann.post(f"{matter}/sets")
+
+    leaver, stayer = add_member("bo"), add_member("cy")
+    kept, revoked, replaced = (add_recipient(ann) for _ in range(3))
+    orphaned = add_recipient(Client(leaver["token"]))
+    cases = [
+        ("a dismissed member", begin_as_member(leaver), False),
+        ("a member with a new role", begin_as_member(stayer), True),
+        ("a revoked link", begin_as_recipient(revoked), False),
+        ("a replaced link", begin_as_recipient(replaced), False),
+        ("a dismissed member's link", begin_as_recipient(orphaned), False),
+        ("a link that was left alone", begin_as_recipient(kept), True),
+    ]
+
+    ann.call("DELETE", f"{matter}/team/{leaver['id']}", status=204)
+    set_role(stayer, "reviewer")
+    ann.call("DELETE", f"{revoked['path']}/link", status=204)
+    ann.post(f"{replaced['path']}/link")
     time.sleep(3)
-    assert not arrives_whole(download), "a dismissed member was sent a whole file"
+
+    wrong = [
+        f"{who}: {path} {'broke off' if has_access else 'arrived whole'}"
+        for who, replies, has_access in cases
+        for path, reply in replies
+        if arrives_whole(reply) != has_access
+    ]
+    assert not wrong, "\n".join(wrong)
 finally:
     server.kill()

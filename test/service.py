@@ -27,8 +27,11 @@ class Client:
         assert response.status == status, (method, path, response.status, response.read(300))
         return response
 
+    def call(self, method, path, body=None, status=200):
+        return self.open(method, path, body, status).read()
+
     def download(self, path):
-        return self.open("GET", path).read()
+        return self.call("GET", path)
 
     def get(self, path):
         return json.loads(self.download(path))
