@@ -50,6 +50,8 @@
   and offer a placeholder, for as long as that mark stands. The recipient isn't told in any other way.
   If several copies are withheld, the reason is that of the one which was uploaded first.
 - A link lasts until it's replaced or revoked, or the member who made it leaves the team.
+- A file or an index that's being sent is cut off within about a second of when its link ends or its
+  reader leaves the team. So is a recipient's download of a file that becomes withheld.
 - Anyone can sign up. Accounts, matters and recipients can't be deleted, and a lead can't be replaced.
 - A set takes whole families, up to 5,000 documents, and the rest wait for the next.
 - `all_copies` marks up to 5,000 other copies, and the reply's `copies_left` says if it needs repeating.

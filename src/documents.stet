@@ -9,6 +9,7 @@ import ./access { Viewer }
 import ./paging { Wanted }
 import ./register { PageCount }
 import ./state { database, Document, Name, Source, State, Withholding }
+import ./transfers
 
 const max_file_bytes = 1 << 30
 const max_documents_per_matter = 50_000
@@ -186,14 +187,19 @@ fn download(caller: SignedIn<Text>, edit out: http.Stream, request: Request, mat
     error.found(access.viewer_for(state, caller, matter).find(state, id))
   })
 
-  folder = database.upload_folder()
-  attachments.send(
-    request,
-    folder,
-    document.file,
-    "application/octet-stream",
-    document.name,
+  transfers.while_allowed(
     edit out,
+    state => { _ = access.viewer_for(state, caller, matter) },
+    stream => {
+      attachments.send(
+        request,
+        database.upload_folder(),
+        document.file,
+        "application/octet-stream",
+        document.name,
+        edit stream,
+      )
+    },
   )
 }
 

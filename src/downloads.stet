@@ -11,6 +11,7 @@ import ./handovers { HandoverView }
 import ./index { Entry }
 import ./index_formats { uncached }
 import ./state { database, document_in, Handover, Manifest, State }
+import ./transfers
 
 pub fn add_routes(edit router: http.Router<Text>) {
   router.read("GET /inbox/:token", show_inbox)
@@ -75,9 +76,9 @@ fn download(
   }
 
   // A slow download is cut off if the link is revoked, or the bytes are withheld, in the meantime.
-  out.abort_unless(
-    1s,
-    () => is_on_offer(database.state(), token, number, file),
+  transfers.while_allowed(
+    edit out,
+    state => { _ = find_item(state, token, number, file) },
     stream => {
       attachments.send(
         request,
@@ -109,9 +110,4 @@ fn find_item(state: State, token: Str, number: Int, file: Str) -> (Disclosure, E
   entry = index.entry_for(state.matter(inbox.matter).prefix, item)
   if entry.file != file { fail error.not_found() }
   (item, entry)
-}
-
-fn is_on_offer(state: State, token: Str, number: Int, file: Str) -> Bool {
-  _ = find_item(state, token, number, file) catch error.Error { status: 404, .. } { return false }
-  true
 }

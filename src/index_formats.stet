@@ -11,17 +11,30 @@ import server/sheets
 import ./access { Inbox }
 import ./index { Entry, Heading }
 import ./state { database, State }
+import ./transfers
 
 const batch_size = 200
 
 // For the routes that send an index. One entry may list a source for each of a matter's documents.
 pub const options: http.Options = http.Options { memory: 1 << 30, cpu: 3s }
 
-// Finds the inbox, or fails if the caller may not see it. It's asked again for each batch.
+// Finds the inbox, or fails if the caller may not see it. It's asked again as the index is sent.
 pub type Admit = pure fn(State) -> Inbox fails error.Error allowing marks.Rows
 
-fn read_heading(request: Request, number: Int, admit: Admit) -> Heading {
-  database.read(request, state => index.heading_of(state, admit(state), number))
+// Runs `send` if the caller may see the handover, and for as long as they may.
+fn with_heading(
+  edit out: http.Stream,
+  request: Request,
+  number: Int,
+  admit: Admit,
+  send: fn(edit http.Stream, Heading) fails error.Error,
+) {
+  heading = database.read(request, state => index.heading_of(state, admit(state), number))
+  transfers.while_allowed(
+    edit out,
+    state => { _ = admit(state) },
+    stream => send(edit stream, heading),
+  )
 }
 
 fn each_entry(request: Request, number: Int, admit: Admit, add: fn(Entry) fails error.Error) {
@@ -43,26 +56,28 @@ pub fn uncached(take response: http.Response) -> http.Response {
 }
 
 pub fn send_json(edit out: http.Stream, request: Request, number: Int, admit: Admit) {
-  heading = read_heading(request, number, admit)
-  out.send_with(uncached(http.bytes(200, "application/json", [])), to => {
-    to.add("\{\"handover\":{json.encode(heading)},\"entries\":[")
-    var separator: Str = ""
-    each_entry(request, number, admit, entry => {
-      to.add("{separator}{json.encode(entry)}")
-      separator = ","
-    })
+  with_heading(edit out, request, number, admit, (stream, heading) => {
+    stream.send_with(uncached(http.bytes(200, "application/json", [])), to => {
+      to.add("\{\"handover\":{json.encode(heading)},\"entries\":[")
+      var separator: Str = ""
+      each_entry(request, number, admit, entry => {
+        to.add("{separator}{json.encode(entry)}")
+        separator = ","
+      })
 
-    to.add("]}")
+      to.add("]}")
+    })
   })
 }
 
 // Its links are relative, so a saved copy works beside the downloaded files.
 pub fn send_page(edit out: http.Stream, request: Request, number: Int, admit: Admit) {
-  heading = read_heading(request, number, admit)
-  page.send_with(edit out, 200, [("cache-control", "no-store")], fill: to => {
-    to.add(top_of_page(heading))
-    each_entry(request, number, admit, entry => to.add(row_for(entry)))
-    to.add("</table></html>")
+  with_heading(edit out, request, number, admit, (stream, heading) => {
+    page.send_with(edit stream, 200, [("cache-control", "no-store")], fill: to => {
+      to.add(top_of_page(heading))
+      each_entry(request, number, admit, entry => to.add(row_for(entry)))
+      to.add("</table></html>")
+    })
   })
 }
 
@@ -118,15 +133,19 @@ fn cells_for(entry: Entry) -> List<Text> {
 }
 
 pub fn send_sheet(edit out: http.Stream, request: Request, number: Int, admit: Admit) {
-  _ = read_heading(request, number, admit)
-  out.send_with(uncached(http.user_file_download(sheets.content_type, "index.csv", [])), to => {
-    var sheet = csv.Writer.for_people(',')
-    sheet.write_row(columns)
-    to.add("\u{feff}{sheet.take_text()}")  // Without this mark, Excel garbles accented letters.
-    each_entry(request, number, admit, entry => {
-      sheet.write_row(cells_for(entry))
-      to.add(sheet.take_text())
-    })
+  with_heading(edit out, request, number, admit, (stream, _) => {
+    stream.send_with(
+      uncached(http.user_file_download(sheets.content_type, "index.csv", [])),
+      to => {
+        var sheet = csv.Writer.for_people(',')
+        sheet.write_row(columns)
+        to.add("\u{feff}{sheet.take_text()}")  // Without this mark, Excel garbles accented letters.
+        each_entry(request, number, admit, entry => {
+          sheet.write_row(cells_for(entry))
+          to.add(sheet.take_text())
+        })
+      },
+    )
   })
 }
 
