@@ -18,12 +18,15 @@ class Client:
         self.connection = http.client.HTTPConnection("127.0.0.1", int(os.environ["PORT"]), timeout=120)
         self.headers = {"authorization": f"Bearer {token}"} if token else {}
 
-    def open(self, method, path, body=None, status=200):
+    def send(self, method, path, body=None):
         headers = dict(self.headers)
         if isinstance(body, dict):
             body, headers["content-type"] = json.dumps(body), "application/json"
         self.connection.request(method, path, body, headers)
-        response = self.connection.getresponse()
+        return self.connection.getresponse()
+
+    def open(self, method, path, body=None, status=200):
+        response = self.send(method, path, body)
         assert response.status == status, (method, path, response.status, response.read(300))
         return response
 
