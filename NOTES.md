@@ -52,6 +52,10 @@
 - A link lasts until it's replaced or revoked, or the member who made it leaves the team.
 - A file or an index that's being sent is cut off within about a second of when its link ends or its
   reader leaves the team. So is a recipient's download of a file that becomes withheld.
+- When the server is full, a write that adds data gets 507. Withholding a document, ending a link,
+  changing a role and dismissing a member draw on a small reserve, and work while that lasts. Each
+  may take about 1 KB, so a mark can still get 507 if it's for several copies, or has long texts and
+  an `Idempotency-Key`. A mark on one copy, without a key, fits and is enough to recall a file.
 - Anyone can sign up. Accounts, matters and recipients can't be deleted, and a lead can't be replaced.
 - A set takes whole families, up to 5,000 documents, and the rest wait for the next.
 - `all_copies` marks up to 5,000 other copies, and the reply's `copies_left` says if it needs repeating.

@@ -90,6 +90,7 @@ fn set_role(
     }
 
     state.seats.put((viewer.matter, member), Seat { name, role: new.role })
+    if seat is not none { tx.allow_when_full() }  // A new role ends what the old one allowed.
     http.json_of(200, SeatView { id: member, name, role: new.role })
   })
 }

@@ -36,6 +36,7 @@ fn replace_link(caller: SignedIn<Text>, request: Request, matter: Str, id: Str) 
   database.write(request, caller, (state, tx) => {
     viewer = access.writer_for(state, tx, matter, :hand_over)
     name = error.found(state.recipients.get((viewer.matter, id))).name
+    tx.allow_when_full()
     save_with_new_link(edit state, edit tx, viewer, id, name)
   })
 }

@@ -35,6 +35,7 @@ fn mark(caller: SignedIn<Text>, request: Request, matter: Str, id: Str, new: New
     others: List<Text> = if new.all_copies { state.copies_of(viewer.matter, sha256) } else { [] }
     viewer.set_mark(edit state, id, withholding)
     copies_left = set_marks(edit state, viewer, others, withholding, max_copies_per_request)
+    if new.withheld { tx.allow_when_full() }  // It may be recalling a file.
     document = documents.view(state, viewer, id, viewer.get(state, id))
     http.json_of(200, MarkView { document, copies_left })
   })
