@@ -14,6 +14,21 @@
 - **May a recipient tell that withheld files are the same as each other?** Collapsing goes by bytes,
   withheld or not, so they sometimes can. If two copies of a letter each have a withheld attachment,
   they share one set of references only when those attachments are identical.
+- **Should anyone be able to sign up?** They can, and one account can fill the server's memory within
+  its quotas. Nobody can then upload or close a set, and what's in a set can't be removed to make
+  room. The alternative is accounts by invitation. Until then, keep strangers from `/join` at a proxy.
+- **Should a corrected reason reach recipients?** It doesn't. An issued placeholder keeps its reason,
+  even one that says too much, and no new handover is due. It could show the present reason.
+- **Should a recipient be told of a recall?** They only see it if they open the old index again. Their
+  next handover could have a placeholder for it.
+- **May a released relative show where a withheld item came from?** It does: a released attachment's
+  sources are in the index, and are usually its withheld letter's too. They could be left out.
+- **Should a set wait for a family that's still being uploaded?** Nothing marks one as complete, so a
+  set can close between a letter and its attachments, even with `reviewed_through`. The letter then
+  goes out alone, and again when the family is uploaded whole. An upload could state their number.
+- **Can a wrong page count be corrected?** Not once it's in a set, and each later copy has to repeat it.
+- **Should an unknown query field be refused?** It's ignored, so a misspelled `parent` uploads an
+  attachment as a letter. `reviewed_through` is also ignored if it's misspelled or sent in the body.
 
 ## Rules that must always hold
 
