@@ -2,31 +2,8 @@
 
 ## Open questions about the spec
 
-- **Is a document that nobody has marked releasable?** The spec has the reviewer mark only those to
-  withhold, so it is. To keep files from going out unseen, only a reviewer or the lead can close a
-  set, and nothing is handed over before it's in one.
-- **Does "already received" go by bytes or by page reference?** By reference. An attachment that came
-  with two different letters goes out with each, so that neither family is broken up.
-- **Is a handover one file?** Here it's a folder behind the recipient's link, with an index that
-  links to each file and placeholder. It isn't packed into an archive.
-- **Can an attachment have attachments?** No. The spec's family is a letter with its attachments, so
-  link a nested file to the letter itself.
-- **May a recipient tell that withheld files are the same as each other?** Collapsing goes by bytes,
-  withheld or not, so they sometimes can. If two copies of a letter each have a withheld attachment,
-  they share one set of references only when those attachments are identical.
-- **Should anyone be able to sign up?** They can, and one account can fill the server's memory within
-  its quotas. Nobody can then upload or close a set, and what's in a set can't be removed to make
-  room. The alternative is accounts by invitation. Until then, keep strangers from `/join` at a proxy.
 - **Should a corrected reason reach recipients?** It doesn't. An issued placeholder keeps its reason,
   even one that says too much, and no new handover is due. It could show the present reason.
-- **Should a recipient be told of a recall?** They only see it if they open the old index again. Their
-  next handover could have a placeholder for it.
-- **May a released relative show where a withheld item came from?** It does: a released attachment's
-  sources are in the index, and are usually its withheld letter's too. They could be left out.
-- **Should a set wait for a family that's still being uploaded?** Nothing marks one as complete, so a
-  set can close between a letter and its attachments, even with `reviewed_through`. The letter then
-  goes out alone, and again when the family is uploaded whole. An upload could state their number.
-- **Can a wrong page count be corrected?** Not once it's in a set, and each later copy has to repeat it.
 - **Should an unknown query field be refused?** It's ignored, so a misspelled `parent` uploads an
   attachment as a letter. `reviewed_through` is also ignored if it's misspelled or sent in the body.
 
@@ -41,17 +18,28 @@
 5. A recipient can account for every page: each is a file or a placeholder in one of their handovers.
 6. A recipient isn't sent again what they've already received.
 7. Only a matter's team can see or change it, and a recipient sees only their own handovers.
+8. A family with a stated number of attachments is only ever numbered with exactly that many.
 
 ## Other rules
 
+- A document that nobody has marked is releasable. To keep files from going out unseen, only a
+  reviewer or the lead can close a set, and nothing is handed over before it's in one.
+- An attachment has no attachments, so link a nested file to the letter itself.
+- A letter's upload may state its number of `attachments`, from 0 to 1,000, and an attachment's may
+  not. One too many gets 409 `too_many_attachments`. To change the number, delete the family and
+  upload it again.
+- A set passes over each family that has attachments due. If no other is waiting, closing gets 409
+  `families_incomplete`. `reviewed_through` is checked before that, and names the newest of all the
+  waiting documents, even one that will be passed over.
 - The order of a family's attachments doesn't matter to whether it's a duplicate, but how often each
-  appears does. Names and sources don't matter.
+  appears does. Names, sources and a stated number of attachments don't matter.
+- Collapsing ignores marks, so a recipient can sometimes tell that two withheld files are the same.
 - Families are numbered in the order that their letters were uploaded, each letter followed by its
   attachments. A duplicate takes its original's references, even from an earlier set, and adds its
   source to the index of handovers that are issued afterward.
 - Once a family is in a set, it can't gain or lose a document. To add a late attachment, upload the
   whole family again.
-- Identical bytes have to be uploaded with the same page count.
+- Identical bytes have to be uploaded with the same page count, which is final once it's in a set.
 - A letter can't be deleted while it has attachments, nor any document while it's withheld.
 - A withheld item keeps all of its pages, and a mark can be changed at any time.
 - A mark is on one document. Withholding a letter doesn't withhold its attachments.
@@ -59,10 +47,14 @@
   Sets can still be closed.
 - Of a withheld item, a recipient learns its references, its letter, its set and the reason, but not
   its name, source, size or hash. The whole team can read withheld files.
-- A handover counts as received once it's issued, and stays there to be downloaded again.
+- A released item shows its sources, even if a withheld relative has the same ones.
+- A handover is a folder behind the recipient's link, and isn't packed into an archive. It counts as
+  received once it's issued, and stays there to be downloaded again.
+- "Already received" goes by page reference and not by bytes. An attachment that came with two
+  different letters goes out with each.
 - An item that's released later goes in each recipient's next handover, under the same references.
 - If any copy of a file is withheld after it was handed over, earlier handovers show it as `recalled`
-  and offer a placeholder, for as long as that mark stands. The recipient isn't told in any other way.
+  and offer a placeholder, for as long as that mark stands. A recall sends no notice.
   If several copies are withheld, the reason is that of the one which was uploaded first.
 - A link lasts until it's replaced or revoked, or the member who made it leaves the team.
 - A file or an index that's being sent is cut off within about a second of when its link ends or its
@@ -71,7 +63,10 @@
   changing a role and dismissing a member draw on a small reserve, and work while that lasts. Each
   may take about 1 KB, so a mark can still get 507 if it's for several copies, or has long texts and
   an `Idempotency-Key`. A mark on one copy, without a key, fits and is enough to recall a file.
-- Anyone can sign up. Accounts, matters and recipients can't be deleted, and a lead can't be replaced.
+- If `JOIN_CODE` is set, joining without it gets 403 `wrong_join_code`, whether or not the name is
+  taken. Otherwise anyone can join. Logging in needs no code. The code is never logged or sent back,
+  and one of fewer than 16 bytes, even an empty one, stops the server from starting.
+- Accounts, matters and recipients can't be deleted, and a lead can't be replaced.
 - A set takes whole families, up to 5,000 documents, and the rest wait for the next.
 - `all_copies` marks up to 5,000 other copies, and the reply's `copies_left` says if it needs repeating.
 - A file may have 1 GiB and 1,000,000 pages, and a letter 1,000 attachments. A name may have 255
