@@ -281,6 +281,27 @@ test "a set is closed by a reviewer, who can insist that nothing has come in sin
   })
 }
 
+test "a misspelt or misplaced field is refused, and changes nothing" with scenarios {
+  with_server(() => {
+    team = open_matter()
+    letter = team.upload("letter")
+    refusal = team.try_upload("invoice", "name=a&source=jo&pages=1&parnet={letter}")
+    expect refusal.status() == 400
+    expect refusal.text_at("error") == "unknown_name" and refusal.text_at("field") == "parnet"
+    expect team.lead.get("{team.path}/documents").int_at("items.size") == 1
+
+    _ = team.upload("unseen")
+    misplaced = json.object().put("reviewed_through", letter).finish()
+    expect team.reviewer.post("{team.path}/sets?reviewed_thru={letter}", "").status() == 400
+    expect team.reviewer.post("{team.path}/sets", misplaced).status() == 400
+    expect team.lead.get("{team.path}/sets").int_at("items.size") == 0
+
+    expect team.accountant.delete("{team.path}/documents/{letter}?dry=1").status() == 400
+    expect team.document(letter).status() == 200
+    expect team.lead.get("{team.path}/documents?utm_source=mail").status() == 200
+  })
+}
+
 // ## Recipients
 
 test "a link works until it's replaced or revoked" with scenarios {
