@@ -302,6 +302,22 @@ test "a misspelt or misplaced field is refused, and changes nothing" with scenar
   })
 }
 
+test "closing a set takes no body but an empty one or an empty object" with scenarios {
+  with_server(() => {
+    team = open_matter()
+    for body_type in scenarios.BodyType.all {
+      for good in ["", `{}`, "\{ }\n"] {
+        _ = team.upload("letter")
+        for bad in [`{"a":null}`, `{}{}`, `{`, `[]`, `null`, `""`, " ", "reviewed_through=a"] {
+          expect team.reviewer.post("{team.path}/sets", bad, body_type).status() == 400
+        }
+
+        expect team.reviewer.post("{team.path}/sets", good, body_type).status() == 201
+      }
+    }
+  })
+}
+
 // ## Recipients
 
 test "a link works until it's replaced or revoked" with scenarios {
@@ -1037,6 +1053,57 @@ test "each route keeps matters apart" with scenarios {
     :shared_input("PUT /matters/:matter/team/:member", "member"),  // One may work on many matters.
     :shared_input("/inbox/*", "token"),  // A link works for whoever has it.
   ])
+}
+
+// The query fields that README.md gives for a write.
+fn documented_fields(route: Str) -> List<Text> {
+  match route {
+    "POST /matters/:matter/documents" => ["name", "source", "pages", "parent"]
+    "POST /matters/:matter/sets" => ["reviewed_through"]
+    else => []
+  }
+}
+
+const fields_to_try: List<Text> = [
+  "name", "source", "pages", "parent", "reviewed_through", "limit", "all_copies", "matter", "id",
+  "Parent", "parent ", "parent[]", "a;parent", "é", "",
+]
+
+test "a write under /matters refuses just the fields that it doesn't take, and a read refuses none"
+    with scenarios {
+  with_server(() => {
+    team = open_matter()
+    bank = team.add_recipient()
+    _ = (team.upload("letter"), team.close_set(), team.hand_over(bank))
+    memo = team.upload("memo")
+    reviewer_id = team.lead.get("{team.path}/team").text_at("items.2.id")
+    saved = scenarios.stored_rows()
+    for (method, pattern) in scenarios.served_routes() {
+      path = pattern
+        .replace("/matters/:matter/recipients/:id", bank.path)
+        .replace("/matters/:matter", team.path)
+        .replace("/inbox/:token", bank.link)
+        .replace(":id", memo)
+        .replace(":member", reviewer_id)
+        .replace(":number", "1")
+        .replace(":file", "ACME-000001.txt")
+
+      if method == "GET" {
+        expect team.lead.get("{path}?utm_source=mail").status() == 200
+      } else if pattern.starts_with("/matters") {
+        expect anonymous().call(method, "{path}?dry=1", "").status() == 401
+        for field in fields_to_try {
+          // No field may be empty, so a known one is refused too, for another reason.
+          reply = team.lead.call(method, "{path}?{field.percent_encode()}=", "")
+          expect reply.status() == 400
+          expect (reply.text_at("error") == "unknown_name" and reply.text_at("field") == field)
+            != documented_fields("{method} {pattern}").has(field)
+        }
+      }
+    }
+
+    expect scenarios.stored_rows() == saved
+  })
 }
 
 test "no sequence of requests breaks a rule" (seed: request_search.Seed) with scenarios {
