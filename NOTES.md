@@ -4,8 +4,6 @@
 
 - **Should a corrected reason reach recipients?** It doesn't. An issued placeholder keeps its reason,
   even one that says too much, and no new handover is due. It could show the present reason.
-- **Should an unknown query field be refused?** It's ignored, so a misspelled `parent` uploads an
-  attachment as a letter. `reviewed_through` is also ignored if it's misspelled or sent in the body.
 
 ## Rules that must always hold
 
@@ -59,6 +57,9 @@
 - A link lasts until it's replaced or revoked, or the member who made it leaves the team.
 - A file or an index that's being sent is cut off within about a second of when its link ends or its
   reader leaves the team. So is a recipient's download of a file that becomes withheld.
+- A write under `/matters` with a query field that its route doesn't know gets 400 `unknown_name`, with
+  the first such name in `field`. Closing a set gets 400 unless its body is empty or an empty JSON
+  object. Reads ignore unknown fields.
 - When the server is full, a write that adds data gets 507. Withholding a document, ending a link,
   changing a role and dismissing a member draw on a small reserve, and work while that lasts. Each
   may take about 1 KB, so a mark can still get 507 if it's for several copies, or has long texts and

@@ -68,8 +68,8 @@ pub fn view(state: State, viewer: Viewer, id: Str, document: Document) -> Docume
 }
 
 // An empty `parent` is refused, so that a script's unset variable can't detach an attachment.
-data Upload { name: Name, source: Source, pages: PageCount, parent: Text? }
-Upload is http.Query { null_is_none = false }
+pub data Upload { name: Name, source: Source, pages: PageCount, parent: Text? }
+pub Upload is http.Query { null_is_none = false }
 
 // The request's body is the file.
 fn upload(

@@ -19,6 +19,7 @@ import ./documents
 import ./downloads
 import ./handovers
 import ./matters
+import ./query_fields
 import ./recipients
 import ./review
 import ./sets
@@ -76,6 +77,7 @@ fn main() {
         http.coded_errors,
         add_routes,
         store: database.upkeep(),
+        order: query_fields.RefuseUnknown {},
       )
     })
   }

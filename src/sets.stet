@@ -155,10 +155,22 @@ fn view(prefix: Str, number: Int, set: DisclosureSet) -> SetView {
 }
 
 // `reviewed_through` is the id of the last document that the reviewer has seen.
-data Closing { reviewed_through: Text? }
-Closing is http.Query { null_is_none = false }
+pub data Closing { reviewed_through: Text? }
+pub Closing is http.Query { null_is_none = false }
 
-fn close(caller: SignedIn<Text>, request: Request, matter: Str, closing: Closing) -> Response {
+data NoFields is Json {}
+
+fn close(
+  caller: SignedIn<Text>,
+  request: Request,
+  matter: Str,
+  closing: Closing,
+  body: http.Body,
+  body_fields: http.Later<NoFields>,
+) -> Response {
+  // A `reviewed_through` that's sent in the body mustn't be ignored.
+  if not body.bytes.is_empty() { _ = body_fields.read() }
+
   database.write(request, caller, (state, tx) => {
     viewer = access.writer_for(state, tx, matter, :review)
     waiting = state.documents.all_with_key(it => it.waiting, viewer.matter)
