@@ -52,8 +52,9 @@ fn Team.mark(self, id: Str, body: Str) -> Reply {
   @reviewer.put("{@path}/documents/{id}/mark", body)
 }
 
-fn Team.withhold(self, id: Str) {
-  expect @mark(id, `{"withheld":true,"reason":"Legal advice"}`).status() == 200
+fn Team.withhold(self, id: Str, reason: Str = "Legal advice") {
+  expect @mark(id, json.object().put("withheld", true).put("reason", reason).finish()).status()
+    == 200
 }
 
 fn Team.release(self, id: Str) { expect @mark(id, `{"withheld":false}`).status() == 200 }
@@ -498,6 +499,40 @@ test "withholding any copy of a file recalls it from the handovers that had it" 
 
     team.release(late_copy)
     expect bank.get("1/ACME-000001.txt").body == "advice"
+  })
+}
+
+// Checks each form of handover 1, whose second item is a placeholder from page 3.
+fn expect_corrected(team: Team, to: Outsider, reason: Str) {
+  expect to.get("1").text_at("entries.1.status") == "withheld"
+  paths = ["1", "1/index.html", "1/index.csv", "1/ACME-000003-withheld.txt"]
+  for reply in paths.map(path => to.get(path)) + [team.lead.get("{to.path}/handovers/1")] {
+    expect reply.contains(reason) and not reply.contains("Says too much")
+  }
+}
+
+test "a corrected reason reaches an issued placeholder, and outlasts a release" with scenarios {
+  with_server(() => {
+    team = open_matter()
+    bank = team.add_recipient()
+    advice = team.upload("advice", 3, team.upload("letter", 2))
+    team.withhold(advice, "Says too much")
+    _ = (team.close_set(), team.hand_over(bank))
+    team.withhold(advice, "Legal advice")
+    expect_corrected(team, bank, "Legal advice")
+    expect team.hand_over(bank).text_at("error") == "nothing_new"
+
+    for _ in 0..each(1, 2) { team.release(advice) }
+    start([])
+    expect_corrected(team, bank, "Legal advice")
+    expect counts(team.hand_over(bank)) == (1, 0)
+    expect bank.get("2").text_at("entries.0.first_reference") == "ACME-000003"
+    expect bank.get("2").text_at("entries.0.last_reference") == "ACME-000005"
+
+    team.withhold(advice, "Personal data")
+    expect_corrected(team, bank, "Personal data")
+    expect bank.get("2").text_at("entries.0.status") == "recalled"
+    expect bank.get("2").text_at("entries.0.reason") == "Personal data"
   })
 }
 
