@@ -139,6 +139,13 @@ pub fn Inbox.disclose(self, state: State, line: Line) -> Disclosure {
     line.reason is none and state.first_withheld_copy(@matter, released.file.sha256) is none
   }
 
+  // While its own document is withheld, a placeholder has no reason but the one in that mark.
+  claim if result.contents is :withheld(shown)
+      and state.register.items.row((@matter, line.first_page)) is some(listed)
+      and document_in(state.documents, @matter, listed.document)?.withholding is some(mark) {
+    shown == mark.reason
+  }
+
   item = state.register.items.get((@matter, line.first_page)) else panic("a line is for an item")
   document = @document(state, item.document)
   set = document.place?.set else panic("an item's document is in a set")

@@ -1002,7 +1002,7 @@ fn expect_handover(plain: Model, to: Outsider, number: Int, items: [Sent]) {
 
     status = listed.text_at("{entry}.status")
     body = to.get("{number}/{listed.text_at("{entry}.file")}").body
-    if (item.reason else plain.reason_for(item.contents)) is some(reason) {
+    if plain.reason_shown(item) is some(reason) {
       expect status == if item.reason is none { "recalled" } else { "withheld" }
       expect listed.text_at("{entry}.reason") == reason.name
       expect ["name", "sources", "size", "sha256"].all(
@@ -1018,8 +1018,7 @@ fn expect_handover(plain: Model, to: Outsider, number: Int, items: [Sent]) {
   }
 }
 
-test "numbering and handovers agree with a plain model" (steps: [Step; 24]) with scenarios {
-  set_time_limit(120s)
+fn expect_agreement(steps: [Step]) {
   with_server(() => {
     team = open_matter()
     recipients = [team.add_recipient(), team.add_recipient("Court")]
@@ -1055,6 +1054,31 @@ test "numbering and handovers agree with a plain model" (steps: [Step; 24]) with
       }
     }
   })
+}
+
+test "numbering and handovers agree with a plain model" (steps: [Step; 24]) with scenarios {
+  set_time_limit(120s)
+  expect_agreement(steps)
+}
+
+// Steps that are drawn freely seldom mark an item again after it's handed over. Here the same bytes
+// are a letter, its attachment and a duplicate of each.
+test "after any marks, a placeholder has the model's reason" (marks: [(u8, Reason?, Bool); 8])
+    with scenarios {
+  set_time_limit(120s)
+  var steps: List<Step> = [
+    :upload(:advice, [some(:advice), none, none], :jo),
+    :upload_again(0, :kim),
+    :mark(0, :privileged, true),
+    :close_and_hand_over(false),
+  ]
+
+  for (pick, reason, all_copies) in marks {
+    steps.push(:mark(pick, reason, all_copies))
+    steps.push(:hand_over(false))
+  }
+
+  expect_agreement(steps)
 }
 
 // ## Every route

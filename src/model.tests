@@ -11,12 +11,14 @@ pub type Source = jo | kim | lee
 pub type Reason = privileged | personal
 
 // `arrival` goes up with each upload. `set` and `first_page` are 0 until the file is in a set.
+// `reasons_given` is every reason that it has ever been withheld for, in order.
 pub data File {
   id: Text,
   contents: Contents,
   source: Source,
   arrival: Int,
   reason: Reason? = none,
+  reasons_given: List<Reason> = [],
   set: Int = 0,
   first_page: Int = 0,
 }
@@ -49,8 +51,16 @@ pub fn Model.files(self) -> List<File> {
 }
 
 // The reason on the earliest copy that's withheld.
-pub fn Model.reason_for(self, contents: Contents) -> Reason? {
+fn Model.reason_for(self, contents: Contents) -> Reason? {
   @files().first_where(file => file.contents == contents and file.reason is not none)?.reason
+}
+
+// The reason that an item's placeholder shows now, or none if the recipient is offered its file.
+pub fn Model.reason_shown(self, item: Sent) -> Reason? {
+  if item.reason is none { return @reason_for(item.contents) }
+  originals = @families.filter(family => not family.is_duplicate).flat_map(family => family.files)
+  own = originals.first_where(file => file.first_page == item.first_page) else panic("it was sent")
+  own.reasons_given.last()
 }
 
 pub fn Model.is_blocked(self) -> Bool {
@@ -81,7 +91,9 @@ pub fn Model.delete(edit self, file: File) -> Text? {
 pub fn Model.mark(edit self, reason: Reason?, applies: fn(File) -> Bool) {
   for edit family in @families {
     for edit file in family.files {
-      if applies(file) { file.reason = reason }
+      if not applies(file) { continue }
+      file.reason = reason
+      if reason is some(given) { file.reasons_given.push(given) }
     }
   }
 }
