@@ -2,8 +2,9 @@
 
 ## Open questions about the spec
 
-- **Should a corrected reason reach recipients?** It doesn't. An issued placeholder keeps its reason,
-  even one that says too much, and no new handover is due. It could show the present reason.
+- **Should correcting one copy's reason be enough for a recalled item?** Recalled items keep their
+  rule, and show the reason of the first withheld copy. So while that copy has the old reason,
+  correcting a later one doesn't show, even if it's the item's own. Correct it with `all_copies`.
 
 ## Rules that must always hold
 
@@ -17,6 +18,7 @@
 6. A recipient isn't sent again what they've already received.
 7. Only a matter's team can see or change it, and a recipient sees only their own handovers.
 8. A family with a stated number of attachments is only ever numbered with exactly that many.
+9. Once an item's reason has been corrected, its placeholders never show the old one.
 
 ## Other rules
 
@@ -50,6 +52,10 @@
   received once it's issued, and stays there to be downloaded again.
 - "Already received" goes by page reference and not by bytes. An attachment that came with two
   different letters goes out with each.
+- An item that was handed over as a placeholder shows the reason most recently given to its own
+  document, and not to a duplicate, even once it's released. If it was released before the service
+  kept former reasons, the issued one stands. A correction makes no handover due, and may not reach
+  an index that's already being sent.
 - An item that's released later goes in each recipient's next handover, under the same references.
 - If any copy of a file is withheld after it was handed over, earlier handovers show it as `recalled`
   and offer a placeholder, for as long as that mark stands. A recall sends no notice.

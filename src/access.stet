@@ -66,7 +66,7 @@ pub fn Viewer.add(self, edit state: State, id: Str, take document: Document) {
 }
 
 pub fn Viewer.set_mark(self, edit state: State, id: Str, withholding: Withholding?) {
-  @replace(edit state.documents, id, Document { ..@get(state, id), withholding })
+  @replace(edit state.documents, id, @get(state, id).with_mark(withholding))
 }
 
 // The document has to be waiting for a set.
@@ -132,7 +132,7 @@ pub data Disclosure { first_page: Int, pages: Int, parent_page: Int?, set: Int, 
 pub type Contents = file(Document) | withheld(Text) | recalled(Text)
 
 // This is a recipient's only way to a document. `line` has to be from one of their handovers. The
-// marks are looked at again, since a reviewer may have withheld its bytes after it was issued.
+// marks are looked at again, since a reviewer may have changed them after it was issued.
 pub fn Inbox.disclose(self, state: State, line: Line) -> Disclosure {
   claim is_disclosure_of(state, @matter, line, result)
   claim if result.contents is :file(released) {
@@ -149,8 +149,9 @@ pub fn Inbox.disclose(self, state: State, line: Line) -> Disclosure {
   item = state.register.items.get((@matter, line.first_page)) else panic("a line is for an item")
   document = @document(state, item.document)
   set = document.place?.set else panic("an item's document is in a set")
-  contents: Contents = if line.reason is some(reason) {
-    :withheld(reason)
+  contents: Contents = if line.reason is some(issued) {
+    // A document that was released before former reasons were stored has none.
+    :withheld(document.latest_reason() else issued)
   } else if state.first_withheld_copy(@matter, document.file.sha256) is some(id) {
     :recalled(@document(state, id).withholding?.reason else panic("that copy is withheld"))
   } else {
@@ -167,7 +168,7 @@ pub fn Inbox.disclose(self, state: State, line: Line) -> Disclosure {
 }
 
 // The item is as the register has it. It's the file exactly when the line isn't a placeholder, and
-// no copy is withheld now.
+// no copy is withheld now. An issued reason is only shown if the document has none of its own.
 pub spec fn is_disclosure_of(state: State, matter: Text, line: Line, shown: Disclosure) -> Bool {
   item = state.register.items.row((matter, line.first_page)) else return false
   document = document_in(state.documents, matter, item.document) else return false
@@ -178,7 +179,8 @@ pub spec fn is_disclosure_of(state: State, matter: Text, line: Line, shown: Disc
     and document.place?.set == shown.set
     and match shown.contents {
       :file(released) => line.reason is none and not is_recalled and identical(released, document)
-      :withheld(reason) => line.reason == reason
+      :withheld(reason) => line.reason is some(issued)
+        and reason == (document.withholding?.reason else document.former_reason else issued)
       :recalled(_) => line.reason is none and is_recalled
     }
 }

@@ -1,3 +1,7 @@
+import server/attachments
+import server/saved_state
+import ./state { Document, Place, Recipient, Seat }
+
 test "a file keeps its name's ending only if that's plain" {
   expect extension_of("Minutes.2019.PDF") == ".pdf"
   expect extension_of(each("README", "a.", "a.p/df", "a.pdf ", "a.é", "a.elevenchars")) == ""
@@ -6,4 +10,24 @@ test "a file keeps its name's ending only if that's plain" {
 test "a file's name gives its page" {
   expect page_in(each("ACME-000012", "ACME-000012.pdf", "ACME-000012-withheld.txt")) == 12
   expect page_in(each("", "index.txt", "ACME-", "ACME--1", "ACME-99999999999999999999")) is none
+}
+
+test "a document that was released before former reasons were stored shows the issued one" {
+  var stored = State {}
+  stored.seats.insert(("m", "ann"), Seat { name: "ann", role: :lead })
+  stored.recipients.insert(("m", "bank"), Recipient { name: "Bank", link: none })
+  viewer = access.writer_for(stored, saved_state.fake_tx("ann", Moment.epoch()), "m", :review)
+  first_page =
+    stored.register.issue("m", register.Item { document: "a", pages: 1, parent_page: none })
+  viewer.add(edit stored, "a", Document {
+    name: "advice",
+    source: "jo",
+    pages: 1,
+    parent: none,
+    file: attachments.fake_file(),
+    place: Place { set: 1, first_page, is_duplicate: false },
+  })
+
+  item = viewer.inbox(stored, "bank").disclose(stored, Line { first_page, reason: "As issued" })
+  expect entry_for("ACME", item).reason == "As issued"
 }

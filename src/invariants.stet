@@ -62,12 +62,13 @@ spec fn each_owner_has_item(items: register.Items, documents: Documents) -> Bool
   }
 }
 
-pub spec fn differ_only_in_marks(before: Documents, after: Documents) -> Bool {
+// Each document is as it was, or has been given this mark.
+pub spec fn differ_only_by_mark(before: Documents, after: Documents, mark: Withholding?) -> Bool {
   every matter: Text {
     every id: Text {
       if document_in(before, matter, id) is some(was) {
         document_in(after, matter, id) is some(now)
-          and identical(Document { ..now, withholding: was.withholding }, was)
+          and (identical(now, was) or identical(now, was.with_mark(mark)))
       } else {
         document_in(after, matter, id) is none
       }

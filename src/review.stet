@@ -6,7 +6,7 @@ import server/verbs { Verbs }
 import ./access { Viewer }
 import ./documents
 import ./paging { Wanted }
-import ./state { database, differ_only_in_marks, Reason, State, Withholding }
+import ./state { database, differ_only_by_mark, Reason, State, Withholding }
 
 // This keeps a change short, since other writers wait for it.
 const max_copies_per_request = 5_000
@@ -49,7 +49,7 @@ fn set_marks(
   withholding: Withholding?,
   limit: Size,
 ) -> Int {
-  claim differ_only_in_marks(old state.documents, state.documents)
+  claim differ_only_by_mark(old state.documents, state.documents, withholding)
 
   due = ids.filter(id => viewer.get(state, id).withholding?.reason != withholding?.reason)
   batch = due.first_items(limit)

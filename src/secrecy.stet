@@ -29,6 +29,13 @@ pub fn placeholders_hide_documents(
     }
   }
 
+  spec reasons_agree = every matter: Text {
+    every id: Text {
+      document_in(a.documents, matter, id)?.latest_reason()
+        == document_in(b.documents, matter, id)?.latest_reason()
+    }
+  }
+
   spec was_not_a_file = every key: (Text, Text) {
     if access.has_link(a, key.0, key.1, token)
         and a.manifests.row((key.0, key.1, number)) is some(manifest) {
@@ -39,7 +46,9 @@ pub fn placeholders_hide_documents(
   }
 
   proof_only(
-    if only_documents_differ and places_agree and was_not_a_file { identical(first, second) }
+    if only_documents_differ and places_agree and reasons_agree and was_not_a_file {
+      identical(first, second)
+    }
   )
 }
 

@@ -50,7 +50,7 @@ pub Withholding is Json
 pub data Place { set: Int, first_page: Int, is_duplicate: Bool }
 
 // One collected file. If it's an attachment, `parent` is its letter's id. It's releasable unless it
-// has a `withholding`.
+// has a `withholding`, whose reason becomes its `former_reason` when it's released.
 pub data Document {
   name: Name,
   source: Source,
@@ -58,7 +58,20 @@ pub data Document {
   parent: Text?,
   file: attachments.File,
   withholding: Withholding? = none,
+  former_reason: Reason? = none,
   place: Place? = none,
+}
+
+pub fn Document.latest_reason(self) -> Reason? { @withholding?.reason else @former_reason }
+
+// A reason is only kept in one place, since a mark has to fit in a full server's reserve.
+pub fn Document.with_mark(take self, withholding: Withholding?) -> Document {
+  former_reason = if withholding is none { @latest_reason() } else { none }
+  Document { ..self, withholding, former_reason }
+}
+
+fn Document.unmarked(self) -> Document {
+  Document { ..self, withholding: none, former_reason: none }
 }
 
 // Each key is a matter's id, or begins with one.
@@ -252,6 +265,15 @@ pub State is saved_state.Stored {
       tx.keeps_rule("only a reviewer or the lead can change a mark", reviewers_mark)
     proved require kept_reviewers_mark
 
+    reasons_last = documents.all_changes(before.documents, ((matter, _), old_row, new_row) => {
+      reader = private_rows.read_as(matter)
+      now = new_row?.read(reader) else return true
+      now.withholding is not none or now.former_reason == old_row?.read(reader)?.latest_reason()
+    })
+
+    kept_reasons_last = tx.keeps_rule("a released document keeps its latest reason", reasons_last)
+    proved require kept_reasons_last
+
     issued_rows_are_fixed = register.items.all_old_rows(before.register.items, _ => false)
       and sets.all_old_rows(before.sets, _ => false)
       and originals.all_old_rows(before.originals, _ => false)
@@ -284,9 +306,7 @@ pub State is saved_state.Stored {
     only_marks_change = documents.all_changes(before.documents, ((matter, _), old_row, new_row) => {
       reader = private_rows.read_as(matter)
       was = old_row?.read(reader) else return true
-      was.place is none
-        or (new_row?.read(reader) is some(now)
-          and Document { ..now, withholding: was.withholding } == was)
+      was.place is none or (new_row?.read(reader) is some(now) and now.unmarked() == was.unmarked())
     })
 
     kept_only_marks_change =

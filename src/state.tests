@@ -124,6 +124,17 @@ test "only a reviewer or the lead can change a mark" {
     == "only a reviewer or the lead can change a mark"
 }
 
+test "a released document keeps its latest reason" {
+  rule = "a released document keeps its latest reason"
+  var before = sample_state()
+  released = Document { ..document_of("memo"), former_reason: "privileged" }
+  save(edit before, "memo", each(withheld("memo"), released))
+  expect rule_broken_from(before, "ann", state => save(edit state, "memo", released)) == ""
+  for bad in [document_of("memo"), Document { ..released, former_reason: "earlier" }] {
+    expect rule_broken_from(before, "ann", state => save(edit state, "memo", bad)) == rule
+  }
+}
+
 test "what has been issued never changes" {
   rule = "what has been issued never changes"
   expect broken_rule("ann", state => state.register = Register()) == rule
