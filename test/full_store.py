@@ -1,24 +1,11 @@
 #!/usr/bin/env python3
 """Has a stranger fill the server's memory. Each write that takes access away still has to work."""
-import itertools
-import json
 import os
 import sys
 import uuid
 
 sys.dont_write_bytecode = True
-from service import Client, open_matter, sign_up, start
-
-
-def fill(token, matter):
-    """Uploads files until the server has no room for another."""
-    stranger, path = Client(token), f"{matter}/documents?name={'n' * 255}&source={'s' * 1000}&pages=1"
-    for number in itertools.count():
-        reply = stranger.send("POST", path, str(number))
-        body = reply.read()
-        if reply.status != 201:
-            assert reply.status == 507, body
-            return
+from service import Client, fill, open_matter, sign_up, start
 
 
 def upload(contents, name, source):
@@ -56,16 +43,9 @@ try:
     seat = f"{matter}/team/{bo['id']}"
     ann.call("PUT", seat, {"role": "reviewer"})
     advice, opinion = upload(b"advice", "n" * 255, "s" * 1000), upload(b"opinion", "a.txt", "jo")
-    circular, *_ = [upload(b"circular", "a.txt", "jo") for _ in range(20)]
     ann.post(f"{matter}/sets")
     (bank, bank_link), (court, court_link) = add_recipient(), add_recipient()
     stranger, wrong = open_matter("eve"), []
-
-    fill(*stranger)
-    mark = {"withheld": True, "reason": "Legal advice", "all_copies": True}
-    left = json.loads(Client(token).call("PUT", f"{circular}/mark", mark))["copies_left"]
-    assert left == 20 - len(Client(token).get(f"{matter}/withheld")["items"])
-    expect_refusal(None, "GET", f"{bank_link}/1/ACME-000003.txt", 404)
 
     longest_mark = {"withheld": True, "reason": "r" * 500, "all_copies": True}
     write_when_full("PUT", f"{advice}/mark", longest_mark, has_key=False)

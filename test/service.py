@@ -1,5 +1,6 @@
 """Starts and calls the built server, for the scripts in test/ and slow/."""
 import http.client
+import itertools
 import json
 import os
 import subprocess
@@ -62,3 +63,14 @@ def open_matter(lead="ann"):
     token = sign_up(lead)["token"]
     matter = Client(token).post("/matters", {"company": "Acme Ltd", "prefix": "ACME"})
     return token, f"/matters/{matter['id']}"
+
+
+def fill(token, matter):
+    """Uploads files until the server has no room for another."""
+    stranger, path = Client(token), f"{matter}/documents?name={'n' * 255}&source={'s' * 1000}&pages=1"
+    for number in itertools.count():
+        reply = stranger.send("POST", path, str(number))
+        body = reply.read()
+        if reply.status != 201:
+            assert reply.status == 507, body
+            return

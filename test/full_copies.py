@@ -1,0 +1,98 @@
+#!/usr/bin/env python3
+"""Withholds all the copies of files that have been handed over, with the server's memory full.
+
+Whenever a mark on one document is saved, the same mark on all copies has to recall the file. Each
+repeat has to mark more of them, or get 507 once there's no room for one.
+"""
+import itertools
+import json
+import os
+import sys
+import uuid
+from concurrent.futures import ThreadPoolExecutor
+
+sys.dont_write_bytecode = True
+from service import Client, fill, open_matter, start
+
+# The number of copies, the reason, and whether the mark has an idempotency key.
+CASES = list(itertools.product([20, 2], ["Legal advice", "r" * 200, "r" * 500], [False, True]))
+MOST_COPIES = 5_002
+
+
+def upload_copies(count, name="a.txt", source="jo"):
+    """Uploads a new file that many times, and returns the documents' paths."""
+    contents = uuid.uuid4().bytes
+
+    def upload(_):
+        return Client(token).upload(matter, contents, name=name, source=source, pages=1)["id"]
+
+    with ThreadPoolExecutor(10) as pool:
+        return [f"{matter}/documents/{id}" for id in sorted(pool.map(upload, range(count)))]
+
+
+def withhold(document, reason, all_copies, key=None):
+    """Returns the reply's body, or None for a 507."""
+    fill(*stranger)
+    lead = Client(token)
+    if key:
+        lead.headers["idempotency-key"] = key
+    reply = lead.send("PUT", f"{document}/mark", {"withheld": True, "reason": reason, "all_copies": all_copies})
+    assert reply.status in (200, 507), reply.read()
+    return json.load(reply) if reply.status == 200 else None
+
+
+def count_releasable(copies):
+    lead = Client(token)
+    return sum(lead.get(document)["withheld"] is None for document in copies)
+
+
+def is_on_offer(document):
+    reference = Client(token).get(document)["first_reference"]
+    return {200: True, 404: False}[Client().send("GET", f"{bank['link']}/1/{reference}.txt").status]
+
+
+def check_case(lone, copies, reason, has_key):
+    def new_key():
+        return str(uuid.uuid4()) if has_key else None
+
+    fits, left = withhold(lone, reason, False, new_key()) is not None, len(copies)
+    assert fits or has_key, "only a reply that's kept for a key may be too much for the reserve"
+    while left and (reply := withhold(copies[0], reason, True, key := new_key())):
+        assert reply["copies_left"] < left and reply["document"]["withheld"]["reason"] == reason
+        if key:
+            assert withhold(copies[0], reason, True, key) == reply, "a retry was done again"
+        left = reply["copies_left"]
+        assert left == count_releasable(copies) and not is_on_offer(copies[0])
+
+    assert left == count_releasable(copies), "a refused mark was saved"
+    assert left == 0 or not fits, f"507 with {left} of {len(copies)} copies left, and room for one"
+
+
+def check_end_of_reserve(copies):
+    reason = "r" * 500
+    assert withhold(copies[0], reason, True)["copies_left"] == count_releasable(copies) < len(copies)
+    assert not all(withhold(document, reason, False) for document in copies), "the reserve lasted"
+
+    left = count_releasable(copies)
+    while reply := withhold(copies[0], reason, True):
+        assert reply["copies_left"] < left, "a script would loop forever"
+        left = reply["copies_left"]
+
+
+os.environ["STET_MEMORY"] = "64M"
+server = start()
+try:
+    token, matter = open_matter()
+    cases = [(upload_copies(1)[0], upload_copies(count), *mark) for count, *mark in CASES]
+    ann = Client(token)
+    ann.post(f"{matter}/sets")
+    bank = ann.post(f"{matter}/recipients", {"name": "Bank"})
+    ann.post(f"{matter}/recipients/{bank['id']}/handovers")
+    most = upload_copies(MOST_COPIES, "n" * 255, "s" * 1000)
+
+    stranger = open_matter("eve")
+    for case in cases:
+        check_case(*case)
+    check_end_of_reserve(most)
+finally:
+    server.kill()
