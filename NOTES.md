@@ -68,14 +68,16 @@
   object. Reads ignore unknown fields.
 - When the server is full, a write that adds data gets 507. Withholding a document, ending a link,
   changing a role and dismissing a member draw on a small reserve, and work while that lasts. Each
-  may take about 1 KB, so a mark can still get 507 if it's for several copies, or has long texts and
-  an `Idempotency-Key`. A mark on one copy, without a key, fits and is enough to recall a file.
+  may take about 1 KB, so a mark can still get 507 if it has long texts and an `Idempotency-Key`.
+- If there's only room for one mark, withholding with `all_copies` marks the named document, which
+  recalls the file. Each repeat marks at least one more copy, or gets 507.
 - If `JOIN_CODE` is set, joining without it gets 403 `wrong_join_code`, whether or not the name is
   taken. Otherwise anyone can join. Logging in needs no code. The code is never logged or sent back,
   and one of fewer than 16 bytes, even an empty one, stops the server from starting.
 - Accounts, matters and recipients can't be deleted, and a lead can't be replaced.
 - A set takes whole families, up to 5,000 documents, and the rest wait for the next.
 - `all_copies` marks up to 5,000 other copies, and the reply's `copies_left` says if it needs repeating.
+  It withholds fewer at a time when the memory is within about 80 MB of full.
 - A file may have 1 GiB and 1,000,000 pages, and a letter 1,000 attachments. A name may have 255
   bytes, a source 1,000 and a reason 500.
 - A matter may have 50,000 documents, 1,000 members and 1,000 recipients. A member may lead 1,000

@@ -863,6 +863,25 @@ test "whatever fails, an acknowledged mark keeps the file from the recipient" wi
   })
 }
 
+test "whatever fails, an acknowledged mark on all copies counts those that are left"
+    with scenarios {
+  set_time_limit(120s)
+  with_server(() => {
+    team = open_matter()
+    copies = List.filled_by(3, _ => team.upload("advice"))
+    body = `{"withheld":true,"reason":"Legal advice","all_copies":true}`
+    scenarios.set_disk_fault(:full)
+    expect team.mark(copies[0], body).status() == 507
+    scenarios.set_disk_fault(:ok)
+
+    reply = simulate(() => team.mark(copies[0], body))
+    withheld = team.lead.get("{team.path}/withheld").int_at("items.size")
+    if reply.end is :status(200) {
+      expect withheld > 0 and reply.int_at("copies_left") == 3 - withheld
+    }
+  })
+}
+
 // ## Against a model
 
 // A `pick` chooses among the families or files that there are so far, counting back from the

@@ -1,6 +1,7 @@
 // The routes for marking documents as withheld or releasable.
 import error
 import json { Json }
+import runtime
 import server/http { Request, Response, SignedIn }
 import server/verbs { Verbs }
 import ./access { Viewer }
@@ -10,6 +11,9 @@ import ./state { database, differ_only_by_mark, Reason, State, Withholding }
 
 // This keeps a change short, since other writers wait for it.
 const max_copies_per_request = 5_000
+
+// About three times what marking a copy was measured to take, with the longest texts.
+const memory_per_copy = 16 << 10
 
 pub fn add_routes(edit router: http.Router<Text>) {
   router.write("PUT /matters/:matter/documents/:id/mark", mark)
@@ -28,33 +32,80 @@ fn mark(caller: SignedIn<Text>, request: Request, matter: Str, id: Str, new: New
     fail error.bad_request("Give a reason to withhold a document, and none to release it.")
   }
 
+  if not (new.withheld and new.all_copies) {
+    return save_mark(caller, request, matter, id, new, :for_copies(max_copies_per_request))
+  }
+
+  batch: Room = :for_copies(copies_safe_to_try())
+  save_mark(caller, request, matter, id, new, batch) catch error.Error { status: 507, .. } {
+    // A full server's reserve takes one document's mark, which is enough to recall a file. This is
+    // a `write` too, and not a `change`, so that it uses the request's idempotency key.
+    save_mark(caller, request, matter, id, new, :for_one_mark)
+  }
+}
+
+// Once three quarters of the memory is in use, a request that holds about 1/80 of it is stopped.
+// No `catch` runs then, so a batch has to be small enough to reach the store and be refused.
+fn copies_safe_to_try() -> Size {
+  limit = runtime.read(:memory_limit) else return max_copies_per_request
+  used = runtime.read(:memory) else return max_copies_per_request
+  spare = max(limit / 4 * 3 - used, limit / 128)
+  min(spare / memory_per_copy, max_copies_per_request)
+}
+
+// What a change may add: the named document's mark and that many others, or one new mark in all.
+type Room = for_copies(Size) | for_one_mark
+
+fn save_mark(
+  caller: SignedIn<Text>,
+  request: Request,
+  matter: Str,
+  id: Str,
+  new: NewMark,
+  room: Room,
+) -> Response {
   database.write(request, caller, (state, tx) => {
     viewer = access.writer_for(state, tx, matter, :review)
-    sha256 = error.found(viewer.find(state, id)).file.sha256
+    named = error.found(viewer.find(state, id))
+    limit: Size = match room {
+      :for_copies(copies) => copies
+      // A repeat has to mark another copy or be refused, or a script would send it forever.
+      :for_one_mark => if named.withholding?.reason == new.reason { 1 } else { 0 }
+    }
+
     withholding = new.reason.map(reason => Withholding { reason, by: tx.user_id, at: tx.now })
-    others: List<Text> = if new.all_copies { state.copies_of(viewer.matter, sha256) } else { [] }
     viewer.set_mark(edit state, id, withholding)
-    copies_left = set_marks(edit state, viewer, others, withholding, max_copies_per_request)
+    copies_left = if new.all_copies {
+      mark_copies(edit state, viewer, named.file.sha256, withholding, limit)
+    } else {
+      0
+    }
+
     if new.withheld { tx.allow_when_full() }  // It may be recalling a file.
     document = documents.view(state, viewer, id, viewer.get(state, id))
     http.json_of(200, MarkView { document, copies_left })
   })
 }
 
-// Marks at most `limit` of the documents that are marked otherwise, and returns how many are left.
-fn set_marks(
+// Marks at most `limit` of the copies that are marked otherwise, and returns how many are left.
+// Those are only counted, since a full server may have no room for a list of them.
+fn mark_copies(
   edit state: State,
   viewer: Viewer,
-  ids: [Text],
+  sha256: Str,
   withholding: Withholding?,
   limit: Size,
 ) -> Int {
   claim differ_only_by_mark(old state.documents, state.documents, withholding)
 
-  due = ids.filter(id => viewer.get(state, id).withholding?.reason != withholding?.reason)
-  batch = due.first_items(limit)
+  var batch = List<Text>(), left = 0
+  for row in state.documents.all_with_key(it => it.bytes, (viewer.matter, sha256)) {
+    if viewer.open(row.value()).withholding?.reason == withholding?.reason { continue }
+    if batch.size < limit { batch.push(row.key().1) } else { left += 1 }
+  }
+
   for id in batch { viewer.set_mark(edit state, id, withholding) }
-  due.size - batch.size
+  left
 }
 
 fn list_withheld(

@@ -18,7 +18,7 @@ test "many copies are marked a batch at a time" {
   for id in ids { viewer.add(edit state, id, logo) }
 
   withholding = Withholding { reason: "Private", by: "ann", at: Moment.epoch() }
-  expect set_marks(edit state, viewer, ids, withholding, 2) == 1
-  expect set_marks(edit state, viewer, ids, withholding, 2) == 0
+  expect mark_copies(edit state, viewer, logo.file.sha256, withholding, 2) == 1
+  expect mark_copies(edit state, viewer, logo.file.sha256, withholding, 2) == 0
   expect ids.all(id => viewer.get(state, id).withholding == withholding)
 }
