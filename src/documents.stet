@@ -8,12 +8,13 @@ import server/verbs { Verbs }
 import ./access { Viewer }
 import ./paging { Wanted }
 import ./register { PageCount }
-import ./state { database, Document, Name, Source, State, Withholding }
+import ./state {
+  AttachmentCount, database, Document, max_attachments_per_letter, Name, Source, State, Withholding,
+}
 import ./transfers
 
 const max_file_bytes = 1 << 30
 const max_documents_per_matter = 50_000
-const max_attachments_per_letter = 1_000
 
 pub fn add_routes(edit router: http.Router<Text>) {
   router.with(
@@ -36,6 +37,7 @@ pub data DocumentView {
   source: Text,
   pages: Int,
   parent: Text?,
+  attachments_due: Int?,
   size: Int,
   sha256: Text,
   withheld: Withholding?,
@@ -55,6 +57,7 @@ pub fn view(state: State, viewer: Viewer, id: Str, document: Document) -> Docume
     source: document.source,
     pages: document.pages,
     parent: document.parent,
+    attachments_due: state.attachments_due(viewer.matter, id, document),
     size: document.file.blob.size,
     sha256: document.file.sha256,
     withheld: document.withholding,
@@ -67,8 +70,16 @@ pub fn view(state: State, viewer: Viewer, id: Str, document: Document) -> Docume
   }
 }
 
-// An empty `parent` is refused, so that a script's unset variable can't detach an attachment.
-pub data Upload { name: Name, source: Source, pages: PageCount, parent: Text? }
+// An empty `parent` or `attachments` is refused, so that a script's unset variable can't break up a
+// family.
+pub data Upload {
+  name: Name,
+  source: Source,
+  pages: PageCount,
+  parent: Text?,
+  attachments: AttachmentCount?,
+}
+
 pub Upload is http.Query { null_is_none = false }
 
 // The request's body is the file.
@@ -79,6 +90,10 @@ fn upload(
   matter: Str,
   new: Upload,
 ) {
+  if new.parent is not none and new.attachments is not none {
+    fail error.bad_request("Only a letter can state its number of attachments.")
+  }
+
   attachments.receive(
     request,
     rules.caller(caller),
@@ -101,6 +116,7 @@ fn upload(
         source: new.source,
         pages: new.pages,
         parent: new.parent,
+        stated_attachments: new.attachments,
         file,
       }
 
@@ -131,7 +147,8 @@ fn check_room(state: State, viewer: Viewer, parent: Text?) {
     fail error.conflict("The parent's family is already in a set.", code: "is_numbered")
   }
 
-  if state.attachment_count(viewer.matter, parent_id) >= max_attachments_per_letter {
+  most = letter.stated_attachments else max_attachments_per_letter
+  if state.attachment_count(viewer.matter, parent_id) >= most {
     fail error.conflict("The letter has too many attachments.", code: "too_many_attachments")
   }
 }

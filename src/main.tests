@@ -45,6 +45,12 @@ fn Team.upload(self, contents: Str, pages: Int = 1, parent: Str = "", source: St
   @try_upload(contents, "name={name}&source={source}&pages={pages}{link}").text_at("id")
 }
 
+// Uploads a letter that states its number of attachments.
+fn Team.upload_stating(self, attachments: Int, contents: Str, pages: Int = 1) -> Text {
+  @try_upload(contents, "name={contents}.txt&source=jo&pages={pages}&attachments={attachments}")
+    .text_at("id")
+}
+
 fn Team.document(self, id: Str) -> Reply { @reviewer.get("{@path}/documents/{id}") }
 fn Team.delete(self, id: Str) -> Reply { @accountant.delete("{@path}/documents/{id}") }
 
@@ -279,6 +285,75 @@ test "a set is closed by a reviewer, who can insist that nothing has come in sin
     expect team.reviewer.post("{team.path}/sets?reviewed_through={seen}", "").text_at("error")
       == "not_all_reviewed"
     expect team.reviewer.post("{team.path}/sets?reviewed_through={late}", "").status() == 201
+  })
+}
+
+test "a set passes over a family until it has its stated attachments" with scenarios {
+  with_server(() => {
+    team = open_matter()
+    letter = team.upload_stating(2, "letter", 2)
+    (terms, memo) = (team.upload("terms", 3, letter), team.upload("memo"))
+    expect [letter, terms, memo].map(id => team.document(id).json_at("attachments_due"))
+      == ["1", "null", "null"]
+    expect team.close_set().int_at("originals") == 1 and team.pages_of(memo) == "1-1"
+    expect team.close_set().text_at("error") == "families_incomplete"
+
+    invoice = team.upload("invoice", 4, letter)
+    refusal = team.try_upload("extra", "name=a&source=jo&pages=1&parent={letter}")
+    expect refusal.status() == 409 and refusal.text_at("error") == "too_many_attachments"
+    expect team.close_set().int_at("number") == 2
+    expect [letter, terms, invoice].map(id => team.pages_of(id)) == ["2-3", "4-6", "7-10"]
+
+    twin = team.upload("letter", 2)
+    _ = (team.upload("terms", 3, twin), team.upload("invoice", 4, twin))
+    expect team.close_set().int_at("duplicates") == 3
+  })
+}
+
+test "only a letter states its attachments, and one that's deleted is due again" with scenarios {
+  with_server(() => {
+    team = open_matter()
+    letter = team.upload_stating(1, "letter")
+    expect team.delete(team.upload("invoice", 1, letter)).status() == 204
+    start([])
+    expect team.document(letter).int_at("attachments_due") == 1
+    expect team.close_set().text_at("error") == "families_incomplete"
+
+    for bad in ["-1", "1001", "", "one", "1.5", "0&parent={letter}"] {
+      expect team.try_upload("memo", "name=a&source=jo&pages=1&attachments={bad}").status() == 400
+    }
+
+    expect team.document(team.upload_stating(1_000, "memo")).int_at("attachments_due") == 1_000
+  })
+}
+
+test "a reviewer names the newest waiting document, even if it will be passed over" with scenarios {
+  with_server(() => {
+    team = open_matter()
+    (memo, letter) = (team.upload_stating(0, "memo"), team.upload_stating(1, "letter"))
+    path = "{team.path}/sets?reviewed_through="
+    expect team.reviewer.post("{path}{memo}", "").text_at("error") == "not_all_reviewed"
+    expect team.reviewer.post("{path}{letter}", "").int_at("originals") == 1
+  })
+}
+
+test "requests at the same time can't give a family more or fewer attachments than stated"
+    with scenarios {
+  with_server(() => {
+    team = open_matter()
+    letter = team.upload_stating(2, "letter")
+    terms = team.upload("terms", 1, letter)
+    replies = simulate(only: [], () => tasks.map_index(5, i => match i {
+      0..=2 => team.try_upload("invoice {i}", "name=a&source=jo&pages=1&parent={letter}")
+      3 => team.delete(terms)
+      else => team.close_set()
+    }))
+
+    expect replies.all(reply => reply.status() is 201 | 204 | 409)
+    attached = team.lead.get("{team.path}/documents").int_at("items.size") - 1
+    expect attached <= 2 and team.document(letter).int_at("attachments_due") == 2 - attached
+    _ = team.close_set()
+    expect team.document(letter).json_at("set") == if attached == 2 { "1" } else { "null" }
   })
 }
 
@@ -884,10 +959,13 @@ test "whatever fails, an acknowledged mark on all copies counts those that are l
 
 // ## Against a model
 
+type Few = Int where 0 <= it <= 3
+
 // A `pick` chooses among the families or files that there are so far, counting back from the
 // newest.
 type Step =
   | upload(letter: Contents, attachments: [Contents?; 3], source: Source)
+  | upload_stating(letter: Contents, stated: Few, attachments: [Contents?; 3])
   | upload_again(pick: u8, source: Source)
   | attach(pick: u8, contents: Contents, source: Source)
   | delete(pick: u8)
@@ -907,6 +985,8 @@ fn attach_in_both(team: Team, edit plain: Model, family: Int, contents: Contents
   reply = team.try_upload(contents.name, query)
   if letter.set > 0 {
     expect reply.text_at("error") == "is_numbered"
+  } else if plain.families[family].due() == 0 {
+    expect reply.text_at("error") == "too_many_attachments"
   } else {
     plain.upload(reply.text_at("id"), contents, source, family)
   }
@@ -922,6 +1002,20 @@ fn upload_in_both(
   plain.upload(team.upload(letter.name, letter.pages, source: source.name), letter, source, none)
   family = plain.families.size - 1
   for contents in attachments { attach_in_both(team, edit plain, family, contents, source) }
+}
+
+// There may be fewer attachments than are stated, or more.
+fn upload_stating_in_both(
+  team: Team,
+  edit plain: Model,
+  letter: Contents,
+  stated: Int,
+  attachments: [Contents],
+) {
+  plain.upload(team.upload_stating(stated, letter.name, letter.pages), letter, :jo, none)
+  family = plain.families.size - 1
+  plain.families[family].stated = stated
+  for contents in attachments { attach_in_both(team, edit plain, family, contents, :jo) }
 }
 
 // Uploads a duplicate of an earlier family, with its attachments in the opposite order.
@@ -952,6 +1046,15 @@ fn mark_in_both(team: Team, edit plain: Model, pick: u8, reason: Reason?, all_co
     reason,
     file => file.id == picked.id or (all_copies and file.contents == picked.contents),
   )
+}
+
+fn close_set_in_both(team: Team, edit plain: Model) {
+  reply = team.close_set()
+  if plain.close_set() is some(refusal) {
+    expect reply.status() == 409 and reply.text_at("error") == refusal
+  } else {
+    expect reply.status() == 201
+  }
 }
 
 fn hand_over_in_both(team: Team, plain: Model, to: Outsider, edit handovers: List<List<Sent>>) {
@@ -985,6 +1088,8 @@ fn expect_documents(team: Team, plain: Model) {
     expect page_at(listed, "{item}.last_reference")
       == if file.set == 0 { 0 } else { file.first_page + file.contents.pages - 1 }
 
+    due = plain.families.first_where(family => family.files[0] == file)?.due()
+    expect listed.json_at("{item}.attachments_due") == json.encode(due)
     if file.reason is some(reason) {
       expect listed.text_at("{item}.withheld.reason") == reason.name
     } else {
@@ -1046,14 +1151,15 @@ fn expect_agreement(steps: [Step]) {
       match step {
         :upload(letter, attachments, source) =>
           upload_in_both(team, edit plain, letter, attachments.filter_map(it => it), source)
+        :upload_stating(letter, stated, attachments) =>
+          upload_stating_in_both(team, edit plain, letter, stated, attachments.filter_map(it => it))
         :upload_again(pick, source) => upload_again_in_both(team, edit plain, pick, source)
         :attach(pick, contents, source) => if position(pick, plain.families.size) is some(family) {
           attach_in_both(team, edit plain, family, contents, source)
         }
         :delete(pick) => delete_in_both(team, edit plain, pick)
         :mark(pick, reason, all_copies) => mark_in_both(team, edit plain, pick, reason, all_copies)
-        :close_set | :close_and_hand_over(_) => expect team.close_set().status()
-          == if plain.close_set() { 201 } else { 409 }
+        :close_set | :close_and_hand_over(_) => close_set_in_both(team, edit plain)
         :hand_over(_) => {}
         :restart(is_power_cut) => {
           if is_power_cut { power_loss() } else { kill() }
@@ -1136,15 +1242,15 @@ test "each route keeps matters apart" with scenarios {
 // The query fields that README.md gives for a write.
 fn documented_fields(route: Str) -> List<Text> {
   match route {
-    "POST /matters/:matter/documents" => ["name", "source", "pages", "parent"]
+    "POST /matters/:matter/documents" => ["name", "source", "pages", "parent", "attachments"]
     "POST /matters/:matter/sets" => ["reviewed_through"]
     else => []
   }
 }
 
 const fields_to_try: List<Text> = [
-  "name", "source", "pages", "parent", "reviewed_through", "limit", "all_copies", "matter", "id",
-  "Parent", "parent ", "parent[]", "a;parent", "é",
+  "name", "source", "pages", "parent", "attachments", "reviewed_through", "limit", "all_copies",
+  "matter", "id", "Parent", "parent ", "parent[]", "a;parent", "é",
 ]
 
 test "a write under /matters refuses just the fields that it doesn't take, and a read refuses none"

@@ -23,8 +23,10 @@ pub data File {
   first_page: Int = 0,
 }
 
-// The letter comes first.
-pub data Family { files: List<File>, is_duplicate: Bool = false }
+// The letter comes first. `stated` is the number of attachments that its upload gave.
+pub data Family { files: List<File>, stated: Int? = none, is_duplicate: Bool = false }
+
+pub fn Family.due(self) -> Int? { @stated.map(stated => stated - @files[1..].size) }
 
 // One item as it was handed over. `letter_page` is 0 for a letter, and a placeholder has a
 // `reason`.
@@ -58,7 +60,7 @@ fn Model.reason_for(self, contents: Contents) -> Reason? {
 // The reason that an item's placeholder shows now, or none if the recipient is offered its file.
 pub fn Model.reason_shown(self, item: Sent) -> Reason? {
   if item.reason is none { return @reason_for(item.contents) }
-  originals = @families.filter(family => not family.is_duplicate).flat_map(family => family.files)
+  originals = @families.filter(family => family.is_original()).flat_map(family => family.files)
   own = originals.first_where(file => file.first_page == item.first_page) else panic("it was sent")
   own.reasons_given.last()
 }
@@ -107,13 +109,20 @@ fn Family.matches(self, other: Family) -> Bool {
     and Contents.all.all(it => @pages_with(it).size == other.pages_with(it).size)
 }
 
-// Returns false if nothing was waiting.
-pub fn Model.close_set(edit self) -> Bool {
-  start = @families.find_where(family => family.files[0].first_page == 0) else return false
-  for at in start..@families.size {
+fn Family.is_waiting(self) -> Bool { @files[0].set == 0 }
+fn Family.is_ready(self) -> Bool { @is_waiting() and (@due() else 0) == 0 }
+fn Family.is_original(self) -> Bool { not @is_waiting() and not @is_duplicate }
+
+// Returns the error's code if no set can be closed.
+pub fn Model.close_set(edit self) -> Text? {
+  if not @families.any(family => family.is_waiting()) { return "nothing_waiting" }
+  if not @families.any(family => family.is_ready()) { return "families_incomplete" }
+  for at in 0..@families.size {
+    if not @families[at].is_ready() { continue }
     var family = copy @families[at]
     for edit file in family.files { file.set = @set_ends.size + 1 }
-    if @families[..at].first_where(earlier => earlier.matches(family)) is some(original) {
+    if @families.first_where(other => other.is_original() and other.matches(family))
+        is some(original) {
       family.is_duplicate = true
       family.files[0].first_page = original.files[0].first_page
       for place in 1..family.files.size {
@@ -132,7 +141,7 @@ pub fn Model.close_set(edit self) -> Bool {
   }
 
   @set_ends.push(@pages)
-  true
+  none
 }
 
 fn Model.sources_at(self, first_page: Int) -> List<Source> {
@@ -147,7 +156,7 @@ fn Model.sources_at(self, first_page: Int) -> List<Source> {
 pub fn Model.next_handover(self, received: [Sent]) -> List<Sent> {
   var due = List<Sent>()
   for family in @families {
-    if family.is_duplicate or family.files[0].first_page == 0 { continue }
+    if not family.is_original() { continue }
     for at, file in family.files {
       earlier = received.filter(it => it.first_page == file.first_page)
       if earlier.any(it => it.reason is none or file.reason is not none) { continue }
@@ -162,5 +171,5 @@ pub fn Model.next_handover(self, received: [Sent]) -> List<Sent> {
     }
   }
 
-  due
+  due.sorted_by(item => item.first_page)
 }

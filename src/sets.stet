@@ -47,7 +47,20 @@ fn Family.in_order_of_bytes(self) -> List<Member> {
   [@letter] + @attachments.sorted_by(member => member.document.file.sha256[..])
 }
 
-// Puts whole families in a new set, oldest first, until the next would take it over `limit`.
+// The ids of the oldest `limit` waiting letters that have no attachments due.
+fn ready_letters(state: State, viewer: Viewer, limit: Int) -> List<Text> {
+  var ready = List<Text>()
+  for row in state.documents.all_with_key(it => it.waiting_letters, viewer.matter) {
+    if ready.size == limit { break }
+    (_, id) = row.key()
+    due = state.attachments_due(viewer.matter, id, viewer.open(row.value()))
+    if due is none or due == 0 { ready.push(id) }
+  }
+
+  ready
+}
+
+// Puts complete families in a new set, oldest first, until the next would take it over `limit`.
 fn close_set(
   edit state: State,
   viewer: Viewer,
@@ -60,8 +73,7 @@ fn close_set(
 
   pages_before = state.register.pages_issued(viewer.matter)
   var originals = 0, duplicates = 0
-  waiting = state.documents.all_with_key(it => it.waiting_letters, viewer.matter)
-  for (_, letter_id) in waiting.limit(limit).keys() {
+  for letter_id in ready_letters(state, viewer, limit) {
     family = family_of(state, viewer, letter_id)
     if originals + duplicates + family.size() > limit { break }
 
@@ -179,6 +191,10 @@ fn close(
 
     if closing.reviewed_through is some(seen) and seen != newest {
       fail error.conflict("That isn't the newest waiting document.", code: "not_all_reviewed")
+    }
+
+    if ready_letters(state, viewer, 1).is_empty() {
+      fail error.conflict("Every waiting family has attachments due.", code: "families_incomplete")
     }
 
     number = state.sets.count_under(viewer.matter) + 1

@@ -24,3 +24,27 @@ test "a full set leaves whole families for the next one" {
   pages = ["a", "d", "b", "e", "c"].filter_map(id => viewer.get(state, id).place?.first_page)
   expect pages == [1, 2, 3, 4, 5]
 }
+
+test "families that are passed over take none of a set's room" {
+  var state = State {}
+  state.seats.insert(("m", "ann"), Seat { name: "ann", role: :lead })
+  viewer = access.writer_for(state, saved_state.fake_tx("ann", Moment.epoch()), "m", :review)
+  letter = Document {
+    name: "a",
+    source: "jo",
+    pages: 1,
+    parent: none,
+    file: attachments.fake_file(),
+  }
+
+  for id in ["a", "b", "c"] {
+    viewer.add(edit state, id, Document { ..letter, stated_attachments: 3 })
+    for i in 0..2 {
+      viewer.add(edit state, "{id}{i}", Document { ..letter, parent: id })
+    }
+  }
+
+  viewer.add(edit state, "d", letter)
+  expect close_set(edit state, viewer, 1, 2, "ann", Moment.epoch()).originals == 1
+  expect viewer.get(state, "d").place?.first_page == 1
+}

@@ -49,13 +49,19 @@ pub Withholding is Json
 // Where a document went when its set was closed. A duplicate has its original's first page.
 pub data Place { set: Int, first_page: Int, is_duplicate: Bool }
 
-// One collected file. If it's an attachment, `parent` is its letter's id. It's releasable unless it
-// has a `withholding`, whose reason becomes its `former_reason` when it's released.
+pub const max_attachments_per_letter = 1_000
+
+pub type AttachmentCount = Int where 0 <= it <= max_attachments_per_letter
+
+// One collected file. If it's an attachment, `parent` is its letter's id, and if it's a letter, its
+// upload may have stated how many attachments it has. It's releasable unless it has a
+// `withholding`, whose reason becomes its `former_reason` when it's released.
 pub data Document {
   name: Name,
   source: Source,
   pages: PageCount,
   parent: Text?,
+  stated_attachments: AttachmentCount? = none,
   file: attachments.File,
   withholding: Withholding? = none,
   former_reason: Reason? = none,
@@ -184,6 +190,11 @@ pub fn State.matter(self, id: Str) -> Matter { @matters.get(id) else panic("the 
 
 pub fn State.attachment_count(self, matter: Str, letter: Str) -> Int {
   @documents.count_by(it => it.parent, (matter, letter))
+}
+
+// Returns none if the document's upload didn't state a number.
+pub fn State.attachments_due(self, matter: Str, id: Str, document: Document) -> Int? {
+  (try document.stated_attachments) - @attachment_count(matter, id)
 }
 
 // The ids of the matter's documents that have these bytes.
@@ -349,6 +360,23 @@ pub State is saved_state.Stored {
     tx.guard_rule(
       "a family is one letter and its attachments, which go in a set together",
       families_move_together,
+    )
+
+    // The rules above keep a family from changing once it's in a set.
+    families_are_as_stated = documents.all_changes(
+      before.documents,
+      ((matter, id), old_row, new_row) => {
+        reader = private_rows.read_as(matter)
+        document = new_row?.read(reader) else return true
+        stated = document.stated_attachments
+        if old_row?.read(reader) is some(was) and was.stated_attachments != stated { return false }
+        document.place is none or stated is none or stated == after.attachment_count(matter, id)
+      },
+    )
+
+    tx.guard_rule(
+      "a letter is only numbered with as many attachments as were stated",
+      families_are_as_stated,
     )
 
     duplicates_are_whole = documents.all_changes(

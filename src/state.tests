@@ -281,6 +281,24 @@ test "a family can't be split between sets, or grow once it's in one" {
   }) == moves_together
 }
 
+test "a letter is only numbered with as many attachments as were stated" {
+  rule = "a letter is only numbered with as many attachments as were stated"
+  stated = each(0..4)
+  expect broken_family_rule(state => {
+    collapse_report(edit state, [("chart", 5), ("map", 7)])
+    save(edit state, "twin", duplicate_on(3, Document {
+      ..document_of("report"),
+      stated_attachments: stated,
+    }))
+  }) == if stated == 2 { "" } else { rule }
+
+  // The number can't be dropped to get the letter in.
+  var before = sample_state()
+  save(edit before, "twin", Document { ..document_of("notice"), stated_attachments: 1 })
+  twin = duplicate_on(1, document_of("notice"))
+  expect rule_broken_from(before, "ann", state => close_with(edit state, twin)) == rule
+}
+
 // ## Recipients
 
 test "only an accountant or the lead can deal with recipients" {
