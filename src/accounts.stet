@@ -1,8 +1,10 @@
 // Signing up and logging in. An account can't be deleted, since a matter's records name its
 // members.
+import settings
 import server/http { Anyone, NoLimit, Request, Response, SignedIn }
 import server/members
 import server/verbs { Verbs }
+import ./join_code { Joining }
 import ./state { database }
 
 pub fn add_routes(edit router: http.Router<Text>) {
@@ -17,6 +19,8 @@ pub fn add_routes(edit router: http.Router<Text>) {
 
 // server/members limits the rate of these two itself.
 fn join(_: Anyone<NoLimit>, request: Request) -> Response {
+  // This comes first, so that a stranger can't tell which names are taken.
+  settings.Given<Joining>.get().check(request)
   members.sign_up_by_name(request, database)
 }
 

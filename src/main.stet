@@ -18,6 +18,7 @@ import ./accounts
 import ./documents
 import ./downloads
 import ./handovers
+import ./join_code
 import ./matters
 import ./query_fields
 import ./recipients
@@ -63,11 +64,13 @@ fn main() {
   system.private_file_modes()  // so that this machine's other users can't read what it saves
   host = settings.host("HOST") else "127.0.0.1"
   port = settings.port("PORT") else 8080
+  joining = join_code.read_setting()
   http_config = http.Config { max_body: 65_536 }
 
   // Check the settings first, since opening the data may upgrade it, and that can't be undone.
   http_config.validate(host)
-  with saved_state.Store = database.open(saved_state.Options { files: quota }) {
+  with settings.Given = settings.give(joining),
+      saved_state.Store = database.open(saved_state.Options { files: quota }) {
     cores.each(config.core_count(port), _ => {
       http.serve(
         host,
