@@ -73,39 +73,35 @@ fn save_mark(
       :for_one_mark => if named.withholding?.reason == new.reason { 1 } else { 0 }
     }
 
+    due = if new.all_copies { copies_due(state, viewer, id, new.reason, limit) } else { Due {} }
     withholding = new.reason.map(reason => Withholding { reason, by: tx.user_id, at: tx.now })
-    viewer.set_mark(edit state, id, withholding)
-    copies_left = if new.all_copies {
-      mark_copies(edit state, viewer, named.file.sha256, withholding, limit)
-    } else {
-      0
-    }
-
+    set_marks(edit state, viewer, due.batch + [id], withholding)
     if new.withheld { tx.allow_when_full() }  // It may be recalling a file.
     document = documents.view(state, viewer, id, viewer.get(state, id))
-    http.json_of(200, MarkView { document, copies_left })
+    http.json_of(200, MarkView { document, copies_left: due.left })
   })
 }
 
-// Marks at most `limit` of the copies that are marked otherwise, and returns how many are left.
-// Those are only counted, since a full server may have no room for a list of them.
-fn mark_copies(
-  edit state: State,
-  viewer: Viewer,
-  sha256: Str,
-  withholding: Withholding?,
-  limit: Size,
-) -> Int {
-  claim differ_only_by_mark(old state.documents, state.documents, withholding)
+// Those that are `left` are only counted, since a full server may have no room for a list of them.
+data Due { batch: List<Text> = [], left: Int = 0 }
 
-  var batch = List<Text>(), left = 0
+// A document's other copies that aren't marked with this reason, with at most `limit` in the batch.
+fn copies_due(state: State, viewer: Viewer, id: Str, reason: Reason?, limit: Size) -> Due {
+  var due = Due {}
+  sha256 = viewer.get(state, id).file.sha256
   for row in state.documents.all_with_key(it => it.bytes, (viewer.matter, sha256)) {
-    if viewer.open(row.value()).withholding?.reason == withholding?.reason { continue }
-    if batch.size < limit { batch.push(row.key().1) } else { left += 1 }
+    (_, other) = row.key()
+    if other == id or viewer.open(row.value()).withholding?.reason == reason { continue }
+    if due.batch.size < limit { due.batch.push(other) } else { due.left += 1 }
   }
 
-  for id in batch { viewer.set_mark(edit state, id, withholding) }
-  left
+  due
+}
+
+fn set_marks(edit state: State, viewer: Viewer, ids: [Text], withholding: Withholding?) {
+  claim differ_only_by_mark(old state.documents, state.documents, withholding)
+
+  for id in ids { viewer.set_mark(edit state, id, withholding) }
 }
 
 fn list_withheld(

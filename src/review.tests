@@ -18,7 +18,9 @@ test "many copies are marked a batch at a time" {
   for id in ids { viewer.add(edit state, id, logo) }
 
   withholding = Withholding { reason: "Private", by: "ann", at: Moment.epoch() }
-  expect mark_copies(edit state, viewer, logo.file.sha256, withholding, 2) == 1
-  expect mark_copies(edit state, viewer, logo.file.sha256, withholding, 2) == 0
+  expect copies_due(state, viewer, "b", "Private", 1) == Due { batch: ["a"], left: 1 }
+  set_marks(edit state, viewer, ids[..2], withholding)
+  expect copies_due(state, viewer, "b", "Private", 1) == Due { batch: ["c"], left: 0 }
+  set_marks(edit state, viewer, ids[1..], withholding)
   expect ids.all(id => viewer.get(state, id).withholding == withholding)
 }
