@@ -51,6 +51,24 @@ def collapse_duplicates(attachments):
     assert (closed["duplicates"], closed["pages"]) == (5_000, 0)
 
 
+def pass_over_incomplete():
+    """Fills a new matter with letters that have attachments due, and then a full set of complete ones."""
+    path = f"/matters/{Client(token).post('/matters', {'company': 'Late Ltd', 'prefix': 'LATE'})['id']}"
+
+    def upload_letters(uploader, count, attachments):
+        client = Client(token)
+        for number in range(count // UPLOADERS):
+            client.upload(path, f"letter {uploader} {number}".encode(), attachments=attachments, **TEXTS)
+
+    with ThreadPoolExecutor(UPLOADERS) as pool:
+        for count, attachments in [(DOCUMENTS - 5_000, 1_000), (5_000, 0)]:
+            list(pool.map(lambda uploader: upload_letters(uploader, count, attachments), range(UPLOADERS)))
+    client = Client(token)
+    assert timed("pass over 45,000 families", lambda: client.post(f"{path}/sets"))["originals"] == 5_000
+    refusal = timed("find none complete", lambda: client.post(f"{path}/sets", status=409))
+    assert refusal["error"] == "families_incomplete"
+
+
 def hand_over(name):
     recipient = ann.post(f"{matter}/recipients", {"name": name})
     path = f"{matter}/recipients/{recipient['id']}/handovers"
@@ -95,5 +113,6 @@ try:
 
     for attachments in [0, 1, 999]:
         collapse_duplicates(attachments)
+    pass_over_incomplete()
 finally:
     server.kill()
