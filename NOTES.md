@@ -34,9 +34,9 @@
 - The order of a family's attachments doesn't matter to whether it's a duplicate, but how often each
   appears does. Names, sources and a stated number of attachments don't matter.
 - Collapsing ignores marks, so a recipient can sometimes tell that two withheld files are the same.
-- Families are numbered in the order that their letters were uploaded, each letter followed by its
-  attachments. A duplicate takes its original's references, even from an earlier set, and adds its
-  source to the index of handovers that are issued afterward.
+- A set's families are numbered in the order that their letters were uploaded, each letter followed
+  by its attachments. A duplicate takes its original's references, even from an earlier set, and adds
+  its source to the index of handovers that are issued afterward.
 - Once a family is in a set, it can't gain or lose a document. To add a late attachment, upload the
   whole family again.
 - Identical bytes have to be uploaded with the same page count, which is final once it's in a set.
