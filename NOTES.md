@@ -2,9 +2,9 @@
 
 ## Open questions about the spec
 
-- **Should correcting one copy's reason be enough for a recalled item?** Recalled items keep their
-  rule, and show the reason of the first withheld copy. So while that copy has the old reason,
-  correcting a later one doesn't show, even if it's the item's own. Correct it with `all_copies`.
+- **Should withdrawing a redacted copy also stop a document that has its bytes?** A blacked-out file
+  that was also uploaded as a document goes out under its own references, by its own mark, since a
+  copy plays no part in conflicts. Withhold that document to stop both.
 
 ## Rules that must always hold
 
@@ -14,11 +14,17 @@
    attachment stays with its letter.
 4. A recipient is never given bytes that are marked as withheld. While identical bytes are marked
    both ways, no handover is issued.
-5. A recipient can account for every page: each is a file or a placeholder in one of their handovers.
-6. A recipient isn't sent again what they've already received.
+5. A recipient can account for every page: each is a file, a redacted copy or a placeholder in one of
+   their handovers.
+6. A recipient is never sent the same bytes twice for one item, nor a placeholder for an item that
+   they've had anything for.
 7. Only a matter's team can see or change it, and a recipient sees only their own handovers.
 8. A family with a stated number of attachments is only ever numbered with exactly that many.
-9. Once an item's reason has been corrected, its placeholders never show the old one.
+9. Once an item's reason has been corrected, its entries and placeholders never show the old one,
+   unless it's a recalled original that's been released, and another copy is withheld for that reason.
+10. A recipient is given a redacted copy only under its original's references, and never while its
+    bytes are replaced, withdrawn or withheld.
+11. A redacted entry tells nothing of the original's name, source, size or hash.
 
 ## Other rules
 
@@ -56,19 +62,38 @@
   document, and not to a duplicate, even once it's released. If it was released before the service
   kept former reasons, the issued one stands. A correction makes no handover due, and may not reach
   an index that's already being sent.
-- An item that's released later goes in each recipient's next handover, under the same references.
+- An item that's released later goes, under the same references, in the next handover of each
+  recipient who hasn't had the original.
 - If any copy of a file is withheld after it was handed over, earlier handovers show it as `recalled`
   and offer a placeholder, for as long as that mark stands. A recall sends no notice.
-  If several copies are withheld, the reason is that of the one which was uploaded first.
+  The reason is its own document's while that's withheld, and otherwise that of the withheld copy
+  which was uploaded first.
+- A redacted copy serves all the matter's documents that have its original's bytes, even later
+  uploads. It isn't a document, and plays no part in numbering, duplicates, conflicts or the limit on
+  documents. It has an upload's other limits, and counts against the lead's quota.
+- Putting a redacted copy gets 409, in this order, if the document isn't withheld (`not_withheld`),
+  `pages` isn't its page count (`pages_differ`), or a withheld document in the matter has the body's
+  bytes (`bytes_withheld`).
+- Releasing a document or changing its reason keeps its redacted copy. The copy is withdrawn when the
+  original is withheld while no document with its bytes is, or the last document with them is deleted.
+- A redacted copy is usable while no withheld document in the matter has its bytes. A withheld item
+  with a usable copy goes out as that copy, to each recipient who hasn't been handed those bytes for
+  that item, whatever else they've had. Earlier placeholders stay placeholders.
+- A `redacted` entry has the reason that a placeholder would have, the copy's current name, size and
+  hash, and no sources. Its file is named like ACME-000003-redacted.pdf, after the copy's ending.
+- A handover offers its redacted bytes only while they're the current copy's, and usable, even once
+  the original is released. Otherwise the entry is `recalled`, with the same reason and any recalled
+  item's placeholder. Putting the same bytes back restores it.
 - A link lasts until it's replaced or revoked, or the member who made it leaves the team.
 - A file or an index that's being sent is cut off within about a second of when its link ends or its
-  reader leaves the team. So is a recipient's download of a file that becomes withheld.
+  reader leaves the team. So is a recipient's download of a file or a redacted copy that's recalled.
 - A write under `/matters` with a query field that its route doesn't know gets 400 `unknown_name`, with
   the first such name in `field`. Closing a set gets 400 unless its body is empty or an empty JSON
   object. Reads ignore unknown fields.
-- When the server is full, a write that adds data gets 507. Withholding a document, ending a link,
-  changing a role and dismissing a member draw on a small reserve, and work while that lasts. Each
-  may take about 1 KB, so a mark can still get 507 if it has long texts and an `Idempotency-Key`.
+- When the server is full, a write that adds data gets 507. Withholding a document, withdrawing a
+  redacted copy, ending a link, changing a role and dismissing a member draw on a small reserve, and
+  work while that lasts. Each may take about 1 KB, so a mark can still get 507 if it has long texts
+  and an `Idempotency-Key`.
 - If there's only room for one mark, withholding with `all_copies` marks the named document, which
   recalls the file. Each repeat marks at least one more copy, or gets 507.
 - If `JOIN_CODE` is set, joining without it gets 403 `wrong_join_code`, whether or not the name is
