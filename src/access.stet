@@ -140,7 +140,7 @@ pub fn Inbox.disclose(self, state: State, line: Line) -> Disclosure {
   }
 
   // While its own document is withheld, a placeholder has no reason but the one in that mark.
-  claim if result.contents is :withheld(shown)
+  claim if result.contents is :withheld(shown) | :recalled(shown)
       and state.register.items.row((@matter, line.first_page)) is some(listed)
       and document_in(state.documents, @matter, listed.document)?.withholding is some(mark) {
     shown == mark.reason
@@ -153,7 +153,8 @@ pub fn Inbox.disclose(self, state: State, line: Line) -> Disclosure {
     // A document that was released before former reasons were stored has none.
     :withheld(document.latest_reason() else issued)
   } else if state.first_withheld_copy(@matter, document.file.sha256) is some(id) {
-    :recalled(@document(state, id).withholding?.reason else panic("that copy is withheld"))
+    withholding = document.withholding else @document(state, id).withholding
+    :recalled(withholding?.reason else panic("that copy is withheld"))
   } else {
     :file(document)
   }

@@ -663,6 +663,34 @@ test "a corrected reason reaches an issued placeholder, and outlasts a release" 
   })
 }
 
+// The status and the reason of one of a handover's entries, such as "recalled: Legal advice".
+fn Outsider.standing(self, number: Int, entry: Int) -> Text {
+  listed = @get("{number}")
+  "{listed.text_at("entries.{entry}.status")}: {listed.text_at("entries.{entry}.reason")}"
+}
+
+test "a recalled item has its own document's reason, or else the first withheld copy's"
+    with scenarios {
+  with_server(() => {
+    team = open_matter()
+    bank = team.add_recipient()
+    letter = team.upload("letter", 2)
+    team.withhold(team.upload("advice", 3, letter))
+    _ = team.close_set()
+    alone = team.upload("letter", 2)
+    _ = (team.close_set(), team.hand_over(bank))
+    expect team.pages_of(alone) == "6-7"
+
+    _ = team.mark(alone, `{"withheld":true,"reason":"Says too much","all_copies":true}`)
+    team.withhold(alone, "Personal data")
+    expect bank.standing(1, 0) == "recalled: Says too much"
+    expect bank.standing(1, 2) == "recalled: Personal data"
+
+    team.release(letter)
+    for entry in [0, 2] { expect bank.standing(1, entry) == "recalled: Personal data" }
+  })
+}
+
 test "the index comes as a page and a spreadsheet, in which a file's name can't run"
     with scenarios {
   with_server(() => {

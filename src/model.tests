@@ -59,9 +59,9 @@ fn Model.reason_for(self, contents: Contents) -> Reason? {
 
 // The reason that an item's placeholder shows now, or none if the recipient is offered its file.
 pub fn Model.reason_shown(self, item: Sent) -> Reason? {
-  if item.reason is none { return @reason_for(item.contents) }
   originals = @families.filter(family => family.is_original()).flat_map(family => family.files)
   own = originals.first_where(file => file.first_page == item.first_page) else panic("it was sent")
+  if item.reason is none { return own.reason else @reason_for(item.contents) }
   own.reasons_given.last()
 }
 
