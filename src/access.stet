@@ -7,7 +7,7 @@ import server/saved_state { Tx }
 import ./delivery { Line }
 import ./register
 import ./state {
-  Document, document_in, Documents, has_withheld_copy, Place, Role, State, Withholding,
+  Document, document_in, Documents, has_withheld_copy, Place, Redaction, Role, State, Withholding,
 }
 
 pub type Action = see | manage_team | collect | review | hand_over
@@ -87,6 +87,30 @@ fn Viewer.replace(self, edit documents: Documents, id: Str, take document: Docum
   }
 
   documents.put((@matter, id), Private(@matter, document))
+}
+
+// ## Redacted copies
+
+pub fn Viewer.redaction_of(self, state: State, original: Document) -> Redaction? {
+  read_redaction(state, @reader, original)
+}
+
+pub fn Viewer.put_redaction(
+  self,
+  edit state: State,
+  original: Document,
+  take redaction: Redaction,
+) {
+  state.redactions.put((@matter, original.file.sha256), Private(@matter, redaction))
+}
+
+pub fn Viewer.withdraw_redaction(self, edit state: State, original: Document) {
+  state.redactions.remove((@matter, original.file.sha256))
+}
+
+fn read_redaction(state: State, reader: Reader, original: Document) -> Redaction? {
+  row = try state.redactions.get((reader.owner, original.file.sha256))
+  row.read(reader) else panic("a redacted copy belongs to the matter in its key")
 }
 
 // ## Recipients

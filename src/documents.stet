@@ -13,16 +13,19 @@ import ./state {
 }
 import ./transfers
 
-const max_file_bytes = 1 << 30
+pub const max_file_bytes = 1 << 30
 const max_documents_per_matter = 50_000
 
+pub const upload_options: http.Options = http.Options {
+  max_body: max_file_bytes,
+  stream_body: true,
+  time_limit: 2h,
+}
+
 pub fn add_routes(edit router: http.Router<Text>) {
-  router.with(
-    http.Options { max_body: max_file_bytes, stream_body: true, time_limit: 2h },
-    group => {
-      group.write_stream("POST /matters/:matter/documents", upload)
-    },
-  )
+  router.with(upload_options, group => {
+    group.write_stream("POST /matters/:matter/documents", upload)
+  })
 
   router.read("GET /matters/:matter/documents", list)
   router.read("GET /matters/:matter/waiting", list_waiting)
@@ -30,6 +33,8 @@ pub fn add_routes(edit router: http.Router<Text>) {
   router.stream("GET /matters/:matter/documents/:id/file", download)
   router.write("DELETE /matters/:matter/documents/:id", delete)
 }
+
+pub data RedactionView { name: Text, size: Int, sha256: Text }
 
 pub data DocumentView {
   id: Text,
@@ -41,6 +46,7 @@ pub data DocumentView {
   size: Int,
   sha256: Text,
   withheld: Withholding?,
+  redacted: RedactionView?,
   set: Int?,
   first_reference: Text?,
   last_reference: Text?,
@@ -61,6 +67,9 @@ pub fn view(state: State, viewer: Viewer, id: Str, document: Document) -> Docume
     size: document.file.blob.size,
     sha256: document.file.sha256,
     withheld: document.withholding,
+    redacted: viewer.redaction_of(state, document).map(it => {
+      RedactionView { name: it.name, size: it.file.blob.size, sha256: it.file.sha256 }
+    }),
     set: document.place?.set,
     first_reference: document.place.map(it => register.reference(prefix, it.first_page)),
     last_reference: document.place.map(
@@ -204,6 +213,18 @@ fn download(caller: SignedIn<Text>, edit out: http.Stream, request: Request, mat
     error.found(access.viewer_for(state, caller, matter).find(state, id))
   })
 
+  send_to_member(caller, edit out, request, matter, document.file, document.name)
+}
+
+// Sends one of the matter's files, for as long as the caller is on its team.
+pub fn send_to_member(
+  caller: SignedIn<Text>,
+  edit out: http.Stream,
+  request: Request,
+  matter: Str,
+  file: attachments.File,
+  name: Str,
+) {
   transfers.while_allowed(
     edit out,
     state => { _ = access.viewer_for(state, caller, matter) },
@@ -211,9 +232,9 @@ fn download(caller: SignedIn<Text>, edit out: http.Stream, request: Request, mat
       attachments.send(
         request,
         database.upload_folder(),
-        document.file,
+        file,
         "application/octet-stream",
-        document.name,
+        name,
         edit stream,
       )
     },

@@ -22,11 +22,12 @@ import ./join_code
 import ./matters
 import ./query_fields
 import ./recipients
+import ./redactions
 import ./review
 import ./sets
 import ./state { database }
 
-// A stored document can only be read through access.stet, or by the rules on the data.
+// A document or a redacted copy can only be read through access.stet, or by the rules on the data.
 claim never uses private_rows.read_as except [
   access.viewer_for,
   access.writer_for,
@@ -48,6 +49,7 @@ fn add_routes(edit router: http.Router<Text>) {
   matters.add_routes(edit router)
   documents.add_routes(edit router)
   review.add_routes(edit router)
+  redactions.add_routes(edit router)
   sets.add_routes(edit router)
   recipients.add_routes(edit router)
   handovers.add_routes(edit router)

@@ -1,5 +1,7 @@
 // These tests run the real server on a simulated network, disk and clock.
+import codec
 import json
+import sha256
 import tasks
 import server/access_test { Customer }
 import server/request_search
@@ -725,6 +727,126 @@ test "an index of several batches has each item once" with scenarios {
   })
 }
 
+// ## Redacted copies
+
+const full_advice = "We advise you to stop trading"
+const first_copy = "We advise you to XXXX"
+const second_copy = "We XXXX"
+
+fn hash_of(contents: Str) -> Text { codec.hex(sha256.sha256(contents)) }
+
+fn Team.redacted_path(self, id: Str) -> Text { "{@path}/documents/{id}/redacted" }
+
+fn Team.try_redact(self, id: Str, contents: Str, query: Str = "name=minutes.PDF&pages=3") -> Reply {
+  @reviewer.call_with_bytes("PUT", "{@redacted_path(id)}?{query}", contents)
+}
+
+fn Team.redact(self, id: Str, contents: Str) { expect @try_redact(id, contents).status() == 200 }
+fn Team.withdraw(self, id: Str) -> Reply { @reviewer.delete(@redacted_path(id)) }
+
+// Downloads the document's redacted copy, and checks that the document shows the same one.
+fn Team.redacted_copy(self, id: Str) -> Text? {
+  (reply, shown) = (@accountant.get(@redacted_path(id)), @document(id))
+  if shown.json_at("redacted") == "null" {
+    expect reply.status() == 404
+    return none
+  }
+
+  expect shown.text_at("redacted.sha256") == hash_of(reply.body)
+  expect shown.int_at("redacted.size") == reply.body.size
+  reply.body
+}
+
+// Closes a set with a letter on pages 1 and 2, and its withheld attachment on pages 3 to 5. Returns
+// their ids.
+fn Team.number_advice(self) -> (Text, Text) {
+  letter = @upload("letter", 2)
+  query = "name=Advice+on+trading.docx&source=Counsel&pages=3&parent={letter}"
+  advice = @try_upload(full_advice, query).text_at("id")
+  @withhold(advice)
+  expect @close_set().status() == 201
+  (letter, advice)
+}
+
+fn conflict_in(reply: Reply) -> Text {
+  expect reply.status() == 409
+  reply.text_at("error")
+}
+
+test "a redacted copy is put, replaced and withdrawn for every document with those bytes"
+    with scenarios {
+  with_server(() => {
+    (team, other) = (open_matter(), open_matter("other"))
+    ((letter, advice), (_, elsewhere)) = (team.number_advice(), other.number_advice())
+    reply = team.try_redact(advice, first_copy)
+    expect reply.status() == 200 and reply.text_at("redacted.name") == "minutes.PDF"
+    power_loss()
+    start([])
+    expect team.document(advice).body == reply.body
+
+    later = team.upload(full_advice, 3)
+    expect team.redacted_copy(advice) == first_copy and team.redacted_copy(later) == first_copy
+    expect team.redacted_copy(letter) is none and other.redacted_copy(elsewhere) is none
+    expect team.lead.get("{team.path}/documents").int_at("items.size") == 3
+
+    team.redact(advice, second_copy)
+    expect team.redacted_copy(later) == second_copy
+    expect team.withdraw(later).status() == 204
+    expect team.redacted_copy(advice) is none and team.withdraw(advice).status() == 404
+  })
+}
+
+test "the team reads a redacted copy, and only a reviewer or the lead changes it" with scenarios {
+  with_server(() => {
+    team = open_matter()
+    (_, advice) = team.number_advice()
+    Team { ..team, reviewer: team.lead }.redact(advice, first_copy)
+    (stranger, _) = sign_up("bo")
+    for (caller, status) in [(team.accountant, 403), (stranger, 404)] {
+      acting = Team { ..team, reviewer: caller }
+      expect acting.try_redact(advice, second_copy).status() == status
+      expect acting.withdraw(advice).status() == status
+    }
+
+    expect stranger.get(team.redacted_path(advice)).status() == 404
+    expect team.redacted_copy(advice) == first_copy
+  })
+}
+
+test "a redacted copy needs a withheld original, its page count and bytes that aren't withheld"
+    with scenarios {
+  with_server(() => {
+    team = open_matter()
+    (letter, advice) = team.number_advice()
+    team.redact(advice, first_copy)
+    team.withhold(team.upload("opinion"))
+    unmarked = team.upload(full_advice, 3)
+    for contents in [second_copy, full_advice] {
+      for id in [letter, unmarked] {
+        expect conflict_in(team.try_redact(id, contents)) == "not_withheld"
+      }
+
+      expect conflict_in(team.try_redact(advice, contents, "name=a&pages=2")) == "pages_differ"
+    }
+
+    for contents in [full_advice, "opinion"] {
+      expect conflict_in(team.try_redact(advice, contents)) == "bytes_withheld"
+    }
+
+    for bad in [
+      "pages=3", "name=&pages=3", "name=a", "name=a&pages=0", "name=a&pages=3&source=Jo",
+    ] {
+      expect team.try_redact(advice, second_copy, bad).status() == 400
+    }
+
+    longest = "pages=3&name={"n".repeat(255)}"
+    expect team.try_redact(advice, second_copy, "{longest}n").status() == 400
+    expect team.try_redact("nothing", second_copy).status() == 404
+    expect team.redacted_copy(advice) == first_copy
+    expect team.try_redact(advice, second_copy, longest).status() == 200
+  })
+}
+
 // ## Secrets
 // Each scene is played twice, with a different secret, and a recipient has to be sent the same
 // headers and bytes both times.
@@ -1303,7 +1425,10 @@ fn set_up_customer(name: Str) -> Customer {
   _ = team.hand_over(bank)
   _ = anonymous().get(bank.link)
   for path in ["1", "1/index.html", "1/index.csv", "1/ACME-000001.txt"] { _ = bank.get(path) }
-  team.withhold(team.upload("{name} advice"))
+  advice = team.upload("{name} advice")
+  team.withhold(advice)
+  expect team.try_redact(advice, "{name} XXXX", "name={name}.pdf&pages=1").status() == 200
+  _ = team.lead.get(team.redacted_path(advice))
   team.release(team.upload("{name} advice"))
   Customer {
     people: [team.lead, team.accountant, team.reviewer],
@@ -1323,6 +1448,7 @@ test "each route keeps matters apart" with scenarios {
 fn documented_fields(route: Str) -> List<Text> {
   match route {
     "POST /matters/:matter/documents" => ["name", "source", "pages", "parent", "attachments"]
+    "PUT /matters/:matter/documents/:id/redacted" => ["name", "pages"]
     "POST /matters/:matter/sets" => ["reviewed_through"]
     else => []
   }
@@ -1339,7 +1465,9 @@ test "a write under /matters refuses just the fields that it doesn't take, and a
     team = open_matter()
     bank = team.add_recipient()
     _ = (team.upload("letter"), team.close_set(), team.hand_over(bank))
-    memo = team.upload("memo")
+    memo = team.upload("memo", 3)
+    team.withhold(memo)
+    team.redact(memo, first_copy)
     reviewer_id = team.lead.get("{team.path}/team").text_at("items.2.id")
     saved = scenarios.stored_rows()
     for (method, pattern) in scenarios.served_routes() {

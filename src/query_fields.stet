@@ -5,14 +5,17 @@ import format
 import url
 import server/http { InQuery }
 import ./documents
+import ./redactions
 import ./sets
 
 const for_upload = format.names_of<documents.Upload, InQuery>()
+const for_redaction = format.names_of<redactions.Upload, InQuery>()
 const for_closing = format.names_of<sets.Closing, InQuery>()
 
 fn is_known(route: Str, field: Str) -> Bool {
   match route {
     "POST /matters/:matter/documents" => for_upload.has(field)
+    "PUT /matters/:matter/documents/:id/redacted" => for_redaction.has(field)
     "POST /matters/:matter/sets" => for_closing.has(field)
     else => false
   }

@@ -115,6 +115,9 @@ pub DocumentIndexes is store.Indexes<(Text, Text), Private<Document>> {
 
 pub type Documents = store.Table<(Text, Text), Private<Document>, store.InMemory, DocumentIndexes>
 
+// A redacted copy, which serves all of a matter's documents that have its original's bytes.
+pub data Redaction { name: Name, file: attachments.File }
+
 // `originals` and `duplicates` count documents.
 pub data DisclosureSet {
   first_page: Int,
@@ -173,6 +176,9 @@ pub type State {
   // The id of the letter of each family that has pages of its own, by its fingerprint's key.
   pub originals: store.Table<(Text, [u8; 32]), Text> = store.Table(),
 
+  // These are by the hash of the original.
+  pub redactions: store.Table<(Text, Text), Private<Redaction>> = store.Table(),
+
   pub recipients: store.Table<(Text, Text), Recipient, store.InMemory, RecipientIndexes> =
     store.Table(),
 
@@ -214,6 +220,10 @@ pub fn State.first_withheld_copy(self, matter: Str, sha256: Str) -> Text? {
 
 fn State.next_set(self, matter: Str) -> Int { @sets.count_under(matter) + 1 }
 
+fn State.is_reviewer(self, matter: Str, member: Str) -> Bool {
+  @seats.get((matter, member))?.role is some(:reviewer | :lead)
+}
+
 fn State.is_sender(self, matter: Str, member: Str) -> Bool {
   @seats.get((matter, member))?.role is some(:accountant | :lead)
 }
@@ -231,6 +241,7 @@ pub State is saved_state.Stored {
       sets,
       register,
       originals,
+      redactions,
       recipients,
       handovers,
       manifests,
@@ -269,7 +280,7 @@ pub State is saved_state.Stored {
     reviewers_mark = documents.all_changes(before.documents, ((matter, _), old_row, new_row) => {
       reader = private_rows.read_as(matter)
       old_row?.read(reader)?.withholding == new_row?.read(reader)?.withholding
-        or seats.get((matter, tx.user_id))?.role is some(:reviewer | :lead)
+        or after.is_reviewer(matter, tx.user_id)
     })
 
     kept_reviewers_mark =
@@ -284,6 +295,14 @@ pub State is saved_state.Stored {
 
     kept_reasons_last = tx.keeps_rule("a released document keeps its latest reason", reasons_last)
     proved require kept_reasons_last
+
+    reviewers_redact = redactions.all_changes(before.redactions, ((matter, _), _, row) => {
+      after.is_reviewer(matter, tx.user_id) and (row is none or row?.owner == matter)
+    })
+
+    kept_reviewers_redact =
+      tx.keeps_rule("only a reviewer or the lead can change a redacted copy", reviewers_redact)
+    proved require kept_reviewers_redact
 
     issued_rows_are_fixed = register.items.all_old_rows(before.register.items, _ => false)
       and sets.all_old_rows(before.sets, _ => false)

@@ -135,6 +135,27 @@ test "a released document keeps its latest reason" {
   }
 }
 
+fn redaction_key(original: Str) -> (Text, Text) { ("m", document_of(original).file.sha256) }
+
+fn redact(edit current: State, original: Str, owner: Str = "m") {
+  redaction = Redaction { name: "b.txt", file: attachments.fake_file("blacked out") }
+  current.redactions.put(redaction_key(original), Private(owner, redaction))
+}
+
+test "only a reviewer or the lead can change a redacted copy" {
+  rule = "only a reviewer or the lead can change a redacted copy"
+  var before = sample_state()
+  save(edit before, "memo", withheld("memo"))
+  expect rule_broken_from(before, "ann", state => redact(edit state, "memo", owner: "n")) == rule
+
+  user = each("ann", "bo", "cy")
+  expected = if user == "ann" { "" } else { rule }
+  expect rule_broken_from(before, user, state => redact(edit state, "memo")) == expected
+  redact(edit before, "memo")
+  expect rule_broken_from(before, user, state => state.redactions.remove(redaction_key("memo")))
+    == expected
+}
+
 test "what has been issued never changes" {
   rule = "what has been issued never changes"
   expect broken_rule("ann", state => state.register = Register()) == rule
