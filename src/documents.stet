@@ -261,6 +261,10 @@ fn delete(caller: SignedIn<Text>, request: Request, matter: Str, id: Str) -> Res
     }
 
     state.documents.remove((viewer.matter, id))
+    if not state.has_bytes(viewer.matter, document.file.sha256) {
+      viewer.withdraw_redaction(edit state, document)
+    }
+
     http.empty(204)
   })
 }

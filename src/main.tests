@@ -847,6 +847,42 @@ test "a redacted copy needs a withheld original, its page count and bytes that a
   })
 }
 
+test "a redacted copy outlasts a release, but not a fresh withholding" with scenarios {
+  with_server(() => {
+    team = open_matter()
+    (_, advice) = team.number_advice()
+    twin = team.upload(full_advice, 3)
+    team.redact(advice, first_copy)
+
+    // One of the two is withheld throughout.
+    team.withhold(advice, "Privileged")
+    team.withhold(twin)
+    team.release(advice)
+    team.withhold(advice)
+    expect team.redacted_copy(advice) == first_copy
+
+    for id in [advice, twin, twin] { team.release(id) }
+    expect team.redacted_copy(advice) == first_copy
+
+    mark = json.object().put("withheld", true).put("reason", "Personal data")
+    reply = team.mark(twin, mark.put("all_copies", each(false, true)).finish())
+    expect reply.json_at("document.redacted") == "null" and team.redacted_copy(advice) is none
+  })
+}
+
+test "a redacted copy goes with the last document that has its original's bytes" with scenarios {
+  with_server(() => {
+    team = open_matter()
+    (advice, twin) = (team.upload(full_advice, 3), team.upload(full_advice, 3))
+    team.withhold(advice)
+    team.redact(advice, first_copy)
+    team.release(advice)
+    expect team.delete(advice).status() == 204 and team.redacted_copy(twin) == first_copy
+    expect team.delete(twin).status() == 204
+    expect team.redacted_copy(team.upload(full_advice, 3)) is none
+  })
+}
+
 // ## Secrets
 // Each scene is played twice, with a different secret, and a recipient has to be sent the same
 // headers and bytes both times.

@@ -73,6 +73,11 @@ fn save_mark(
       :for_one_mark => if named.withholding?.reason == new.reason { 1 } else { 0 }
     }
 
+    // A redacted copy from before the file was released was made for another reason.
+    if new.withheld and state.first_withheld_copy(viewer.matter, named.file.sha256) is none {
+      viewer.withdraw_redaction(edit state, named)
+    }
+
     due = if new.all_copies { copies_due(state, viewer, id, new.reason, limit) } else { Due {} }
     withholding = new.reason.map(reason => Withholding { reason, by: tx.user_id, at: tx.now })
     set_marks(edit state, viewer, due.batch + [id], withholding)

@@ -208,6 +208,10 @@ pub fn State.copies_of(self, matter: Str, sha256: Str) -> List<Text> {
   @documents.all_with_key(it => it.bytes, (matter, sha256)).keys().map(key => key.1)
 }
 
+pub fn State.has_bytes(self, matter: Str, sha256: Str) -> Bool {
+  @documents.count_by(it => it.bytes, (matter, sha256)) > 0
+}
+
 pub fn State.first_withheld_copy(self, matter: Str, sha256: Str) -> Text? {
   claim if result is none { not has_withheld_copy(@documents, matter, sha256) }
   claim if result is some(id) and document_in(@documents, matter, id) is some(found) {
@@ -296,13 +300,29 @@ pub State is saved_state.Stored {
     kept_reasons_last = tx.keeps_rule("a released document keeps its latest reason", reasons_last)
     proved require kept_reasons_last
 
-    reviewers_redact = redactions.all_changes(before.redactions, ((matter, _), _, row) => {
-      after.is_reviewer(matter, tx.user_id) and (row is none or row?.owner == matter)
+    reviewers_redact = redactions.all_changes(before.redactions, ((matter, sha256), _, row) => {
+      goes_with_original = row is none and not after.has_bytes(matter, sha256)
+      goes_with_original
+        or (after.is_reviewer(matter, tx.user_id) and (row is none or row?.owner == matter))
     })
 
     kept_reviewers_redact =
       tx.keeps_rule("only a reviewer or the lead can change a redacted copy", reviewers_redact)
     proved require kept_reviewers_redact
+
+    redactions_lapse = documents.all_changes(before.documents, ((matter, _), old_row, new_row) => {
+      reader = private_rows.read_as(matter)
+      document = new_row?.read(reader) else old_row?.read(reader) else return true
+      sha256 = document.file.sha256
+      if not redactions.has((matter, sha256)) { return true }
+      after.has_bytes(matter, sha256)
+        and (document.withholding is none or before.first_withheld_copy(matter, sha256) is not none)
+    })
+
+    tx.guard_rule(
+      "a redacted copy goes when its original is withheld afresh, or no document has it",
+      redactions_lapse,
+    )
 
     issued_rows_are_fixed = register.items.all_old_rows(before.register.items, _ => false)
       and sets.all_old_rows(before.sets, _ => false)

@@ -156,6 +156,25 @@ test "only a reviewer or the lead can change a redacted copy" {
     == expected
 }
 
+test "a redacted copy goes when its original is withheld afresh, or no document has it" {
+  var before = sample_state()
+  save(edit before, "memo", document_of("memo"))
+  redact(edit before, "memo")
+  (is_deleted, is_withdrawn) = (each(false, true), each(false, true))
+  broken = rule_broken_from(before, if is_deleted { "cy" } else { "ann" }, state => {
+    if is_deleted {
+      state.documents.remove(("m", "memo"))
+    } else {
+      save(edit state, "memo", withheld("memo"))
+    }
+
+    if is_withdrawn { state.redactions.remove(redaction_key("memo")) }
+  })
+
+  rule = "a redacted copy goes when its original is withheld afresh, or no document has it"
+  expect broken == if is_withdrawn { "" } else { rule }
+}
+
 test "what has been issued never changes" {
   rule = "what has been issued never changes"
   expect broken_rule("ann", state => state.register = Register()) == rule
