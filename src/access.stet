@@ -1,13 +1,15 @@
 // Who may do what. Handlers get a matter's id from a Viewer, and don't test the caller themselves.
 import error
 import sha256
+import server/attachments
 import server/http
 import server/private_rows { Private, Reader }
 import server/saved_state { Tx }
 import ./delivery { Line }
 import ./register
 import ./state {
-  Document, document_in, Documents, has_withheld_copy, Place, Redaction, Role, State, Withholding,
+  Document, document_in, Documents, has_withheld_copy, Place, Redaction, Role, State, usable_copy,
+  Withholding,
 }
 
 pub type Action = see | manage_team | collect | review | hand_over
@@ -95,6 +97,10 @@ pub fn Viewer.redaction_of(self, state: State, original: Document) -> Redaction?
   read_redaction(state, @reader, original)
 }
 
+pub fn Viewer.usable_redaction(self, state: State, original: Document) -> Redaction? {
+  read_usable_redaction(state, @reader, original)
+}
+
 pub fn Viewer.put_redaction(
   self,
   edit state: State,
@@ -111,6 +117,14 @@ pub fn Viewer.withdraw_redaction(self, edit state: State, original: Document) {
 fn read_redaction(state: State, reader: Reader, original: Document) -> Redaction? {
   row = try state.redactions.get((reader.owner, original.file.sha256))
   row.read(reader) else panic("a redacted copy belongs to the matter in its key")
+}
+
+fn read_usable_redaction(state: State, reader: Reader, original: Document) -> Redaction? {
+  claim identical(result, usable_copy(state.documents, state.redactions, reader.owner, original))
+
+  redaction = try read_redaction(state, reader, original)
+  if state.first_withheld_copy(reader.owner, redaction.file.sha256) is not none { return none }
+  redaction
 }
 
 // ## Recipients
@@ -152,19 +166,28 @@ pub fn Inbox.key(self, number: Int) -> (Text, Text, Int) { (@matter, @recipient,
 // What a recipient may know of one item in a handover.
 pub data Disclosure { first_page: Int, pages: Int, parent_page: Int?, set: Int, contents: Contents }
 
-// The last two hold the reason.
-pub type Contents = file(Document) | withheld(Text) | recalled(Text)
+// The last three hold the reason.
+pub type Contents = file(Document) | redacted(Redaction, Text) | withheld(Text) | recalled(Text)
+
+// Returns none if the recipient is offered a placeholder.
+pub fn Contents.offered_file(self) -> attachments.File? {
+  match self {
+    :file(document) => document.file
+    :redacted(redaction, _) => redaction.file
+    :withheld(_) | :recalled(_) => none
+  }
+}
 
 // This is a recipient's only way to a document. `line` has to be from one of their handovers. The
-// marks are looked at again, since a reviewer may have changed them after it was issued.
+// marks and the redacted copy are looked at again, since they may have changed after it was issued.
 pub fn Inbox.disclose(self, state: State, line: Line) -> Disclosure {
   claim is_disclosure_of(state, @matter, line, result)
   claim if result.contents is :file(released) {
     line.reason is none and state.first_withheld_copy(@matter, released.file.sha256) is none
   }
 
-  // While its own document is withheld, a placeholder has no reason but the one in that mark.
-  claim if result.contents is :withheld(shown) | :recalled(shown)
+  // While its own document is withheld, an item has no reason but the one in that mark.
+  claim if result.contents is :redacted(_, shown) | :withheld(shown) | :recalled(shown)
       and state.register.items.row((@matter, line.first_page)) is some(listed)
       and document_in(state.documents, @matter, listed.document)?.withholding is some(mark) {
     shown == mark.reason
@@ -175,7 +198,15 @@ pub fn Inbox.disclose(self, state: State, line: Line) -> Disclosure {
   set = document.place?.set else panic("an item's document is in a set")
   contents: Contents = if line.reason is some(issued) {
     // A document that was released before former reasons were stored has none.
-    :withheld(document.latest_reason() else issued)
+    reason = document.latest_reason() else issued
+    if line.redacted is none {
+      :withheld(reason)
+    } else if read_usable_redaction(state, @reader, document) is some(redaction)
+        and line.redacted == redaction.file.sha256 {
+      :redacted(redaction, reason)
+    } else {
+      :recalled(reason)
+    }
   } else if state.first_withheld_copy(@matter, document.file.sha256) is some(id) {
     withholding = document.withholding else @document(state, id).withholding
     :recalled(withholding?.reason else panic("that copy is withheld"))
@@ -192,21 +223,30 @@ pub fn Inbox.disclose(self, state: State, line: Line) -> Disclosure {
   }
 }
 
-// The item is as the register has it. It's the file exactly when the line isn't a placeholder, and
-// no copy is withheld now. An issued reason is only shown if the document has none of its own.
+// The item is as the register has it. It's the file exactly when the line is, and no copy is
+// withheld now. It's redacted exactly when the line has the bytes of its own document's usable
+// copy. An issued reason is only shown if the document has none of its own.
 pub spec fn is_disclosure_of(state: State, matter: Text, line: Line, shown: Disclosure) -> Bool {
   item = state.register.items.row((matter, line.first_page)) else return false
   document = document_in(state.documents, matter, item.document) else return false
   is_recalled = has_withheld_copy(state.documents, matter, document.file.sha256)
+  usable = usable_copy(state.documents, state.redactions, matter, document)
+  is_current = usable is some(current) and line.redacted == current.file.sha256
+  latest_reason = document.withholding?.reason else document.former_reason else line.reason
   shown.first_page == line.first_page
     and shown.pages == item.pages
     and shown.parent_page == item.parent_page
     and document.place?.set == shown.set
     and match shown.contents {
       :file(released) => line.reason is none and not is_recalled and identical(released, document)
-      :withheld(reason) => line.reason is some(issued)
-        and reason == (document.withholding?.reason else document.former_reason else issued)
-      :recalled(_) => line.reason is none and is_recalled
+      :redacted(redaction, reason) => line.reason is not none
+        and is_current
+        and identical(some(redaction), usable)
+        and latest_reason == reason
+      :withheld(reason) =>
+        line.reason is not none and line.redacted is none and latest_reason == reason
+      :recalled(_) if line.reason is none => is_recalled
+      :recalled(reason) => line.redacted is not none and not is_current and latest_reason == reason
     }
 }
 

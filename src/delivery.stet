@@ -1,11 +1,13 @@
 // What goes in a recipient's next handover.
 
 // What that depends on, for one of a matter's documents. It has a `reason` if it's withheld, and a
-// `first_page` if it has pages of its own, which a duplicate or a waiting document doesn't.
-pub data Marked { sha256: Text, reason: Text?, first_page: Int? }
+// `first_page` if it has pages of its own, which a duplicate or a waiting document doesn't. If it's
+// withheld and has a usable redacted copy, `redacted` is that copy's hash.
+pub data Marked { sha256: Text, reason: Text?, redacted: Text?, first_page: Int? }
 
-// One item of a handover. With a `reason` it's a placeholder, and without one it's the file.
-pub data Line { first_page: Int, reason: Text? }
+// One item of a handover. Without a `reason` it's the file. With one, it's the redacted copy that
+// has the hash in `redacted`, or else a placeholder.
+pub data Line { first_page: Int, reason: Text?, redacted: Text? = none }
 
 // Identical bytes are marked both withheld and releasable.
 pub data Blocked {}
@@ -25,18 +27,17 @@ pub fn plan(documents: [Marked], received: [Line]) -> List<Line> {
       any document in documents {
         document.first_page == some(line.first_page)
           and document.reason == line.reason
+          and document.redacted == line.redacted
           and (line.reason is not none or not is_withheld_anywhere(documents, document.sha256))
       }
     }
   }
 
-  // Nothing is sent again, except a file in place of its placeholder.
+  // Nothing is sent again.
   claim if succeeds {
     every line in result {
       every earlier in received {
-        if earlier.first_page == line.first_page {
-          earlier.reason is not none and line.reason is none
-        }
+        if earlier.first_page == line.first_page { has_new_bytes(line, earlier) }
       }
     }
   }
@@ -45,7 +46,7 @@ pub fn plan(documents: [Marked], received: [Line]) -> List<Line> {
   claim if succeeds {
     every document in documents {
       if document.first_page is some(page) {
-        accounts_for(received, page, document.reason) or accounts_for(result, page, document.reason)
+        accounts_for(received, page, document) or accounts_for(result, page, document)
       }
     }
   }
@@ -64,10 +65,19 @@ pub fn plan(documents: [Marked], received: [Line]) -> List<Line> {
 
   listed = Set.of(received.map(line => line.first_page))
   files = Set.of(received.filter(line => line.reason is none).map(line => line.first_page))
+  redactions = Set.of(received.filter_map(line => (line.first_page, try line.redacted)))
   lines = documents.filter_map(document => {
     first_page = try document.first_page
-    has_it = if document.reason is none { files.has(first_page) } else { listed.has(first_page) }
-    if has_it { none } else { Line { first_page, reason: document.reason } }
+    has_it = if document.reason is none {
+      files.has(first_page)
+    } else if document.redacted is some(sha256) {
+      redactions.has((first_page, sha256))
+    } else {
+      listed.has(first_page)
+    }
+
+    if has_it { return none }
+    Line { first_page, reason: document.reason, redacted: document.redacted }
   })
 
   prove if have_own_pages(documents) { lines.all_distinct(line => line.first_page) }
@@ -90,9 +100,20 @@ spec fn is_withheld_anywhere(documents: [Marked], sha256: Text) -> Bool {
   any document in documents { document.sha256 == sha256 and document.reason is not none }
 }
 
-// A releasable document needs its file. For one that's withheld, a placeholder will do.
-spec fn accounts_for(lines: [Line], page: Int, reason: Text?) -> Bool {
+// Whether a line is the file or a redacted copy, and an earlier one for its item wasn't the same.
+pub spec fn has_new_bytes(line: Line, earlier: Line) -> Bool {
+  if line.reason is none { return earlier.reason is not none }
+  line.redacted is not none and line.redacted != earlier.redacted
+}
+
+// A releasable document needs its file, and a withheld one needs its redacted copy. If it has none
+// that's usable, any line will do.
+spec fn accounts_for(lines: [Line], page: Int, document: Marked) -> Bool {
   any line in lines {
-    line.first_page == page and (line.reason is none or reason is not none)
+    line.first_page == page
+      and (line.reason is none or document.reason is not none)
+      and (document.reason is none
+        or document.redacted is none
+        or line.redacted == document.redacted)
   }
 }

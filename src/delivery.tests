@@ -1,13 +1,18 @@
 fn releasable(sha256: Str, first_page: Int?) -> Marked {
-  Marked { sha256, reason: none, first_page }
+  Marked { sha256, reason: none, redacted: none, first_page }
 }
 
 fn withheld(sha256: Str, first_page: Int?) -> Marked {
-  Marked { sha256, reason: "why", first_page }
+  Marked { sha256, reason: "why", redacted: none, first_page }
+}
+
+fn with_copy(redacted: Str, first_page: Int) -> Marked {
+  Marked { ..withheld("original", first_page), redacted }
 }
 
 fn file(first_page: Int) -> Line { Line { first_page, reason: none } }
 fn placeholder(first_page: Int) -> Line { Line { first_page, reason: "why" } }
+fn copy_of(redacted: Str, first_page: Int) -> Line { Line { first_page, reason: "why", redacted } }
 
 expect plan([], []) == []
 
@@ -25,6 +30,17 @@ test "a later handover has only what's new, or has been released since" {
     releasable("e", 5),
   ]
   expect plan(documents, [file(1), placeholder(2), placeholder(3), file(4)]) == [file(2), file(5)]
+}
+
+test "a redacted copy is due unless those bytes were sent for that item" {
+  others = [file(1), placeholder(1), copy_of("old", 1), copy_of("new", 2)]
+  expect plan([with_copy("new", 1)], others) == [copy_of("new", 1)]
+  expect plan([with_copy("new", 1)], [copy_of("new", 1), copy_of("old", 1)]) == []
+}
+
+test "after a redacted copy, the file can be due but a placeholder can't" {
+  received = [copy_of("c", 1), copy_of("d", 2)]
+  expect plan([releasable("a", 1), withheld("b", 2)], received) == [file(1)]
 }
 
 test "a conflict blocks a handover, even if one copy has no pages or was sent long ago" {

@@ -51,7 +51,7 @@ fn index_as_sheet(_: Anyone, edit out: http.Stream, request: Request, token: Str
   index_formats.send_sheet(edit out, request, number, state => access.inbox_for(state, token))
 }
 
-// Sends an item's file or its placeholder, by the name that the index gives it now.
+// Sends an item's file, redacted copy or placeholder, by the name that the index gives it now.
 fn download(
   _: Anyone,
   edit out: http.Stream,
@@ -62,28 +62,33 @@ fn download(
 ) {
   claim before attachments.send(_, _, sent, _, _, _) {
     any find_item(_, used_token, used_number, _) returned found {
-      used_token == token
-        and used_number == number
-        and found.0.contents is :file(released)
-        and identical(released.file, sent)
+      used_token == token and used_number == number and match found.0.contents {
+        :file(released) => identical(released.file, sent)
+        :redacted(redaction, _) => identical(redaction.file, sent)
+        :withheld(_) | :recalled(_) => false
+      }
     }
   }
 
   (item, entry) = database.read(request, state => find_item(state, token, number, file))
-  :file(document) = item.contents else {
+  offered = item.contents.offered_file() else {
     text = index.placeholder(entry).into_bytes()
     return out.send(uncached(http.user_file_download("text/plain; charset=utf-8", file, text)))
   }
 
-  // A slow download is cut off if the link is revoked, or the bytes are withheld, in the meantime.
+  // A slow download is cut off if the link is revoked, or the item is recalled, in the meantime.
+  // The name isn't compared again, since a redacted copy can be renamed without being recalled.
   transfers.while_allowed(
     edit out,
-    state => { _ = find_item(state, token, number, file) },
+    state => {
+      (current, _) = item_named_in(state, token, number, file)
+      _ = error.found(current.contents.offered_file())
+    },
     stream => {
       attachments.send(
         request,
         database.upload_folder(),
-        document.file,
+        offered,
         "application/octet-stream",
         file,
         edit stream,
@@ -102,12 +107,18 @@ fn find_item(state: State, token: Str, number: Int, file: Str) -> (Disclosure, E
     }
   }
 
+  (item, entry) = item_named_in(state, token, number, file)
+  if entry.file != file { fail error.not_found() }
+  (item, entry)
+}
+
+// Finds the item by the page in `file`, whatever the rest of that name is.
+fn item_named_in(state: State, token: Str, number: Int, file: Str) -> (Disclosure, Entry) {
   inbox = access.inbox_for(state, token)
   first_page = error.found(index.page_in(file))
   line =
     error.found(error.found(state.manifests.read(inbox.key(number), it => it.line_at(first_page))))
   item = inbox.disclose(state, line)
   entry = index.entry_for(state.matter(inbox.matter).prefix, item)
-  if entry.file != file { fail error.not_found() }
   (item, entry)
 }

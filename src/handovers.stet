@@ -10,7 +10,7 @@ import ./index_formats
 import ./paging { Wanted }
 import ./state {
   database, Document, document_in, Handover, has_conflict, is_right_handover, Manifest, own_page,
-  State, was_sent,
+  redacted_as, State, was_sent,
 }
 
 pub fn add_routes(edit router: http.Router<Text>) {
@@ -40,7 +40,8 @@ fn issue(caller: SignedIn<Text>, request: Request, matter: Str, id: Str) -> Resp
     handover = Handover {
       through_set: state.sets.count_under(viewer.matter),
       files: lines.count(line => line.reason is none),
-      placeholders: lines.count(line => line.reason is not none),
+      redacted: lines.count(line => line.redacted is not none),
+      placeholders: lines.count(line => line.reason is not none and line.redacted is none),
       issued_by: tx.user_id,
       issued_at: tx.now,
     }
@@ -58,8 +59,8 @@ fn lines_due(state: State, viewer: Viewer, inbox: Inbox) -> List<Line> {
   claim fails == has_conflict(state.documents, viewer.matter)
   claim if succeeds and state.items_match_documents() {
     is_right_handover(
-      state.register.items, state.documents, state.manifests, viewer.matter, inbox.recipient,
-      result,
+      state.register.items, state.documents, state.redactions, state.manifests, viewer.matter,
+      inbox.recipient, result,
     )
   }
 
@@ -70,20 +71,20 @@ fn marks_in(state: State, viewer: Viewer) -> List<Marked> {
   claim every mark in result {
     any id: Text {
       document_in(state.documents, viewer.matter, id) is some(document)
-        and describes(mark, document)
+        and describes(state, viewer.matter, mark, document)
     }
   }
 
   claim every id: Text {
     if document_in(state.documents, viewer.matter, id) is some(document) {
-      any mark in result { describes(mark, document) }
+      any mark in result { describes(state, viewer.matter, mark, document) }
     }
   }
 
   claim if state.items_match_documents() { delivery.have_own_pages(result) }
 
   keys = state.documents.all().under(viewer.matter).keys()
-  marks = keys.map(key => mark_on(viewer.get(state, key.1)))
+  marks = keys.map(key => mark_on(state, viewer, viewer.get(state, key.1)))
   prove every i in 0..keys.size { keys[i].0 == viewer.matter }
   prove every i in 0..keys.size {
     every j in 0..i { keys[i] != keys[j] }
@@ -109,8 +110,8 @@ fn marks_in(state: State, viewer: Viewer) -> List<Marked> {
   marks
 }
 
-fn mark_on(document: Document) -> Marked {
-  claim describes(result, document)
+fn mark_on(state: State, viewer: Viewer, document: Document) -> Marked {
+  claim describes(state, viewer.matter, result, document)
 
   first_page = if document.place is some(place) and not place.is_duplicate {
     some(place.first_page)
@@ -118,12 +119,15 @@ fn mark_on(document: Document) -> Marked {
     none
   }
 
-  Marked { sha256: document.file.sha256, reason: document.withholding?.reason, first_page }
+  reason = document.withholding?.reason
+  redaction = if reason is none { none } else { viewer.usable_redaction(state, document) }
+  Marked { sha256: document.file.sha256, reason, redacted: redaction?.file.sha256, first_page }
 }
 
-spec fn describes(mark: Marked, document: Document) -> Bool {
+spec fn describes(state: State, matter: Text, mark: Marked, document: Document) -> Bool {
   mark.sha256 == document.file.sha256
     and mark.reason == document.withholding?.reason
+    and mark.redacted == redacted_as(state.documents, state.redactions, matter, document)
     and mark.first_page == own_page(document)
 }
 
@@ -153,14 +157,15 @@ pub data HandoverView {
   issued_at: Moment,
   through_set: Int,
   files: Int,
+  redacted: Int,
   placeholders: Int,
 }
 
 pub HandoverView is Json
 
 fn view(number: Int, handover: Handover) -> HandoverView {
-  Handover { issued_at, through_set, files, placeholders, .. } = handover
-  HandoverView { number, issued_at, through_set, files, placeholders }
+  Handover { issued_at, through_set, files, redacted, placeholders, .. } = handover
+  HandoverView { number, issued_at, through_set, files, redacted, placeholders }
 }
 
 pub fn all_in(state: State, inbox: Inbox) -> List<HandoverView> {

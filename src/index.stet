@@ -6,11 +6,11 @@ import ./delivery { Line }
 import ./register
 import ./state { State }
 
-// An item is `recalled` if it was handed over as a file, but its bytes are now withheld.
-pub type Status = released | withheld | recalled
+// An item is `recalled` if the file or the redacted copy that was handed over is no longer offered.
+pub type Status = released | redacted | withheld | recalled
 
-// `file` is what to download, from beside the index. That's a placeholder unless the item is
-// released, and the entry then has a `reason` in place of anything about the document's contents.
+// `file` is what to download, from beside the index. Unless the item is released, the entry has a
+// `reason`, and nothing about the document's contents. A redacted one describes the copy instead.
 pub data Entry {
   first_reference: Text,
   last_reference: Text,
@@ -39,7 +39,13 @@ pub fn heading_of(state: State, inbox: Inbox, number: Int) -> Heading {
 // Returns at most `limit` of the handover's entries, leaving out the first `skip`.
 pub fn entries_of(state: State, inbox: Inbox, number: Int, skip: Size, limit: Size) -> List<Entry> {
   claim if succeeds {
-    every entry in result { entry.status == :released or hides_document(entry) }
+    every entry in result {
+      match entry.status {
+        :released => true
+        :redacted => entry.sources is none
+        :withheld | :recalled => hides_document(entry)
+      }
+    }
   }
 
   through_set = error.found(state.handovers.get(inbox.key(number))).through_set
@@ -62,7 +68,14 @@ pub fn entries_of(state: State, inbox: Inbox, number: Int, skip: Size, limit: Si
 // This leaves out the sources, which only an index needs.
 pub fn entry_for(prefix: Str, item: Disclosure) -> Entry {
   claim (result.status == :released) == (item.contents is :file(_))
-  claim if item.contents is not :file(_) { hides_document(result) }
+  claim (result.status == :redacted) == (item.contents is :redacted(_, _))
+  claim if item.contents is :withheld(_) | :recalled(_) { hides_document(result) }
+  claim if item.contents is :redacted(offered, _) {
+    result.name == offered.name
+      and result.sources is none
+      and result.size == offered.file.blob.size
+      and result.sha256 == offered.file.sha256
+  }
 
   first_reference = register.reference(prefix, item.first_page)
   entry = Entry {
@@ -78,6 +91,15 @@ pub fn entry_for(prefix: Str, item: Disclosure) -> Entry {
   match item.contents {
     :withheld(reason) => Entry { ..entry, reason }
     :recalled(reason) => Entry { ..entry, status: :recalled, reason }
+    :redacted(redaction, reason) => Entry {
+      ..entry,
+      status: :redacted,
+      file: "{first_reference}-redacted{extension_of(redaction.name)}",
+      reason,
+      name: redaction.name,
+      size: redaction.file.blob.size,
+      sha256: redaction.file.sha256,
+    }
     :file(document) => Entry {
       ..entry,
       status: :released,
@@ -108,7 +130,7 @@ pub fn page_in(file: Str) -> Int? {
   (try (try rest).split_in(ascii_set("-.")).first()).to_int()
 }
 
-// The text of the file that stands in for an item that isn't released.
+// The text of the file that stands in for an item that's withheld or recalled.
 pub fn placeholder(entry: Entry) -> Text {
   reason = entry.reason else panic("only a released item has no reason")
   var text = "WITHHELD\n\nReferences: {entry.first_reference} to {entry.last_reference}\nPages: {entry.pages}\n"

@@ -94,7 +94,7 @@ fn top_of_page(heading: Heading) -> Html {
       body \{ font: 15px sans-serif; margin: 2em }
       table \{ border-collapse: collapse }
       th, td \{ border-bottom: 1px solid #ccc; padding: .4em .8em; text-align: left }
-      .withheld, .recalled \{ background: #f3f0e8 }
+      .redacted, .withheld, .recalled \{ background: #f3f0e8 }
     </style>
     <h1>{title}</h1>
     <p>Issued {issued_at}. <a href="index.csv">This index as a spreadsheet</a></p>
@@ -104,10 +104,15 @@ fn top_of_page(heading: Heading) -> Html {
 }
 
 fn row_for(entry: Entry) -> Html {
+  description = match (entry.name, entry.reason) {
+    (some(name), some(reason)) => "{name} ({reason})"
+    (name, reason) => name else reason else ""
+  }
+
   """
     <tr class="{entry.status.name}"><td><a href="./{entry.file}">{entry.first_reference}</a>
     <td>{entry.last_reference}<td>{entry.pages}<td>{entry.parent_reference else ""}<td>{entry.set}
-    <td>{entry.status.name}<td>{entry.name else entry.reason else ""}<td>{sources_of(entry)}</tr>
+    <td>{entry.status.name}<td>{description}<td>{sources_of(entry)}</tr>
     """
 }
 

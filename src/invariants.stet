@@ -87,6 +87,30 @@ pub spec fn has_withheld_copy(documents: Documents, matter: Text, sha256: Text) 
   }
 }
 
+// The current redacted copy of a document's bytes, unless a withheld document has the copy's.
+pub spec fn usable_copy(
+  documents: Documents,
+  redactions: Redactions,
+  matter: Text,
+  original: Document,
+) -> Redaction? {
+  opaque
+  row = redactions.row((matter, original.file.sha256)) else return none
+  redaction = row.read(private_rows.read_as(matter)) else return none
+  if has_withheld_copy(documents, matter, redaction.file.sha256) { none } else { some(redaction) }
+}
+
+// The hash of the redacted copy that a document goes out as, if it's withheld and has a usable one.
+pub spec fn redacted_as(
+  documents: Documents,
+  redactions: Redactions,
+  matter: Text,
+  document: Document,
+) -> Text? {
+  if document.withholding is none { return none }
+  usable_copy(documents, redactions, matter, document)?.file.sha256
+}
+
 pub spec fn has_conflict(documents: Documents, matter: Text) -> Bool {
   any a: Text {
     any b: Text {
@@ -110,6 +134,7 @@ pub spec fn was_sent(manifests: Manifests, matter: Text, recipient: Text, line: 
 pub spec fn is_right_handover(
   items: register.Items,
   documents: Documents,
+  redactions: Redactions,
   earlier: Manifests,
   matter: Text,
   recipient: Text,
@@ -118,19 +143,20 @@ pub spec fn is_right_handover(
   opaque
   not has_conflict(documents, matter)
     and lists_each_page_once(lines)
-    and follows_marks(items, documents, matter, lines)
+    and follows_marks(items, documents, redactions, matter, lines)
     and repeats_nothing(earlier, matter, recipient, lines)
-    and leaves_nothing_out(items, documents, earlier, matter, recipient, lines)
+    and leaves_nothing_out(items, documents, redactions, earlier, matter, recipient, lines)
 }
 
 spec fn lists_each_page_once(lines: [Line]) -> Bool {
   every at in 1..lines.size { lines[at - 1].first_page < lines[at].first_page }
 }
 
-// Each line is for an item in the register, and has its document's mark.
+// Each line is for an item in the register, and has its document's mark and redacted copy.
 spec fn follows_marks(
   items: register.Items,
   documents: Documents,
+  redactions: Redactions,
   matter: Text,
   lines: [Line],
 ) -> Bool {
@@ -138,24 +164,27 @@ spec fn follows_marks(
     items.row((matter, line.first_page)) is some(item)
       and document_in(documents, matter, item.document) is some(document)
       and line.reason == document.withholding?.reason
+      and line.redacted == redacted_as(documents, redactions, matter, document)
   }
 }
 
-// An item is only sent again as a file in place of its placeholder.
+// An item is only listed again with bytes that the recipient hasn't been sent for it.
 spec fn repeats_nothing(earlier: Manifests, matter: Text, recipient: Text, lines: [Line]) -> Bool {
   every line in lines {
     every sent: Line {
       if sent.first_page == line.first_page and was_sent(earlier, matter, recipient, sent) {
-        sent.reason is not none and line.reason is none
+        delivery.has_new_bytes(line, sent)
       }
     }
   }
 }
 
-// The recipient now has each item's file, or else it's withheld and they have its placeholder.
+// The recipient has now had something for each item. That includes its file unless it's withheld,
+// and otherwise any usable redacted copy.
 spec fn leaves_nothing_out(
   items: register.Items,
   documents: Documents,
+  redactions: Redactions,
   earlier: Manifests,
   matter: Text,
   recipient: Text,
@@ -164,10 +193,12 @@ spec fn leaves_nothing_out(
   every page: Int {
     if items.row((matter, page)) is some(item)
         and document_in(documents, matter, item.document) is some(document) {
+      redacted = redacted_as(documents, redactions, matter, document)
       any line: Line {
         (lines.has(line) or was_sent(earlier, matter, recipient, line))
           and line.first_page == page
           and (line.reason is none or document.withholding is not none)
+          and (redacted is none or line.redacted == redacted)
       }
     }
   }
@@ -178,7 +209,8 @@ spec fn new_handovers_are_right(before: State, after: State) -> Bool {
   every key: (Text, Text, Int) {
     if before.manifests.row(key) is none and after.manifests.row(key) is some(manifest) {
       is_right_handover(
-        after.register.items, after.documents, before.manifests, key.0, key.1, manifest.lines,
+        after.register.items, after.documents, after.redactions, before.manifests, key.0, key.1,
+        manifest.lines,
       )
     }
   }

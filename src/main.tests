@@ -883,6 +883,146 @@ test "a redacted copy goes with the last document that has its original's bytes"
   })
 }
 
+// Issues a handover, and returns how many files, redacted copies and placeholders it has.
+fn Team.issue(self, to: Outsider) -> (Int, Int, Int) {
+  handover = @hand_over(to)
+  (handover.int_at("files"), handover.int_at("redacted"), handover.int_at("placeholders"))
+}
+
+// What a handover gives as the redacted copy from page 3.
+fn Outsider.redacted_copy(self, number: Int) -> Text? {
+  reply = @get("{number}/ACME-000003-redacted.pdf")
+  expect reply.status() is 200 | 404
+  if reply.status() == 200 { reply.body } else { none }
+}
+
+test "a redacted copy is handed over under its original's references" with scenarios {
+  with_server(() => {
+    team = open_matter()
+    (bank, (_, advice)) = (team.add_recipient(), team.number_advice())
+    team.redact(advice, first_copy)
+    expect team.issue(bank) == (1, 1, 0)
+    start([])
+    expect anonymous().get(bank.link).int_at("handovers.0.redacted") == 1
+    expect team.lead.get("{bank.path}/handovers").int_at("items.0.redacted") == 1
+
+    (listed, web_page, sheet) = (bank.get("1"), bank.get("1/index.html"), bank.get("1/index.csv"))
+    expect bank.standing(1, 1) == "redacted: Legal advice"
+    expect listed.text_at("entries.1.sha256") == hash_of(first_copy)
+    expect listed.int_at("entries.1.size") == first_copy.size
+    expect listed.json_at("entries.1.sources") == "null"
+    expect team.lead.get("{bank.path}/handovers/1").body == listed.body
+    expect web_page.body.contains(`<a href="./ACME-000003-redacted.pdf">ACME-000003</a>`)
+    expect web_page.body.contains("<td>redacted<td>minutes.PDF (Legal advice)<td></tr>")
+    expect sheet.body.lines()[2]
+      == "ACME-000003,ACME-000005,3,ACME-000001,1,redacted,ACME-000003-redacted.pdf,"
+        + "Legal advice,minutes.PDF,,{hash_of(first_copy)}"
+    for reply in [listed, web_page, sheet] {
+      expect not reply.contains("Advice on trading") and not reply.contains("Counsel")
+      expect not reply.contains(hash_of(full_advice))
+    }
+
+    expect bank.redacted_copy(1) == first_copy
+    expect bank.get("1/ACME-000003.docx").status() == 404
+    expect bank.get("1/ACME-000003-withheld.txt").status() == 404
+
+    expect team.try_redact(advice, first_copy, "name=board.pdf&pages=3").status() == 200
+    team.withhold(advice, "Privileged")
+    expect bank.standing(1, 1) == "redacted: Privileged"
+    expect bank.get("1").text_at("entries.1.name") == "board.pdf"
+    expect conflict_in(team.hand_over(bank)) == "nothing_new"
+
+    _ = team.upload("memo")
+    expect team.close_set().text_at("first_reference") == "ACME-000006"
+  })
+}
+
+test "a redacted copy follows a placeholder, and the released original follows both"
+    with scenarios {
+  with_server(() => {
+    team = open_matter()
+    (bank, (_, advice)) = (team.add_recipient(), team.number_advice())
+    expect team.issue(bank) == (1, 0, 1)
+    team.redact(advice, first_copy)
+    expect team.issue(bank) == (0, 1, 0)
+    expect bank.standing(1, 1) == "withheld: Legal advice" and bank.redacted_copy(1) is none
+
+    team.release(advice)
+    expect team.issue(bank) == (1, 0, 0) and bank.get("3/ACME-000003.docx").body == full_advice
+    expect bank.redacted_copy(2) == first_copy
+    expect team.issue(team.add_recipient("Revenue")) == (2, 0, 0)
+
+    team.withhold(advice, "Personal data")
+    expect team.redacted_copy(advice) is none and bank.redacted_copy(2) is none
+    expect bank.standing(1, 1) == "withheld: Personal data"
+    for number in [2, 3] { expect bank.standing(number, 0) == "recalled: Personal data" }
+    expect conflict_in(team.hand_over(bank)) == "nothing_new"
+  })
+}
+
+test "replacing or withdrawing a redacted copy recalls it, and putting it back restores it"
+    with scenarios {
+  with_server(() => {
+    team = open_matter()
+    (bank, (_, advice)) = (team.add_recipient(), team.number_advice())
+    team.redact(advice, first_copy)
+    _ = team.issue(bank)
+    team.redact(advice, second_copy)
+    expect bank.standing(1, 1) == "recalled: Legal advice" and bank.redacted_copy(1) is none
+    expect ["name", "size", "sha256"].all(it => bank.get("1").json_at("entries.1.{it}") == "null")
+    expect bank.get("1/ACME-000003-withheld.txt").contains("Reason: Legal advice")
+    expect team.issue(bank) == (0, 1, 0) and bank.redacted_copy(2) == second_copy
+
+    team.redact(advice, first_copy)
+    expect bank.redacted_copy(1) == first_copy and bank.standing(2, 0) == "recalled: Legal advice"
+    expect conflict_in(team.hand_over(bank)) == "nothing_new"
+
+    expect team.withdraw(advice).status() == 204
+    expect [bank.standing(1, 1), bank.standing(2, 0)].all(it => it == "recalled: Legal advice")
+    expect conflict_in(team.hand_over(bank)) == "nothing_new"
+    expect team.issue(team.add_recipient("Revenue")) == (1, 0, 1)
+    expect team.withdraw(advice).status() == 404
+  })
+}
+
+test "one redacted copy goes out for each item with those bytes, with the item's own reason"
+    with scenarios {
+  with_server(() => {
+    team = open_matter()
+    (bank, (_, advice)) = (team.add_recipient(), team.number_advice())
+    team.redact(advice, first_copy)
+    twin = team.upload(full_advice, 3, team.upload("memo"))
+    _ = team.close_set()
+    expect team.redacted_copy(twin) == first_copy
+    expect conflict_in(team.hand_over(bank)) == "marks_conflict"
+
+    team.withhold(twin, "Privileged")
+    expect team.issue(bank) == (2, 2, 0)
+    expect bank.standing(1, 1) == "redacted: Legal advice" and bank.redacted_copy(1) == first_copy
+    expect bank.standing(1, 3) == "redacted: Privileged"
+    expect bank.get("1/ACME-000007-redacted.pdf").body == first_copy
+  })
+}
+
+test "a redacted copy isn't used while a document with its bytes is withheld" with scenarios {
+  with_server(() => {
+    team = open_matter()
+    (bank, revenue) = (team.add_recipient(), team.add_recipient("Revenue"))
+    (_, advice) = team.number_advice()
+    team.redact(advice, first_copy)
+    _ = team.issue(bank)
+    same_bytes = team.upload(first_copy)
+    team.withhold(same_bytes, "Personal data")
+    expect team.lead.get("{team.path}/conflicts").int_at("items.size") == 0
+    expect bank.standing(1, 1) == "recalled: Legal advice" and bank.redacted_copy(1) is none
+    expect team.issue(revenue) == (1, 0, 1)
+    expect conflict_in(team.try_redact(advice, first_copy)) == "bytes_withheld"
+
+    team.release(same_bytes)
+    expect bank.redacted_copy(1) == first_copy and team.issue(revenue) == (0, 1, 0)
+  })
+}
+
 // ## Secrets
 // Each scene is played twice, with a different secret, and a recipient has to be sent the same
 // headers and bytes both times.

@@ -118,6 +118,8 @@ pub type Documents = store.Table<(Text, Text), Private<Document>, store.InMemory
 // A redacted copy, which serves all of a matter's documents that have its original's bytes.
 pub data Redaction { name: Name, file: attachments.File }
 
+pub type Redactions = store.Table<(Text, Text), Private<Redaction>>
+
 // `originals` and `duplicates` count documents.
 pub data DisclosureSet {
   first_page: Int,
@@ -144,6 +146,7 @@ pub RecipientIndexes is store.Indexes<(Text, Text), Recipient> {
 pub data Handover {
   through_set: Int,
   files: Int,
+  redacted: Int = 0,
   placeholders: Int,
   issued_by: Text,
   issued_at: Moment,
