@@ -7,7 +7,7 @@ import server/access_test { Customer }
 import server/request_search
 import server/scenarios { Reply, TestClient, anonymous, as_user, kill, power_loss, start, wait }
 import server/two_worlds
-import ./model { Contents, Model, Reason, Sent, Source }
+import ./model { Contents, Model, Reason, Redacted, Sent, Source }
 
 fn with_server(scene: fn()) { scenarios.run(main, scene) }
 
@@ -1348,6 +1348,8 @@ type Step =
   | attach(pick: u8, contents: Contents, source: Source)
   | delete(pick: u8)
   | mark(pick: u8, reason: Reason?, all_copies: Bool)
+  | redact(pick: u8, bytes: Redacted, is_pdf: Bool)
+  | withdraw(pick: u8)
   | close_set
   | hand_over(is_to_court: Bool)
   | close_and_hand_over(is_to_court: Bool)
@@ -1426,6 +1428,26 @@ fn mark_in_both(team: Team, edit plain: Model, pick: u8, reason: Reason?, all_co
   )
 }
 
+fn redact_in_both(team: Team, edit plain: Model, pick: u8, bytes: Redacted, is_pdf: Bool) {
+  files = plain.files()
+  picked = files[position(pick, files.size) else return]
+  name: Str = if is_pdf { "minutes.pdf" } else { "board" }
+  reply = team.try_redact(picked.id, bytes.name, "name={name}&pages={picked.contents.pages}")
+  if plain.redact(picked, bytes, name) is some(refusal) {
+    expect conflict_in(reply) == refusal
+  } else {
+    expect reply.status() == 200
+  }
+}
+
+fn withdraw_in_both(team: Team, edit plain: Model, pick: u8) {
+  files = plain.files()
+  picked = files[position(pick, files.size) else return]
+  expect team.withdraw(picked.id).status()
+    == if plain.copy_of(picked.contents) is none { 404 } else { 204 }
+  plain.withdraw(picked.contents)
+}
+
 fn close_set_in_both(team: Team, edit plain: Model) {
   reply = team.close_set()
   if plain.close_set() is some(refusal) {
@@ -1445,7 +1467,9 @@ fn hand_over_in_both(team: Team, plain: Model, to: Outsider, edit handovers: Lis
     handovers.push(due)
     expect reply.int_at("number") == handovers.size
     files = due.count(item => item.reason is none)
-    expect counts(reply) == (files, due.size - files)
+    redacted = due.count(item => item.redacted is not none)
+    expect counts(reply) == (files, due.size - files - redacted)
+    expect reply.int_at("redacted") == redacted
   }
 }
 
@@ -1472,6 +1496,13 @@ fn expect_documents(team: Team, plain: Model) {
       expect listed.text_at("{item}.withheld.reason") == reason.name
     } else {
       expect listed.json_at("{item}.withheld") == "null"
+    }
+
+    if plain.copy_of(file.contents) is some(redacted) {
+      expect listed.text_at("{item}.redacted.name") == redacted.name
+      expect listed.text_at("{item}.redacted.sha256") == hash_of(redacted.bytes.name)
+    } else {
+      expect listed.json_at("{item}.redacted") == "null"
     }
   }
 }
@@ -1504,8 +1535,15 @@ fn expect_handover(plain: Model, to: Outsider, number: Int, items: [Sent]) {
 
     status = listed.text_at("{entry}.status")
     body = to.get("{number}/{listed.text_at("{entry}.file")}").body
-    if plain.reason_shown(item) is some(reason) {
-      expect status == if item.reason is none { "recalled" } else { "withheld" }
+    if plain.usable_copy(item.contents) is some(current) and item.redacted == current.bytes {
+      expect status == "redacted" and body == current.bytes.name
+      expect listed.text_at("{entry}.reason") == plain.reason_shown(item)?.name
+      expect listed.text_at("{entry}.name") == current.name
+      expect listed.text_at("{entry}.sha256") == hash_of(body)
+      expect listed.json_at("{entry}.sources") == "null"
+    } else if plain.reason_shown(item) is some(reason) {
+      was_placeholder = item.reason is not none and item.redacted is none
+      expect status == if was_placeholder { "withheld" } else { "recalled" }
       expect listed.text_at("{entry}.reason") == reason.name
       expect ["name", "sources", "size", "sha256"].all(
         it => listed.json_at("{entry}.{it}") == "null"
@@ -1537,6 +1575,8 @@ fn expect_agreement(steps: [Step]) {
         }
         :delete(pick) => delete_in_both(team, edit plain, pick)
         :mark(pick, reason, all_copies) => mark_in_both(team, edit plain, pick, reason, all_copies)
+        :redact(pick, bytes, is_pdf) => redact_in_both(team, edit plain, pick, bytes, is_pdf)
+        :withdraw(pick) => withdraw_in_both(team, edit plain, pick)
         :close_set | :close_and_hand_over(_) => close_set_in_both(team, edit plain)
         :hand_over(_) => {}
         :restart(is_power_cut) => {
@@ -1578,6 +1618,29 @@ test "after any marks, a placeholder has the model's reason" (marks: [(u8, Reaso
 
   for (pick, reason, all_copies) in marks {
     steps.push(:mark(pick, reason, all_copies))
+    steps.push(:hand_over(false))
+  }
+
+  expect_agreement(steps)
+}
+
+// Nor do they often change a redacted copy that's been handed over. Each round here marks a file,
+// and then puts a copy or withdraws one. The letter has bytes that a copy may have too.
+test "after any marks and redacted copies, handovers are as the model has them" (
+  rounds: [(u8, Reason?, u8, Redacted?, Bool); 6],
+) with scenarios {
+  set_time_limit(120s)
+  var steps: List<Step> = [
+    :upload(:bill, [some(:advice), none, none], :jo),
+    :mark(0, :privileged, true),
+    :redact(0, :bill, true),
+    :close_and_hand_over(false),
+  ]
+
+  for (marked, reason, pick, bytes, is_pdf) in rounds {
+    steps.push(:mark(marked, reason, false))
+    steps.push(:hand_over(false))
+    steps.push(if bytes is some(new) { :redact(pick, new, is_pdf) } else { :withdraw(pick) })
     steps.push(:hand_over(false))
   }
 

@@ -10,6 +10,11 @@ pub table Contents | pages: Int {
 pub type Source = jo | kim | lee
 pub type Reason = privileged | personal
 
+// The bytes of a redacted copy. The last two are also those of files.
+pub type Redacted = blacked_out | blank | advice | bill
+
+pub data RedactedCopy { original: Contents, bytes: Redacted, name: Text }
+
 // `arrival` goes up with each upload. `set` and `first_page` are 0 until the file is in a set.
 // `reasons_given` is every reason that it has ever been withheld for, in order.
 pub data File {
@@ -28,20 +33,22 @@ pub data Family { files: List<File>, stated: Int? = none, is_duplicate: Bool = f
 
 pub fn Family.due(self) -> Int? { @stated.map(stated => stated - @files[1..].size) }
 
-// One item as it was handed over. `letter_page` is 0 for a letter, and a placeholder has a
-// `reason`.
+// One item as it was handed over. `letter_page` is 0 for a letter, and a placeholder or a redacted
+// copy has a `reason`.
 pub data Sent {
   first_page: Int,
   contents: Contents,
   letter_page: Int,
   set: Int,
   reason: Reason?,
+  redacted: Redacted?,
   sources: List<Source>,
 }
 
 // `set_ends` has the number of pages that had been issued after each set.
 pub data Model {
   families: List<Family> = [],
+  copies: List<RedactedCopy> = [],
   uploads: Int = 0,
   pages: Int = 0,
   set_ends: List<Int> = [],
@@ -57,7 +64,32 @@ fn Model.reason_for(self, contents: Contents) -> Reason? {
   @files().first_where(file => file.contents == contents and file.reason is not none)?.reason
 }
 
-// The reason that an item's placeholder shows now, or none if the recipient is offered its file.
+pub fn Model.copy_of(self, original: Contents) -> RedactedCopy? {
+  @copies.first_where(it => it.original == original)
+}
+
+fn Model.is_withheld(self, bytes: Redacted) -> Bool {
+  @files().any(file => file.contents.name == bytes.name and file.reason is not none)
+}
+
+pub fn Model.usable_copy(self, original: Contents) -> RedactedCopy? {
+  @copies.first_where(it => it.original == original and not @is_withheld(it.bytes))
+}
+
+// Returns the error's code if the copy is refused.
+pub fn Model.redact(edit self, file: File, bytes: Redacted, name: Str) -> Text? {
+  if file.reason is none { return "not_withheld" }
+  if @is_withheld(bytes) { return "bytes_withheld" }
+  @withdraw(file.contents)
+  @copies.push(RedactedCopy { original: file.contents, bytes, name })
+  none
+}
+
+pub fn Model.withdraw(edit self, original: Contents) {
+  @copies.retain(it => it.original != original)
+}
+
+// The reason that an item's entry shows now, or none if the recipient is offered its file.
 pub fn Model.reason_shown(self, item: Sent) -> Reason? {
   originals = @families.filter(family => family.is_original()).flat_map(family => family.files)
   own = originals.first_where(file => file.first_page == item.first_page) else panic("it was sent")
@@ -87,10 +119,16 @@ pub fn Model.delete(edit self, file: File) -> Text? {
   if @families.any(it => it.files[0] == file and it.files.size > 1) { return "has_attachments" }
   for edit family in @families { family.files.retain(it => it != file) }
   @families.retain(family => not family.files.is_empty())
+  if not @files().any(it => it.contents == file.contents) { @withdraw(file.contents) }
   none
 }
 
 pub fn Model.mark(edit self, reason: Reason?, applies: fn(File) -> Bool) {
+  for file in @files() {
+    is_afresh = reason is not none and @reason_for(file.contents) is none
+    if applies(file) and is_afresh { @withdraw(file.contents) }
+  }
+
   for edit family in @families {
     for edit file in family.files {
       if not applies(file) { continue }
@@ -159,13 +197,21 @@ pub fn Model.next_handover(self, received: [Sent]) -> List<Sent> {
     if not family.is_original() { continue }
     for at, file in family.files {
       earlier = received.filter(it => it.first_page == file.first_page)
-      if earlier.any(it => it.reason is none or file.reason is not none) { continue }
+      redacted = if file.reason is none { none } else { @usable_copy(file.contents)?.bytes }
+      is_due = match (file.reason, redacted) {
+        (none, _) => earlier.all(it => it.reason is not none)
+        (_, some(bytes)) => earlier.all(it => it.redacted != bytes)
+        else => earlier.is_empty()
+      }
+
+      if not is_due { continue }
       due.push(Sent {
         first_page: file.first_page,
         contents: file.contents,
         letter_page: if at == 0 { 0 } else { family.files[0].first_page },
         set: file.set,
         reason: file.reason,
+        redacted,
         sources: @sources_at(file.first_page),
       })
     }
