@@ -1023,6 +1023,29 @@ test "a redacted copy isn't used while a document with its bytes is withheld" wi
   })
 }
 
+test "requests at the same time don't send a redacted copy twice" with scenarios {
+  with_server(() => {
+    team = open_matter()
+    (bank, (_, advice)) = (team.add_recipient(), team.number_advice())
+    team.redact(advice, first_copy)
+    replies = simulate(only: [], () => tasks.map_index(5, i => match i {
+      0 => team.try_redact(advice, second_copy)
+      1 => team.try_redact(advice, first_copy)
+      2 => team.withdraw(advice)
+      else => team.hand_over(bank)
+    }))
+
+    expect replies[..3].map(reply => reply.status()) == [200, 200, 204]
+    for contents in [first_copy, second_copy] {
+      team.redact(advice, contents)
+      _ = team.hand_over(bank)
+      issued = anonymous().get(bank.link).int_at("handovers.size")
+      offered = List.filled_by(issued, at => bank.redacted_copy(at + 1)).filter_map(it => it)
+      expect offered == [contents]
+    }
+  })
+}
+
 // ## Secrets
 // Each scene is played twice, with a different secret, and a recipient has to be sent the same
 // headers and bytes both times.
@@ -1032,7 +1055,7 @@ test "a redacted copy isn't used while a document with its bytes is withheld" wi
 fn Outsider.pry(self) -> List<(Text, Reply)> {
   var names: List<Text> = ["", "/index.html", "/index.csv"]
   for page in 1..=5 {
-    for ending in ["", ".txt", ".pdf", ".docx", "-withheld.txt"] {
+    for ending in ["", ".txt", ".pdf", ".docx", "-withheld.txt", "-redacted.txt", "-redacted.pdf"] {
       names.push("/ACME-{page.zero_pad(6)}{ending}")
     }
   }
@@ -1080,8 +1103,9 @@ fn expect_same_view(scene: fn(Team, Outsider, Bool)) {
   for at, reply in first { expect reply == second[at] }
 }
 
-// When the secret is marked: before it's handed over, after that, or before and then released.
-type Timing = withheld | recalled | released_since
+// When the secret is marked: before it's handed over, after that, or before and then released. In
+// the last two it's marked before and goes out as a redacted copy, which may then be withdrawn.
+type Timing = withheld | recalled | released_since | redacted | withdrawn_since
 
 test "a recipient can't tell a withheld item's name, source, size or bytes" with scenarios {
   (timing, is_attachment) = (each(Timing.all), each(false, true))
@@ -1096,10 +1120,16 @@ test "a recipient can't tell a withheld item's name, source, size or bytes" with
 
     secret = reply.text_at("id")
     if timing != :recalled { team.withhold(secret) }
+    if timing is :redacted | :withdrawn_since {
+      expect team.try_redact(secret, first_copy, "name=minutes.txt&pages=3").status() == 200
+    }
+
     _ = (team.close_set(), team.hand_over(bank))
     if timing == :recalled { team.withhold(secret) }
     if timing == :released_since { team.release(secret) }
-    expect bank.get("1/ACME-000003-withheld.txt").status() == 200
+    if timing == :withdrawn_since { expect team.withdraw(secret).status() == 204 }
+    offered: Str = if timing == :redacted { "redacted" } else { "withheld" }
+    expect bank.get("1/ACME-000003-{offered}.txt").status() == 200
   })
 }
 
@@ -1332,6 +1362,26 @@ test "whatever fails, an acknowledged mark on all copies counts those that are l
     if reply.end is :status(200) {
       expect withheld > 0 and reply.int_at("copies_left") == 3 - withheld
     }
+  })
+}
+
+test "whatever fails, an acknowledged change to a redacted copy recalls the old one"
+    with scenarios {
+  set_time_limit(120s)
+  replacement: Text? = each(none, some(second_copy))
+  with_server(() => {
+    team = open_matter()
+    (bank, (_, advice)) = (team.add_recipient(), team.number_advice())
+    team.redact(advice, first_copy)
+    _ = team.issue(bank)
+
+    reply = simulate(() => {
+      if replacement is some(new) { team.try_redact(advice, new) } else { team.withdraw(advice) }
+    })
+
+    saved = team.redacted_copy(advice)
+    expect saved == replacement or (saved == first_copy and reply.end is not :status(200 | 204))
+    expect bank.redacted_copy(1) == if saved == first_copy { saved } else { none }
   })
 }
 
