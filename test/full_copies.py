@@ -16,7 +16,9 @@ from service import Client, fill, open_matter, start
 
 # The number of copies, the reason, and whether the mark has an idempotency key.
 CASES = list(itertools.product([20, 2], ["Legal advice", "r" * 200, "r" * 500], [False, True]))
-MOST_COPIES = 5_002
+
+# Enough to use up the reserve, which takes up to about 5,000 marks, or 10,000 in a quick test's build.
+MOST_COPIES = 12_000
 
 
 def upload_copies(count, name="a.txt", source="jo"):
