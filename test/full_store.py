@@ -43,8 +43,19 @@ try:
     seat = f"{matter}/team/{bo['id']}"
     ann.call("PUT", seat, {"role": "reviewer"})
     advice, opinion = upload(b"advice", "n" * 255, "s" * 1000), upload(b"opinion", "a.txt", "jo")
+    minutes, report = upload(b"minutes", "a.txt", "jo"), upload(b"report", "n" * 255, "s" * 1000)
     ann.post(f"{matter}/sets")
     (bank, bank_link), (court, court_link) = add_recipient(), add_recipient()
+
+    # Two originals are recalled, and go out again as redacted copies. One is then released.
+    for document in minutes, report:
+        ann.call("PUT", f"{document}/mark", {"withheld": True, "reason": "Legal advice"})
+        ann.redact(document, b"XXXX", name="a.pdf", pages=1)
+    ann.post(f"{bank}/handovers")
+    ann.call("PUT", f"{report}/mark", {"withheld": False})
+    assert Client().get(f"{bank_link}/1")["entries"][2]["status"] == "recalled"
+    minutes_copy, report_copy = (f"{bank_link}/2/ACME-00000{page}-redacted.pdf" for page in (3, 4))
+    assert Client().download(minutes_copy) == Client().download(report_copy) == b"XXXX"
     stranger, wrong = open_matter("eve"), []
 
     longest_mark = {"withheld": True, "reason": "r" * 500, "all_copies": True}
@@ -52,6 +63,11 @@ try:
     expect_refusal(None, "GET", f"{bank_link}/1/ACME-000001", 404)
     write_when_full("PUT", f"{opinion}/mark", {"withheld": True, "reason": "r" * 100})
     expect_refusal(None, "GET", f"{bank_link}/1/ACME-000002.txt", 404)
+
+    write_when_full("DELETE", f"{minutes}/redacted")
+    expect_refusal(None, "GET", minutes_copy, 404)
+    write_when_full("PUT", f"{report}/mark", longest_mark, has_key=False)
+    expect_refusal(None, "GET", report_copy, 404)
 
     write_when_full("POST", f"{bank}/link")
     expect_refusal(None, "GET", bank_link, 404)

@@ -3,13 +3,12 @@
 
 Their replies have to break off, and everyone else's have to arrive whole.
 """
-import http.client
 import sys
 import time
 from concurrent.futures import ThreadPoolExecutor
 
 sys.dont_write_bytecode = True
-from service import Client, open_matter, sign_up, start
+from service import Client, arrives_whole, open_matter, sign_up, start
 
 
 def upload_copy(number):
@@ -35,27 +34,23 @@ def add_recipient(by):
 
 
 def begin_as_member(member):
-    paths = [f"{matter}/documents/{scan['id']}/file", f"{kept['path']}/handovers/1"]
+    paths = [f"{matter}/documents/{scan['id']}/file", f"{advice_path}/redacted", f"{kept['path']}/handovers/1"]
     return [(path, Client(member["token"]).open("GET", path)) for path in paths]
 
 
 def begin_as_recipient(recipient):
-    paths = ["1", "1/index.html", "1/index.csv", "1/ACME-000001.pdf"]
+    paths = ["1", "1/index.html", "1/index.csv", "1/ACME-000001.pdf", "1/ACME-000002-redacted.pdf"]
     return [(path, Client().open("GET", f"{recipient['link']}/{path}")) for path in paths]
-
-
-def arrives_whole(reply):
-    try:
-        reply.read()
-        return True
-    except (ConnectionResetError, http.client.IncompleteRead):
-        return False
 
 
 server = start()
 try:
     token, matter = open_matter()
     scan = Client(token).upload(matter, bytes(64 << 20), name="scan.pdf", source="jo", pages=1)
+    advice = Client(token).upload(matter, b"advice", name="advice.pdf", source="jo", pages=1)
+    advice_path = f"{matter}/documents/{advice['id']}"
+    Client(token).withhold(matter, advice["id"], "Legal advice")
+    Client(token).redact(advice_path, b"X" * (64 << 20), name="minutes.pdf", pages=1)
     with ThreadPoolExecutor(10) as pool:
         list(pool.map(upload_copy, range(8_000)))
 

@@ -52,6 +52,18 @@ class Client:
         while json.load(self.open("PUT", f"{matter}/documents/{document}/mark", mark))["copies_left"]:
             pass
 
+    def redact(self, document, contents, status=200, **fields):
+        """`document` is the original's path."""
+        return json.load(self.open("PUT", f"{document}/redacted?{urlencode(fields)}", contents, status))
+
+
+def arrives_whole(reply):
+    try:
+        reply.read()
+        return True
+    except (ConnectionResetError, http.client.IncompleteRead):
+        return False
+
 
 def sign_up(name):
     """Returns the new member's `id` and `token`."""
