@@ -90,6 +90,26 @@ def fetch(folder):
     return entries
 
 
+def hand_over_redacted(rounds):
+    """Gives one recipient a new redacted copy of every logo, that many times."""
+    client, original = Client(token), f"{matter}/documents/{logo}"
+    recipient = client.post(f"{matter}/recipients", {"name": "Revenue"})
+    path = f"{matter}/recipients/{recipient['id']}/handovers"
+    for number in range(1, rounds + 1):
+        client.redact(original, f"XXXX {number}".encode(), name=TEXTS["name"], pages=TEXTS["pages"])
+        handover = timed(f"hand over redacted copy {number}", lambda: client.post(path))
+        assert handover["redacted"] == DOCUMENTS // 2
+
+    folder = f"{recipient['link']}/{rounds}"
+    for name in ["index.html", "index.csv"]:
+        timed(name, lambda: client.download(f"{folder}/{name}"))
+    assert all(entry["status"] == "redacted" for entry in client.get(folder)["entries"])
+    timed("list 1,000 documents", lambda: client.get(f"{matter}/withheld?limit=1000"))
+    timed("change every logo's reason", lambda: client.withhold(matter, logo, "R" * 500))
+    timed("withdraw the copy", lambda: client.call("DELETE", f"{original}/redacted", status=204))
+    assert all(entry["status"] == "recalled" for entry in client.get(folder)["entries"])
+
+
 server = start()
 try:
     token, matter = open_matter()
@@ -110,6 +130,7 @@ try:
     server.wait()
     server = timed("restart", start)
     assert sum(entry["status"] == "withheld" for entry in fetch(folder)) == DOCUMENTS // 2
+    hand_over_redacted(20)
 
     for attachments in [0, 1, 999]:
         collapse_duplicates(attachments)

@@ -64,7 +64,9 @@ fn lines_due(state: State, viewer: Viewer, inbox: Inbox) -> List<Line> {
     )
   }
 
-  delivery.plan(marks_in(state, viewer), received_by(state, inbox))
+  marks = marks_in(state, viewer)
+  current = Set.of(marks.filter_map(mark => mark.redacted))
+  delivery.plan(marks, received_by(state, inbox, current))
 }
 
 fn marks_in(state: State, viewer: Viewer) -> List<Marked> {
@@ -131,24 +133,44 @@ spec fn describes(state: State, matter: Text, mark: Marked, document: Document) 
     and mark.first_page == own_page(document)
 }
 
-fn received_by(state: State, inbox: Inbox) -> List<Line> {
+// The lines of the recipient's handovers. Of an item's outdated redacted copies this keeps only
+// one, which shows that they've had something, since all of them may not fit in a request's memory.
+fn received_by(state: State, inbox: Inbox, current: Set<Text>) -> List<Line> {
+  claim every line in result {
+    was_sent(state.manifests, inbox.matter, inbox.recipient, line)
+  }
+
   claim every line: Line {
-    result.has(line) == was_sent(state.manifests, inbox.matter, inbox.recipient, line)
-  }
-
-  rows = state.manifests.all().under((inbox.matter, inbox.recipient)).to_list()
-  prove every (key, _) in rows { key.0 == inbox.matter and key.1 == inbox.recipient }
-  prove every (key, manifest) in rows {
-    identical(state.manifests.row((inbox.matter, inbox.recipient, key.2)), some(manifest))
-  }
-
-  prove every (_, manifest) in rows {
-    every line in manifest.lines {
-      was_sent(state.manifests, inbox.matter, inbox.recipient, line)
+    if was_sent(state.manifests, inbox.matter, inbox.recipient, line) {
+      stands_for(result, line, current)
     }
   }
 
-  rows.flat_map(row => row.1.lines)
+  var received = List<Line>(), outdated_pages = Set<Int>()
+  keys = state.manifests.all().under((inbox.matter, inbox.recipient)).keys()
+  for key in keys {
+    manifest = state.manifests.get(key) else panic("the key is from this table")
+    for line in manifest.lines {
+      if is_outdated(line, current) {
+        if outdated_pages.has(line.first_page) { continue }
+        outdated_pages.add(line.first_page)
+      }
+
+      received.push(line)
+    }
+  }
+
+  received
+}
+
+// `current` has the hashes of the redacted copies that would be handed over now.
+fn is_outdated(line: Line, current: Set<Text>) -> Bool {
+  line.redacted is some(sha256) and not current.has(sha256)
+}
+
+spec fn stands_for(kept: [Line], line: Line, current: Set<Text>) -> Bool {
+  kept.has(line)
+    or (is_outdated(line, current) and any other in kept { other.first_page == line.first_page })
 }
 
 // Recipients are shown this too, so it doesn't say who issued the handover.
