@@ -123,8 +123,7 @@ fn read_usable_redaction(state: State, reader: Reader, original: Document) -> Re
   claim identical(result, usable_copy(state.documents, state.redactions, reader.owner, original))
 
   redaction = try read_redaction(state, reader, original)
-  if state.first_withheld_copy(reader.owner, redaction.file.sha256) is not none { return none }
-  redaction
+  if first_withholding(state, reader, redaction.file.sha256) is none { redaction } else { none }
 }
 
 // ## Recipients
@@ -194,7 +193,7 @@ pub fn Inbox.disclose(self, state: State, line: Line) -> Disclosure {
   }
 
   item = state.register.items.get((@matter, line.first_page)) else panic("a line is for an item")
-  document = @document(state, item.document)
+  document = read_document(state, @reader, item.document)
   set = document.place?.set else panic("an item's document is in a set")
   contents: Contents = if line.reason is some(issued) {
     // A document that was released before former reasons were stored has none.
@@ -207,9 +206,8 @@ pub fn Inbox.disclose(self, state: State, line: Line) -> Disclosure {
     } else {
       :recalled(reason)
     }
-  } else if state.first_withheld_copy(@matter, document.file.sha256) is some(id) {
-    withholding = document.withholding else @document(state, id).withholding
-    :recalled(withholding?.reason else panic("that copy is withheld"))
+  } else if first_withholding(state, @reader, document.file.sha256) is some(first) {
+    :recalled(document.withholding?.reason else first.reason)
   } else {
     :file(document)
   }
@@ -254,16 +252,22 @@ pub spec fn is_disclosure_of(state: State, matter: Text, line: Line, shown: Disc
 pub fn Inbox.sources(self, state: State, first_page: Int, through_set: Int) -> List<Text> {
   var sources = Set<Text>()
   for (_, id) in state.documents.all_with_key(it => it.page, (@matter, first_page)).keys() {
-    document = @document(state, id)
+    document = read_document(state, @reader, id)
     if document.place is some(place) and place.set <= through_set { sources.add(document.source) }
   }
 
   sources.keys()
 }
 
-fn Inbox.document(self, state: State, id: Str) -> Document {
-  claim identical(some(result), document_in(state.documents, @matter, id))
+// The mark on the first withheld document that has these bytes.
+fn first_withholding(state: State, reader: Reader, sha256: Str) -> Withholding? {
+  id = try state.first_withheld_copy(reader.owner, sha256)
+  read_document(state, reader, id).withholding else panic("that copy is withheld")
+}
 
-  row = state.documents.get((@matter, id)) else panic("the document exists")
-  row.read(@reader) else panic("a document belongs to the matter in its key")
+fn read_document(state: State, reader: Reader, id: Str) -> Document {
+  claim identical(some(result), document_in(state.documents, reader.owner, id))
+
+  row = state.documents.get((reader.owner, id)) else panic("the document exists")
+  row.read(reader) else panic("a document belongs to the matter in its key")
 }

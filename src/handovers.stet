@@ -66,6 +66,10 @@ fn lines_due(state: State, viewer: Viewer, inbox: Inbox) -> List<Line> {
 
   marks = marks_in(state, viewer)
   current = Set.of(marks.filter_map(mark => mark.redacted))
+  prove every mark in marks {
+    if mark.redacted is some(sha256) { current.has(sha256) }
+  }
+
   delivery.plan(marks, received_by(state, inbox, current))
 }
 
@@ -148,24 +152,60 @@ fn received_by(state: State, inbox: Inbox, current: Set<Text>) -> List<Line> {
 
   var received = List<Line>(), outdated_pages = Set<Int>()
   keys = state.manifests.all().under((inbox.matter, inbox.recipient)).keys()
-  for key in keys {
-    manifest = state.manifests.get(key) else panic("the key is from this table")
-    for line in manifest.lines {
-      if is_outdated(line, current) {
-        if outdated_pages.has(line.first_page) { continue }
-        outdated_pages.add(line.first_page)
-      }
-
-      received.push(line)
+  prove every key in keys { key.0 == inbox.matter and key.1 == inbox.recipient }
+  for done, key in keys {
+    invariant every line in received {
+      was_sent(state.manifests, inbox.matter, inbox.recipient, line)
     }
+
+    invariant every page in outdated_pages {
+      any line in received { line.first_page == page }
+    }
+
+    invariant every i in 0..done {
+      if state.manifests.row(keys[i]) is some(earlier) {
+        every line in earlier.lines { stands_for(received, line, current) }
+      }
+    }
+
+    manifest = state.manifests.get(inbox.key(key.2)) else panic("the key is from this table")
+    keep_needed(edit received, edit outdated_pages, manifest.lines, current)
   }
 
   received
 }
 
+fn keep_needed(
+  edit kept: List<Line>,
+  edit outdated_pages: Set<Int>,
+  lines: [Line],
+  current: Set<Text>,
+) {
+  proved require every page in outdated_pages {
+    any line in kept { line.first_page == page }
+  }
+
+  claim every page in outdated_pages {
+    any line in kept { line.first_page == page }
+  }
+
+  claim every line in kept { (old kept).has(line) or lines.has(line) }
+  claim every line in old kept { kept.has(line) }
+  claim every line in lines { stands_for(kept, line, current) }
+
+  for line in lines {
+    if is_outdated(line, current) {
+      if outdated_pages.has(line.first_page) { continue }
+      outdated_pages.add(line.first_page)
+    }
+
+    kept.push(line)
+  }
+}
+
 // `current` has the hashes of the redacted copies that would be handed over now.
 fn is_outdated(line: Line, current: Set<Text>) -> Bool {
-  line.redacted is some(sha256) and not current.has(sha256)
+  line.reason is not none and line.redacted is some(sha256) and not current.has(sha256)
 }
 
 spec fn stands_for(kept: [Line], line: Line, current: Set<Text>) -> Bool {

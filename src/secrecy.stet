@@ -10,7 +10,7 @@ fn outcome_of(state: State, token: Str, number: Int, file: Str) -> Outcome {
 }
 
 // Unless it was handed over as a file, asking for an item reveals no document's name, source, size
-// or bytes.
+// or bytes. If it was handed over redacted, that reveals only which copy is usable now.
 pub fn placeholders_hide_documents(
   a: State,
   b: State,
@@ -22,7 +22,8 @@ pub fn placeholders_hide_documents(
 
   first = outcome_of(a, token, number, file)
   second = outcome_of(b, token, number, file)
-  spec only_documents_differ = identical(b, State { ..a, documents: b.documents })
+  spec only_documents_differ =
+    identical(b, State { ..a, documents: b.documents, redactions: b.redactions })
   spec places_agree = every matter: Text {
     every id: Text {
       document_in(a.documents, matter, id)?.place == document_in(b.documents, matter, id)?.place
@@ -36,11 +37,24 @@ pub fn placeholders_hide_documents(
     }
   }
 
+  spec copies_agree = every matter: Text {
+    every id: Text {
+      if document_in(a.documents, matter, id) is some(in_a)
+          and document_in(b.documents, matter, id) is some(in_b) {
+        identical(
+          usable_copy(a.documents, a.redactions, matter, in_a),
+          usable_copy(b.documents, b.redactions, matter, in_b),
+        )
+      }
+    }
+  }
+
   spec was_not_a_file = every key: (Text, Text) {
     if access.has_link(a, key.0, key.1, token)
         and a.manifests.row((key.0, key.1, number)) is some(manifest) {
       every line in manifest.lines {
-        line.first_page != index.page_in(file) or line.reason is not none
+        line.first_page != index.page_in(file)
+          or (line.reason is not none and (line.redacted is none or copies_agree))
       }
     }
   }
