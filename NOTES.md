@@ -87,6 +87,7 @@
 - A link lasts until it's replaced or revoked, or the member who made it leaves the team.
 - A file or an index that's being sent is cut off within about a second of when its link ends or its
   reader leaves the team. So is a recipient's download of a file or a redacted copy that's recalled.
+  Putting the same bytes under another name doesn't cut it off.
 - A write under `/matters` with a query field that its route doesn't know gets 400 `unknown_name`, with
   the first such name in `field`. Closing a set gets 400 unless its body is empty or an empty JSON
   object. Reads ignore unknown fields.
