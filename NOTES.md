@@ -2,14 +2,14 @@
 
 ## Open questions about the spec
 
-- **Should withdrawing a redacted copy also stop a document that has its bytes?** A blacked-out file
-  that was also uploaded as a document goes out under its own references, by its own mark, since a
-  copy plays no part in conflicts. Withhold that document to stop both.
+- **Should a corrected prefix reach a set that's closed but hasn't been handed over?** It doesn't now.
+  References are issued when their set is closed, and the team may have quoted them, so rule 2 keeps
+  them as they are, even with a mistyped prefix.
 
 ## Rules that must always hold
 
 1. Page references run from 1 without gaps or overlaps.
-2. A page reference never changes once it's issued.
+2. A page reference never changes once it's issued, even if the matter's prefix does.
 3. Two families are collapsed only if the letter and all the attachments match byte for byte, and an
    attachment stays with its letter.
 4. A recipient is never given bytes that are marked as withheld. While identical bytes are marked
@@ -25,9 +25,16 @@
 10. A recipient is given a redacted copy only under its original's references, and never while its
     bytes are replaced, withdrawn or withheld.
 11. A redacted entry tells nothing of the original's name, source, size or hash.
+12. Only a matter's lead can change its company name or its prefix.
+13. A correction of those is saved whole or not at all, and touches no other matter.
 
 ## Other rules
 
+- A corrected company name shows at once, even in the indexes of earlier handovers. Correcting a name
+  or a prefix makes no handover due.
+- A set's pages take the prefix that the matter has when the set is closed, and the numbers run on, so
+  ACME-000006 can follow ACEM-000005. An item keeps its prefix in later handovers, and so do its
+  duplicates, its redacted copy and its placeholder.
 - A document that nobody has marked is releasable. To keep files from going out unseen, only a
   reviewer or the lead can close a set, and nothing is handed over before it's in one.
 - An attachment has no attachments, so link a nested file to the letter itself.
@@ -76,6 +83,8 @@
   bytes (`bytes_withheld`).
 - Releasing a document or changing its reason keeps its redacted copy. The copy is withdrawn when the
   original is withheld while no document with its bytes is, or the last document with them is deleted.
+- Withdrawing a redacted copy doesn't stop a document that has the same bytes. Withholding that
+  document stops both.
 - A redacted copy is usable while no withheld document in the matter has its bytes. A withheld item
   with a usable copy goes out as that copy, to each recipient who hasn't been handed those bytes for
   that item, whatever else they've had. Earlier placeholders stay placeholders.
