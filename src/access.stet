@@ -163,7 +163,14 @@ pub fn Viewer.inbox(self, state: State, recipient: Str) -> Inbox {
 pub fn Inbox.key(self, number: Int) -> (Text, Text, Int) { (@matter, @recipient, number) }
 
 // What a recipient may know of one item in a handover.
-pub data Disclosure { first_page: Int, pages: Int, parent_page: Int?, set: Int, contents: Contents }
+pub data Disclosure {
+  prefix: Text,
+  first_page: Int,
+  pages: Int,
+  parent_page: Int?,
+  set: Int,
+  contents: Contents,
+}
 
 // The last three hold the reason.
 pub type Contents = file(Document) | redacted(Redaction, Text) | withheld(Text) | recalled(Text)
@@ -213,6 +220,7 @@ pub fn Inbox.disclose(self, state: State, line: Line) -> Disclosure {
   }
 
   Disclosure {
+    prefix: state.prefix_at(@matter, line.first_page),
     first_page: line.first_page,
     pages: item.pages,
     parent_page: item.parent_page,

@@ -56,7 +56,8 @@ pub data DocumentView {
 pub DocumentView is Json { writes_null = true }
 
 pub fn view(state: State, viewer: Viewer, id: Str, document: Document) -> DocumentView {
-  prefix = state.matter(viewer.matter).prefix
+  references =
+    document.place.map(it => state.references(viewer.matter, it.first_page, document.pages))
   DocumentView {
     id,
     name: document.name,
@@ -71,10 +72,8 @@ pub fn view(state: State, viewer: Viewer, id: Str, document: Document) -> Docume
       RedactionView { name: it.name, size: it.file.blob.size, sha256: it.file.sha256 }
     }),
     set: document.place?.set,
-    first_reference: document.place.map(it => register.reference(prefix, it.first_page)),
-    last_reference: document.place.map(
-      it => register.reference(prefix, it.first_page + document.pages - 1)
-    ),
+    first_reference: references?.first,
+    last_reference: references?.last,
     is_duplicate: document.place?.is_duplicate,
   }
 }

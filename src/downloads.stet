@@ -119,6 +119,6 @@ fn item_named_in(state: State, token: Str, number: Int, file: Str) -> (Disclosur
   line =
     error.found(error.found(state.manifests.read(inbox.key(number), it => it.line_at(first_page))))
   item = inbox.disclose(state, line)
-  entry = index.entry_for(state.matter(inbox.matter).prefix, item)
+  entry = index.entry_for(item)
   (item, entry)
 }

@@ -54,9 +54,8 @@ pub fn entries_of(state: State, inbox: Inbox, number: Int, skip: Size, limit: Si
     it => copy it.lines[skip..].first_items(limit),
   ) else panic("a handover has a manifest")
 
-  prefix = state.matter(inbox.matter).prefix
   lines.map(line => {
-    var entry = entry_for(prefix, inbox.disclose(state, line))
+    var entry = entry_for(inbox.disclose(state, line))
     if entry.status == :released {
       entry.sources = inbox.sources(state, line.first_page, through_set)
     }
@@ -66,7 +65,7 @@ pub fn entries_of(state: State, inbox: Inbox, number: Int, skip: Size, limit: Si
 }
 
 // This leaves out the sources, which only an index needs.
-pub fn entry_for(prefix: Str, item: Disclosure) -> Entry {
+pub fn entry_for(item: Disclosure) -> Entry {
   claim (result.status == :released) == (item.contents is :file(_))
   claim (result.status == :redacted) == (item.contents is :redacted(_, _))
   claim if item.contents is :withheld(_) | :recalled(_) { hides_document(result) }
@@ -77,6 +76,7 @@ pub fn entry_for(prefix: Str, item: Disclosure) -> Entry {
       and result.sha256 == offered.file.sha256
   }
 
+  prefix = item.prefix
   first_reference = register.reference(prefix, item.first_page)
   entry = Entry {
     first_reference,

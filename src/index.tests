@@ -1,6 +1,6 @@
 import server/attachments
 import server/saved_state
-import ./state { Document, Place, Recipient, Seat }
+import ./state { Document, Matter, Place, Recipient, Seat }
 
 test "a file keeps its name's ending only if that's plain" {
   expect extension_of("Minutes.2019.PDF") == ".pdf"
@@ -14,6 +14,7 @@ test "a file's name gives its page" {
 
 test "a document that was released before former reasons were stored shows the issued one" {
   var stored = State {}
+  stored.matters.insert("m", Matter { company: "Acme", first_prefix: "ACME", lead: "ann" })
   stored.seats.insert(("m", "ann"), Seat { name: "ann", role: :lead })
   stored.recipients.insert(("m", "bank"), Recipient { name: "Bank", link: none })
   viewer = access.writer_for(stored, saved_state.fake_tx("ann", Moment.epoch()), "m", :review)
@@ -29,5 +30,5 @@ test "a document that was released before former reasons were stored shows the i
   })
 
   item = viewer.inbox(stored, "bank").disclose(stored, Line { first_page, reason: "As issued" })
-  expect entry_for("ACME", item).reason == "As issued"
+  expect entry_for(item).reason == "As issued"
 }

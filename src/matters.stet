@@ -6,7 +6,8 @@ import server/verbs { Verbs }
 import ./access { Viewer }
 import ./paging { Wanted }
 import ./recipients
-import ./state { database, Matter, Name, Prefix, Role, Seat, State }
+import ./register { Prefix }
+import ./state { database, Matter, Name, Role, Seat, State }
 
 const max_matters_per_lead = 1_000
 const max_team_size = 1_000
@@ -24,7 +25,7 @@ data MatterView is Json { id: Text, company: Text, prefix: Text }
 
 fn view(state: State, viewer: Viewer) -> MatterView {
   matter = state.matter(viewer.matter)
-  MatterView { id: viewer.matter, company: matter.company, prefix: matter.prefix }
+  MatterView { id: viewer.matter, company: matter.company, prefix: matter.current_prefix() }
 }
 
 data NewMatter is Json { company: Name, prefix: Prefix }
@@ -37,7 +38,12 @@ fn open(caller: SignedIn<Text>, request: Request, new: NewMatter) -> Response {
 
     id = tx.new_id()
     lead = tx.members.get(tx.user_id) else panic("the caller is a member")
-    state.matters.insert(id, Matter { company: new.company, prefix: new.prefix, lead: tx.user_id })
+    state.matters.insert(id, Matter {
+      company: new.company,
+      first_prefix: new.prefix,
+      lead: tx.user_id,
+    })
+
     state.seats.insert((id, tx.user_id), Seat { name: lead.name, role: :lead })
     Created(view(state, access.writer_for(state, tx, id, :see))).respond()
   })

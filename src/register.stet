@@ -4,9 +4,20 @@ import server/store
 
 pub type PageCount = Int where 1 <= it <= 1_000_000
 
+// What a page reference begins with, as ACME does in ACME-000001.
+pub type Prefix = Text
+  where 1 <= it.size <= 12 and it.bytes.all(byte => byte is 'A'..='Z' | '0'..='9'),
+    "must be 1 to 12 capital letters or digits"
+
 // A document that has pages of its own, which a duplicate doesn't. For an attachment, `parent_page`
-// is the first page of its letter.
-pub data Item { document: Text, pages: PageCount, parent_page: Int? }
+// is the first page of its letter. `corrected_prefix` is the one that its matter had when the pages
+// were issued, and without one they have the matter's first prefix.
+pub data Item {
+  document: Text,
+  pages: PageCount,
+  parent_page: Int?,
+  corrected_prefix: Prefix? = none,
+}
 
 pub type Items = store.Table<(Text, Int), Item>
 

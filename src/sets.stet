@@ -115,7 +115,8 @@ fn give_pages(
 ) -> Int {
   claim if (old state).items_match_documents() { state.items_match_documents() }
 
-  item = Item { document: member.id, pages: member.document.pages, parent_page }
+  corrected_prefix = state.matter(viewer.matter).corrected_prefix
+  item = Item { document: member.id, pages: member.document.pages, parent_page, corrected_prefix }
   first_page = state.register.issue(viewer.matter, item)
   viewer.set_place(edit state, member.id, Place { set, first_page, is_duplicate: false })
   first_page
@@ -148,16 +149,18 @@ data SetView {
 
 SetView is Json { writes_null = true }
 
-fn view(prefix: Str, number: Int, set: DisclosureSet) -> SetView {
+fn view(state: State, viewer: Viewer, number: Int, set: DisclosureSet) -> SetView {
   DisclosureSet { first_page, pages, originals, duplicates, closed_by, closed_at } = set
+  references = if pages > 0 {
+    some(state.references(viewer.matter, first_page, pages))
+  } else {
+    none
+  }
+
   SetView {
     number,
-    first_reference: if pages > 0 { register.reference(prefix, first_page) } else { none },
-    last_reference: if pages > 0 {
-      register.reference(prefix, first_page + pages - 1)
-    } else {
-      none
-    },
+    first_reference: references?.first,
+    last_reference: references?.last,
     pages,
     originals,
     duplicates,
@@ -199,17 +202,16 @@ fn close(
 
     number = state.sets.count_under(viewer.matter) + 1
     set = close_set(edit state, viewer, number, max_documents_per_set, tx.user_id, tx.now)
-    Created(view(state.matter(viewer.matter).prefix, number, set)).respond()
+    Created(view(state, viewer, number, set)).respond()
   })
 }
 
 fn list(caller: SignedIn<Text>, request: Request, matter: Str, wanted: Wanted) -> Response {
   database.read(request, state => {
     viewer = access.viewer_for(state, caller, matter)
-    prefix = state.matter(viewer.matter).prefix
     rows = state.sets.all().under(viewer.matter)
     paging.respond(
-      rows.page(wanted.from, wanted.limit, ((_, number), set) => view(prefix, number, set))
+      rows.page(wanted.from, wanted.limit, ((_, number), set) => view(state, viewer, number, set))
     )
   })
 }

@@ -1,9 +1,10 @@
 import server/attachments
 import server/saved_state
-import ./state { Seat }
+import ./state { Matter, Seat }
 
 test "a full set leaves whole families for the next one" {
   var state = State {}
+  state.matters.insert("m", Matter { company: "Acme", first_prefix: "ACME", lead: "ann" })
   state.seats.insert(("m", "ann"), Seat { name: "ann", role: :lead })
   viewer = access.writer_for(state, saved_state.fake_tx("ann", Moment.epoch()), "m", :review)
   parents: List<(Text, Text?)> = [("a", none), ("b", none), ("c", none), ("d", "a"), ("e", "b")]
@@ -27,6 +28,7 @@ test "a full set leaves whole families for the next one" {
 
 test "families that are passed over take none of a set's room" {
   var state = State {}
+  state.matters.insert("m", Matter { company: "Acme", first_prefix: "ACME", lead: "ann" })
   state.seats.insert(("m", "ann"), Seat { name: "ann", role: :lead })
   viewer = access.writer_for(state, saved_state.fake_tx("ann", Moment.epoch()), "m", :review)
   letter = Document {
@@ -47,4 +49,29 @@ test "families that are passed over take none of a set's room" {
   viewer.add(edit state, "d", letter)
   expect close_set(edit state, viewer, 1, 2, "ann", Moment.epoch()).originals == 1
   expect viewer.get(state, "d").place?.first_page == 1
+}
+
+test "each set keeps the prefix that it was closed with" {
+  var state = State {}
+  state.matters.insert("m", Matter { company: "Acme", first_prefix: "ACME", lead: "ann" })
+  state.seats.insert(("m", "ann"), Seat { name: "ann", role: :lead })
+  viewer = access.writer_for(state, saved_state.fake_tx("ann", Moment.epoch()), "m", :review)
+  corrections: List<register.Prefix?> = [none, "AH", "AC2027", none]
+  var sets = List<DisclosureSet>()
+  for at, corrected in corrections {
+    _ = state.matters.update("m", it => it.corrected_prefix = corrected)
+    file = attachments.fake_file("{at}")
+    viewer.add(edit state, "{at}", Document {
+      name: "a",
+      source: "jo",
+      pages: 2,
+      parent: none,
+      file,
+    })
+
+    sets.push(close_set(edit state, viewer, at + 1, 1, "ann", Moment.epoch()))
+  }
+
+  expect sets.map(set => state.references("m", set.first_page, set.pages).last)
+    == ["ACME-000002", "AH-000004", "AC2027-000006", "ACME-000008"]
 }

@@ -7,17 +7,23 @@ import server/private_rows { Private }
 import server/saved_state { Tx }
 import server/store
 import ./delivery { Line }
-import ./register { PageCount, Register }
+import ./register { PageCount, Prefix, Register }
 
 pub type Name = Text where not it.is_blank() and it.size <= 255, "must be 1 to 255 bytes"
 
-// What each of a matter's page references begins with, as ACME does in ACME-000001.
-pub type Prefix = Text
-  where 1 <= it.size <= 12 and it.bytes.all(byte => byte is 'A'..='Z' | '0'..='9'),
-    "must be 1 to 12 capital letters or digits"
+// The winding up of one company. `lead` is the member who opened it, with `first_prefix`. It has a
+// `corrected_prefix` while new pages are to have another.
+pub data Matter {
+  company: Name,
+  first_prefix: Prefix,
+  corrected_prefix: Prefix? = none,
+  lead: Text,
+}
 
-// The winding up of one company. `lead` is the member who opened it.
-pub data Matter { company: Name, prefix: Prefix, lead: Text }
+pub Matter is store.Row { first_prefix as "prefix" }
+
+// This is for the next set. Pages that have been issued keep theirs, which is `State.prefix_at`.
+pub fn Matter.current_prefix(self) -> Prefix { @corrected_prefix else @first_prefix }
 
 pub data MatterIndexes { lead: store.Index<Text> }
 
@@ -197,6 +203,23 @@ pub const database = saved_state.Database<State>.new()
 // `id` has to come from a stored row. A matter is never removed.
 pub fn State.matter(self, id: Str) -> Matter { @matters.get(id) else panic("the matter exists") }
 
+// The prefix that an item's pages were issued with. `first_page` has to be an item's.
+pub fn State.prefix_at(self, matter: Str, first_page: Int) -> Prefix {
+  item = @register.items.get((matter, first_page)) else panic("an item begins at that page")
+  item.corrected_prefix else @matter(matter).first_prefix
+}
+
+pub data References { first: Text, last: Text }
+
+// The pages have to be an item's or a set's, so that they have one prefix.
+pub fn State.references(self, matter: Str, first_page: Int, pages: Int) -> References {
+  prefix = @prefix_at(matter, first_page)
+  References {
+    first: register.reference(prefix, first_page),
+    last: register.reference(prefix, first_page + pages - 1),
+  }
+}
+
 pub fn State.attachment_count(self, matter: Str, letter: Str) -> Int {
   @documents.count_by(it => it.parent, (matter, letter))
 }
@@ -256,11 +279,11 @@ pub State is saved_state.Stored {
 
     matters_are_fixed = matters.all_changes(before.matters, (_, old_matter, new_matter) => {
       matter = old_matter else return true
-      new_matter?.prefix == matter.prefix and new_matter?.lead == matter.lead
+      new_matter?.first_prefix == matter.first_prefix and new_matter?.lead == matter.lead
     })
 
     kept_matters_are_fixed =
-      tx.keeps_rule("a matter keeps its prefix and its lead", matters_are_fixed)
+      tx.keeps_rule("a matter keeps its first prefix and its lead", matters_are_fixed)
     proved require kept_matters_are_fixed
 
     lead_picks_team = seats.all_changes(before.seats, ((matter, _), _, _) => {
@@ -355,6 +378,17 @@ pub State is saved_state.Stored {
       sets_hold_new_pages and new_pages_have_a_set,
     )
     proved require kept_sets_match_register
+
+    prefixes_are_current = register.items.all_changes(
+      before.register.items,
+      ((matter, _), _, item) => {
+        item?.corrected_prefix == matters.get(matter)?.corrected_prefix
+      },
+    )
+
+    kept_prefixes_are_current =
+      tx.keeps_rule("pages are issued with their matter's current prefix", prefixes_are_current)
+    proved require kept_prefixes_are_current
 
     only_marks_change = documents.all_changes(before.documents, ((matter, _), old_row, new_row) => {
       reader = private_rows.read_as(matter)

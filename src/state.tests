@@ -5,7 +5,7 @@
 // notice that's been given pages 1 and 2 and handed over.
 fn sample_state() -> State {
   var sample = State {}
-  sample.matters.insert("m", Matter { company: "Acme", prefix: "ACME", lead: "ann" })
+  sample.matters.insert("m", Matter { company: "Acme", first_prefix: "ACME", lead: "ann" })
   sample.seats.insert(("m", "ann"), Seat { name: "ann", role: :lead })
   sample.seats.insert(("m", "cy"), Seat { name: "cy", role: :accountant })
   save(edit sample, "letter", document_of("letter"))
@@ -81,10 +81,11 @@ fn rule_broken_from(before: State, user_id: Str, make_edit: fn(edit State)) -> T
   if tx.broken_rule is some(broken) { "{broken.text()}" } else { "" }
 }
 
-test "a matter keeps its prefix and its lead" {
-  rule = "a matter keeps its prefix and its lead"
+test "a matter keeps its first prefix and its lead" {
+  rule = "a matter keeps its first prefix and its lead"
   expect broken_rule("ann", state => _ = state.matters.update("m", it => it.company = "B")) == ""
-  expect broken_rule("ann", state => _ = state.matters.update("m", it => it.prefix = "B")) == rule
+  expect broken_rule("ann", state => _ = state.matters.update("m", it => it.first_prefix = "B"))
+    == rule
   expect broken_rule("ann", state => _ = state.matters.update("m", it => it.lead = "bo")) == rule
   expect broken_rule("ann", state => state.matters.remove("m")) == rule
 }
@@ -207,6 +208,13 @@ test "pages are only issued with the next set, whose range is just those pages" 
     close_with_memo(edit state, 2, 3, 2)
     state.sets.remove(("m", 2))
   }) == rule
+}
+
+test "pages are issued with their matter's current prefix" {
+  var before = sample_state()
+  _ = before.matters.update("m", it => it.corrected_prefix = "B")
+  expect rule_broken_from(before, "ann", state => close_with_memo(edit state, 2, 3, 2))
+    == "pages are issued with their matter's current prefix"
 }
 
 test "in a set, only a document's mark can change" {
