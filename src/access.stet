@@ -12,7 +12,7 @@ import ./state {
   Withholding,
 }
 
-pub type Action = see | manage_team | collect | review | hand_over
+pub type Action = see | correct_matter | manage_team | collect | review | hand_over
 
 table may(role: Role, action: Action) -> Bool {
   :lead       | _                      => true

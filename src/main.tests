@@ -20,11 +20,16 @@ fn sign_up(name: Str) -> (TestClient, Text) {
 // A matter with one member in each role. `path` is its address.
 data Team { path: Text, lead: TestClient, accountant: TestClient, reviewer: TestClient }
 
-fn open_matter(name: Str = "acme") -> Team {
+fn details(company: Str, prefix: Str) -> Text {
+  json.object().put("company", company).put("prefix", prefix).finish()
+}
+
+fn open_matter(name: Str = "acme") -> Team { open_matter_with(name, details("{name} Ltd", "ACME")) }
+
+fn open_matter_with(name: Str, body: Str) -> Team {
   (lead, _) = sign_up(name)
   (accountant, accountant_id) = sign_up("{name}-accountant")
   (reviewer, reviewer_id) = sign_up("{name}-reviewer")
-  body = json.object().put("company", "{name} Ltd").put("prefix", "ACME").finish()
   path = "/matters/{lead.post("/matters", body).text_at("id")}"
   team = Team { path, lead, accountant, reviewer }
   expect team.set_role(accountant_id, "accountant").status() == 200
@@ -1269,6 +1274,207 @@ test "a name takes 255 bytes, a source 1,000 and a reason 500" with scenarios {
   })
 }
 
+// ## Correcting a matter
+
+// A matter for "Acem Ltd", in which a letter of 2 pages and its withheld attachment of 3 are
+// waiting. Returns its team, a recipient and the attachment's id.
+fn open_mistyped() -> (Team, Outsider, Text) {
+  team = open_matter_with("ann", details("Acem Ltd", "ACEM"))
+  advice = team.upload("advice", 3, team.upload("letter", 2))
+  team.withhold(advice)
+  (team, team.add_recipient(), advice)
+}
+
+fn Team.try_correct(self, company: Str, prefix: Str) -> Reply {
+  @lead.put(@path, details(company, prefix))
+}
+
+fn Team.correct(self, company: Str, prefix: Str) {
+  expect @try_correct(company, prefix).status() == 200
+}
+
+// The matter's company and prefix, such as "Acme Ltd, ACME".
+fn Team.title(self) -> Text {
+  shown = @reviewer.get(@path)
+  "{shown.text_at("company")}, {shown.text_at("prefix")}"
+}
+
+// A handover's index in each of its forms.
+fn Outsider.indexes(self, number: Int) -> List<Text> {
+  ["", "/index.html", "/index.csv"].map(form => {
+    reply = @get("{number}{form}")
+    expect reply.status() == 200
+    reply.body
+  })
+}
+
+test "the lead corrects a matter's company and prefix, and that outlasts a restart" with scenarios {
+  with_server(() => {
+    (team, _, _) = open_mistyped()
+    reply = team.try_correct("Acme Ltd", "ACME")
+    expect reply.status() == 200 and "/matters/{reply.text_at("id")}" == team.path
+    power_loss()
+    start([])
+    expect team.title() == "Acme Ltd, ACME" and team.lead.get(team.path).body == reply.body
+    expect team.accountant.get("/matters").json_at("items") == "[{reply.body}]"
+  })
+}
+
+test "a set that's closed after a correction has the new prefix" with scenarios {
+  with_server(() => {
+    (team, bank, _) = open_mistyped()
+    team.correct("Acme Ltd", "ACME")
+    set = team.close_set()
+    expect set.text_at("first_reference") == "ACME-000001"
+    expect set.text_at("last_reference") == "ACME-000005"
+    expect team.issue(bank) == (1, 0, 1)
+    expect bank.get("1/ACME-000001.txt").body == "letter"
+    expect bank.get("1/ACME-000003-withheld.txt").body.contains("Attached to: ACME-000001\n")
+    expect bank.get("1/ACEM-000001.txt").status() == 404
+    for body in bank.indexes(1) {
+      expect not body.contains("ACEM") and not body.contains("Acem")
+    }
+  })
+}
+
+test "a set takes the latest of two corrections, and a redacted copy outlasts both" with scenarios {
+  with_server(() => {
+    (team, bank, advice) = open_mistyped()
+    expect team.try_redact(advice, first_copy, "name=minutes.pdf&pages=3").status() == 200
+    for prefix in ["ACME", "AC2027"] { team.correct("Acme Ltd", prefix) }
+    _ = (team.close_set(), team.hand_over(bank))
+    expect bank.get("1/AC2027-000001.txt").body == "letter"
+    expect bank.get("1/AC2027-000003-redacted.pdf").body == first_copy
+  })
+}
+
+test "a corrected company shows in earlier handovers, and makes no other due" with scenarios {
+  with_server(() => {
+    (team, bank, _) = open_mistyped()
+    _ = team.close_set()
+    issued_at = team.hand_over(bank).text_at("issued_at")
+    company = "A & B Realisations Ltd"
+    team.correct(company, "ACEM")
+    expect anonymous().get(bank.link).text_at("company") == company
+    for listed in [bank.get("1"), team.reviewer.get("{bank.path}/handovers/1")] {
+      expect listed.text_at("handover.company") == company
+      expect listed.text_at("handover.issued_at") == issued_at
+    }
+
+    web_page = bank.get("1/index.html").body
+    expect web_page.contains("<h1>A &amp; B Realisations Ltd: handover 1 to Bank</h1>")
+    expect not web_page.contains("A & B") and not web_page.contains("Acem")
+    expect conflict_in(team.hand_over(bank)) == "nothing_new"
+
+    saved = scenarios.stored_rows()
+    team.correct(company, "ACEM")
+    expect scenarios.stored_rows() == saved
+  })
+}
+
+test "a corrected prefix changes no reference that has been issued" with scenarios {
+  with_server(() => {
+    (team, bank, _) = open_mistyped()
+    _ = (team.close_set(), team.hand_over(bank))
+    lists = ["team", "documents", "sets", "recipients"].map(list => "{team.path}/{list}")
+    (listed, indexes) = (lists.map(path => team.lead.get(path).body), bank.indexes(1))
+    placeholder = bank.get("1/ACEM-000003-withheld.txt").body
+
+    team.correct("Acem Ltd", "ACME")
+    start([])
+    expect team.title() == "Acem Ltd, ACME"
+    expect lists.map(path => team.lead.get(path).body) == listed and bank.indexes(1) == indexes
+    expect bank.get("1/ACEM-000001.txt").body == "letter"
+    expect bank.get("1/ACEM-000003-withheld.txt").body == placeholder
+    expect bank.get("1/ACME-000001.txt").status() == 404
+    expect conflict_in(team.hand_over(bank)) == "nothing_new"
+  })
+}
+
+test "pages run on under a new prefix, and an item's duplicate, copy and release keep the old one"
+    with scenarios {
+  with_server(() => {
+    (team, bank, advice) = open_mistyped()
+    _ = team.close_set()
+    team.correct("Acme Ltd", "ACME")
+    twin = team.upload("advice", 3, team.upload("letter", 2))
+    team.withhold(twin)
+    team.redact(twin, first_copy)
+    _ = team.upload("memo")
+    expect team.close_set().text_at("first_reference") == "ACME-000006"
+    expect team.document(twin).text_at("first_reference") == "ACEM-000003"
+
+    expect team.issue(bank) == (2, 1, 0)
+    expect bank.get("1/ACEM-000001.txt").body == "letter"
+    expect bank.get("1/ACEM-000003-redacted.pdf").body == first_copy
+    expect bank.get("1/ACME-000006.txt").body == "memo"
+    expect bank.get("1/ACEM-000006.txt").status() == 404
+
+    for id in [advice, twin] { team.release(id) }
+    expect team.issue(bank) == (1, 0, 0)
+    expect bank.get("2/ACEM-000003.txt").body == "advice"
+  })
+}
+
+test "nobody but the lead can correct a matter" with scenarios {
+  with_server(() => {
+    (team, _, _) = open_mistyped()
+    body = details("Acme Ltd", "ACME")
+    expect team.accountant.put(team.path, body).status() == 403
+    expect team.reviewer.put(team.path, body).status() == 403
+    expect open_matter("other").lead.put(team.path, body).status() == 404
+    expect anonymous().put(team.path, body).status() == 401
+    expect team.title() == "Acem Ltd, ACEM"
+  })
+}
+
+test "a correction needs a valid company and prefix, and takes no query field" with scenarios {
+  with_server(() => {
+    (team, _, _) = open_mistyped()
+    for body in [`{"company":"Acme Ltd"}`, `{"prefix":"ACME"}`] {
+      expect team.lead.put(team.path, body).status() == 400
+    }
+
+    for prefix in ["", "acme", "AC-ME", "ABCDEFGHIJKLM"] {
+      expect team.try_correct("Acme Ltd", prefix).status() == 400
+    }
+
+    for company in ["a".repeat(256), " ", ""] {
+      expect team.try_correct(company, "ACME").status() == 400
+    }
+
+    forced = team.lead.put("{team.path}?force=1", details("Acme Ltd", "ACME"))
+    expect forced.status() == 400 and forced.text_at("error") == "unknown_name"
+    expect team.title() == "Acem Ltd, ACEM"
+    team.correct("a".repeat(255), "ABCDEFGHIJKL")
+  })
+}
+
+test "a correction touches no other matter, even one with the same name and prefix" with scenarios {
+  with_server(() => {
+    (team, _, _) = open_mistyped()
+    id = team.lead.post("/matters", details("Acme Ltd", "ACME")).text_at("id")
+    team.correct("Acme Ltd", "ACME")
+    team.correct("Acme Holdings Ltd", "AH")
+    expect team.title() == "Acme Holdings Ltd, AH"
+    second = team.lead.get("/matters/{id}")
+    expect second.text_at("company") == "Acme Ltd" and second.text_at("prefix") == "ACME"
+  })
+}
+
+test "a correction that's retried with its key doesn't undo a later one" with scenarios {
+  with_server(() => {
+    (team, _, _) = open_mistyped()
+    keyed = Team { ..team, lead: team.lead.with_header("idempotency-key", "first") }
+    first = keyed.try_correct("Acme Ltd", "ACME")
+    team.correct("Acme Holdings Ltd", "AH")
+    retry = keyed.try_correct("Acme Ltd", "ACME")
+    expect retry.status() == 200 and retry.body == first.body
+    expect conflict_in(keyed.try_correct("Acme Ltd", "AC")) == "key_reused"
+    expect team.title() == "Acme Holdings Ltd, AH"
+  })
+}
+
 // ## Failures
 
 // The writes that take a file to a recipient, in order. Each has a simulation of its own, which is
@@ -1719,6 +1925,7 @@ fn set_up_customer(name: Str) -> Customer {
   expect team.try_redact(advice, "{name} XXXX", "name={name}.pdf&pages=1").status() == 200
   _ = team.lead.get(team.redacted_path(advice))
   team.release(team.upload("{name} advice"))
+  team.correct("{name} Holdings Ltd", "AH")
   Customer {
     people: [team.lead, team.accountant, team.reviewer],
     leavers: [(spare, team.lead.new_request("DELETE", "{team.path}/team/{spare_id}", ""))],

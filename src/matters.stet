@@ -16,6 +16,7 @@ pub fn add_routes(edit router: http.Router<Text>) {
   router.write("POST /matters", open)
   router.read("GET /matters", list)
   router.read("GET /matters/:matter", show)
+  router.write("PUT /matters/:matter", correct)
   router.read("GET /matters/:matter/team", list_team)
   router.write("PUT /matters/:matter/team/:member", set_role)
   router.write("DELETE /matters/:matter/team/:member", dismiss)
@@ -28,9 +29,9 @@ fn view(state: State, viewer: Viewer) -> MatterView {
   MatterView { id: viewer.matter, company: matter.company, prefix: matter.current_prefix() }
 }
 
-data NewMatter is Json { company: Name, prefix: Prefix }
+data Details is Json { company: Name, prefix: Prefix }
 
-fn open(caller: SignedIn<Text>, request: Request, new: NewMatter) -> Response {
+fn open(caller: SignedIn<Text>, request: Request, new: Details) -> Response {
   database.write(request, caller, (state, tx) => {
     if state.matters.count_by(it => it.lead, tx.user_id) >= max_matters_per_lead {
       fail error.conflict("You lead too many matters.", code: "too_many_matters")
@@ -60,6 +61,20 @@ fn list(caller: SignedIn<Text>, request: Request, wanted: Wanted) -> Response {
 
 fn show(caller: SignedIn<Text>, request: Request, matter: Str) -> MatterView {
   database.read(request, state => view(state, access.viewer_for(state, caller, matter)))
+}
+
+// A new prefix is only for sets that are closed afterward, since an issued reference never changes.
+fn correct(caller: SignedIn<Text>, request: Request, matter: Str, new: Details) -> Response {
+  database.write(request, caller, (state, tx) => {
+    viewer = access.writer_for(state, tx, matter, :correct_matter)
+    save_correction(edit state, viewer, new)
+    http.json_of(200, view(state, viewer))
+  })
+}
+
+fn save_correction(edit state: State, viewer: Viewer, new: Details) {
+  corrected = state.matter(viewer.matter).corrected_to(new.company, new.prefix)
+  state.matters.put(viewer.matter, corrected)
 }
 
 // ## The team

@@ -31,6 +31,11 @@ pub MatterIndexes is store.Indexes<Text, Matter> {
   fn add_keys(edit self, _id: Text, matter: Matter) { @lead.add(matter.lead) }
 }
 
+pub fn Matter.corrected_to(take self, take company: Name, take prefix: Prefix) -> Matter {
+  corrected_prefix = if prefix == @first_prefix { none } else { some(prefix) }
+  Matter { ..self, company, corrected_prefix }
+}
+
 pub type Role = lead | accountant | reviewer
 
 // A member's place on a matter's team.
@@ -285,6 +290,9 @@ pub State is saved_state.Stored {
     kept_matters_are_fixed =
       tx.keeps_rule("a matter keeps its first prefix and its lead", matters_are_fixed)
     proved require kept_matters_are_fixed
+
+    lead_corrects = matters.all_old_rows(before.matters, matter => matter.lead == tx.user_id)
+    tx.guard_rule("only its lead can correct a matter", lead_corrects)
 
     lead_picks_team = seats.all_changes(before.seats, ((matter, _), _, _) => {
       matters.get(matter)?.lead == tx.user_id

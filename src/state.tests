@@ -90,6 +90,15 @@ test "a matter keeps its first prefix and its lead" {
   expect broken_rule("ann", state => state.matters.remove("m")) == rule
 }
 
+test "only its lead can correct a matter" {
+  user = each("ann", "bo", "cy", "")
+  expected = if user == "ann" { "" } else { "only its lead can correct a matter" }
+  matter = sample_state().matter("m")
+  for corrected in [matter.corrected_to("B", "ACME"), matter.corrected_to("Acme", "B")] {
+    expect broken_rule(user, state => state.matters.put("m", corrected)) == expected
+  }
+}
+
 test "only the lead can change the team" {
   seat = Seat { name: "bo", role: :reviewer }
   expect broken_rule("ann", state => state.seats.put(("m", "bo"), seat)) == ""
