@@ -7,7 +7,7 @@ import server/access_test { Customer }
 import server/request_search
 import server/scenarios { Reply, TestClient, anonymous, as_user, kill, power_loss, start, wait }
 import server/two_worlds
-import ./model { Contents, Model, Reason, Redacted, Sent, Source }
+import ./model { Contents, Model, Reason, Redacted, Sent, Source, Title }
 
 fn with_server(scene: fn()) { scenarios.run(main, scene) }
 
@@ -1475,6 +1475,25 @@ test "a correction that's retried with its key doesn't undo a later one" with sc
   })
 }
 
+test "corrections at the same time as a set are each whole, and leave its references"
+    with scenarios {
+  with_server(() => {
+    (team, bank, _) = open_mistyped()
+    replies = simulate(only: [], () => tasks.map_index(4, i => match i {
+      0 => team.try_correct("Acme Ltd", "ACME")
+      1 => team.try_correct("Acme Holdings Ltd", "AH")
+      2 => team.close_set()
+      else => team.hand_over(bank)
+    }))
+
+    expect replies[0].text_at("prefix") == "ACME" and replies[1].text_at("prefix") == "AH"
+    expect team.title() is "Acme Ltd, ACME" | "Acme Holdings Ltd, AH"
+    expect team.lead.get("{team.path}/sets").json_at("items.0") == replies[2].body
+    _ = team.hand_over(bank)
+    expect bank.get("1/{replies[2].text_at("first_reference")}.txt").body == "letter"
+  })
+}
+
 // ## Failures
 
 // The writes that take a file to a recipient, in order. Each has a simulation of its own, which is
@@ -1591,6 +1610,20 @@ test "whatever fails, an acknowledged change to a redacted copy recalls the old 
   })
 }
 
+test "whatever fails, a correction is saved whole or not at all" with scenarios {
+  set_time_limit(120s)
+  with_server(() => {
+    (team, bank, _) = open_mistyped()
+    _ = (team.close_set(), team.hand_over(bank))
+
+    reply = simulate(() => team.try_correct("Acme Ltd", "ACME"))
+    saved = team.title()
+    expect saved == "Acme Ltd, ACME"
+      or (saved == "Acem Ltd, ACEM" and reply.end is not :status(200))
+    expect bank.get("1/ACEM-000001.txt").body == "letter"
+  })
+}
+
 // ## Against a model
 
 type Few = Int where 0 <= it <= 3
@@ -1606,6 +1639,7 @@ type Step =
   | mark(pick: u8, reason: Reason?, all_copies: Bool)
   | redact(pick: u8, bytes: Redacted, is_pdf: Bool)
   | withdraw(pick: u8)
+  | correct(title: Title)
   | close_set
   | hand_over(is_to_court: Bool)
   | close_and_hand_over(is_to_court: Bool)
@@ -1730,8 +1764,9 @@ fn hand_over_in_both(team: Team, plain: Model, to: Outsider, edit handovers: Lis
 }
 
 // The reference in a reply's field, as a page number, or 0 if it's null.
-fn page_at(reply: Reply, field: Str) -> Int {
-  if reply.json_at(field) == "null" { 0 } else { page_number(reply.text_at(field)) }
+fn page_at(plain: Model, reply: Reply, field: Str) -> Int {
+  if reply.json_at(field) == "null" { return 0 }
+  1 + (plain.references.find(reply.text_at(field)) else panic("that reference was never issued"))
 }
 
 fn expect_documents(team: Team, plain: Model) {
@@ -1742,8 +1777,8 @@ fn expect_documents(team: Team, plain: Model) {
     expect listed.text_at("{item}.id") == file.id
     expect listed.text_at("{item}.source") == file.source.name
     expect listed.json_at("{item}.set") == if file.set == 0 { "null" } else { "{file.set}" }
-    expect page_at(listed, "{item}.first_reference") == file.first_page
-    expect page_at(listed, "{item}.last_reference")
+    expect page_at(plain, listed, "{item}.first_reference") == file.first_page
+    expect page_at(plain, listed, "{item}.last_reference")
       == if file.set == 0 { 0 } else { file.first_page + file.contents.pages - 1 }
 
     due = plain.families.first_where(family => family.files[0] == file)?.due()
@@ -1768,8 +1803,10 @@ fn expect_sets(team: Team, plain: Model) {
   expect listed.int_at("items.size") == plain.set_ends.size
   for at, last in plain.set_ends {
     (item, first) = ("items.{at}", if at == 0 { 1 } else { plain.set_ends[at - 1] + 1 })
-    expect (page_at(listed, "{item}.first_reference"), page_at(listed, "{item}.last_reference"))
-      == if first <= last { (first, last) } else { (0, 0) }
+    expect (
+      page_at(plain, listed, "{item}.first_reference"),
+      page_at(plain, listed, "{item}.last_reference"),
+    ) == if first <= last { (first, last) } else { (0, 0) }
 
     families = plain.families.filter(family => family.files[0].set == at + 1)
     duplicates = families.filter(family => family.is_duplicate).sum(family => family.files.size)
@@ -1781,11 +1818,12 @@ fn expect_sets(team: Team, plain: Model) {
 
 fn expect_handover(plain: Model, to: Outsider, number: Int, items: [Sent]) {
   listed = to.get("{number}")
+  expect listed.text_at("handover.company") == plain.title.company
   expect listed.int_at("entries.size") == items.size
   for at, item in items {
     entry = "entries.{at}"
-    expect page_at(listed, "{entry}.first_reference") == item.first_page
-    expect page_at(listed, "{entry}.parent_reference") == item.letter_page
+    expect page_at(plain, listed, "{entry}.first_reference") == item.first_page
+    expect page_at(plain, listed, "{entry}.parent_reference") == item.letter_page
     expect listed.int_at("{entry}.pages") == item.contents.pages
     expect listed.int_at("{entry}.set") == item.set
 
@@ -1833,6 +1871,10 @@ fn expect_agreement(steps: [Step]) {
         :mark(pick, reason, all_copies) => mark_in_both(team, edit plain, pick, reason, all_copies)
         :redact(pick, bytes, is_pdf) => redact_in_both(team, edit plain, pick, bytes, is_pdf)
         :withdraw(pick) => withdraw_in_both(team, edit plain, pick)
+        :correct(title) => {
+          team.correct(title.company, title.prefix)
+          plain.title = title
+        }
         :close_set | :close_and_hand_over(_) => close_set_in_both(team, edit plain)
         :hand_over(_) => {}
         :restart(is_power_cut) => {
@@ -1846,6 +1888,7 @@ fn expect_agreement(steps: [Step]) {
         hand_over_in_both(team, plain, recipients[who], edit handovers[who])
       }
 
+      expect team.title() == "{plain.title.company}, {plain.title.prefix}"
       expect_documents(team, plain)
       expect_sets(team, plain)
       for who, to in recipients {
@@ -1898,6 +1941,21 @@ test "after any marks and redacted copies, handovers are as the model has them" 
     steps.push(:hand_over(false))
     steps.push(if bytes is some(new) { :redact(pick, new, is_pdf) } else { :withdraw(pick) })
     steps.push(:hand_over(false))
+  }
+
+  expect_agreement(steps)
+}
+
+// Nor do they often close sets under several prefixes.
+test "after any corrections, references are as the model has them" (
+  rounds: [(Title, Contents, Contents?, Bool); 5],
+) with scenarios {
+  set_time_limit(120s)
+  var steps = List<Step>()
+  for (title, letter, attachment, is_to_court) in rounds {
+    steps.push(:upload(letter, [attachment, none, none], :jo))
+    steps.push(:correct(title))
+    steps.push(:close_and_hand_over(is_to_court))
   }
 
   expect_agreement(steps)

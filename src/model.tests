@@ -10,6 +10,14 @@ pub table Contents | pages: Int {
 pub type Source = jo | kim | lee
 pub type Reason = privileged | personal
 
+// What a matter may be corrected to. It's opened with the first.
+pub table Title | company: Str | prefix: Str {
+  as_opened     | "acme Ltd"   | "ACME"
+  renamed       | "Sold Ltd"   | "ACME"
+  retyped       | "acme Ltd"   | "AC"
+  sold          | "Sold Ltd"   | "SOLD"
+}
+
 // The bytes of a redacted copy. The last two are also those of files.
 pub type Redacted = blacked_out | blank | advice | bill
 
@@ -45,8 +53,11 @@ pub data Sent {
   sources: List<Source>,
 }
 
-// `set_ends` has the number of pages that had been issued after each set.
+// `set_ends` has the number of pages that had been issued after each set, and `references` has
+// what each page was issued as.
 pub data Model {
+  title: Title = :as_opened,
+  references: List<Text> = [],
   families: List<Family> = [],
   copies: List<RedactedCopy> = [],
   uploads: Int = 0,
@@ -176,6 +187,10 @@ pub fn Model.close_set(edit self) -> Text? {
     }
 
     @families[at] = family
+  }
+
+  for page in @references.size + 1..=@pages {
+    @references.push("{@title.prefix}-{page.zero_pad(6)}")
   }
 
   @set_ends.push(@pages)
