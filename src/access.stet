@@ -8,8 +8,8 @@ import server/saved_state { Tx }
 import ./delivery { Line }
 import ./register
 import ./state {
-  Document, document_in, Documents, has_withheld_copy, Place, Redaction, Role, State, usable_copy,
-  Withholding,
+  Document, document_in, Documents, has_withheld_copy, issued_prefix, Place, Redaction, Role, State,
+  usable_copy, Withholding,
 }
 
 pub type Action = see | correct_matter | manage_team | collect | review | hand_over
@@ -240,6 +240,7 @@ pub spec fn is_disclosure_of(state: State, matter: Text, line: Line, shown: Disc
   is_current = usable is some(current) and line.redacted == current.file.sha256
   latest_reason = document.withholding?.reason else document.former_reason else line.reason
   shown.first_page == line.first_page
+    and issued_prefix(state, matter, line.first_page) == shown.prefix
     and shown.pages == item.pages
     and shown.parent_page == item.parent_page
     and document.place?.set == shown.set

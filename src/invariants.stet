@@ -62,6 +62,24 @@ spec fn each_owner_has_item(items: register.Items, documents: Documents) -> Bool
   }
 }
 
+// The prefix of the item that begins at this page, if there is one.
+pub spec fn issued_prefix(state: State, matter: Text, page: Int) -> Text? {
+  item = state.register.items.row((matter, page)) else return none
+  if item.corrected_prefix is some(corrected) { return some(corrected) }
+  state.matters.row(matter)?.first_prefix
+}
+
+// A change leaves each item with the prefix that it had.
+spec fn prefixes_last(before: State, after: State) -> Bool {
+  every matter: Text {
+    every page: Int {
+      if issued_prefix(before, matter, page) is some(prefix) {
+        issued_prefix(after, matter, page) == prefix
+      }
+    }
+  }
+}
+
 // Each document is as it was, or has been given this mark.
 pub spec fn differ_only_by_mark(before: Documents, after: Documents, mark: Withholding?) -> Bool {
   every matter: Text {

@@ -73,6 +73,12 @@ fn correct(caller: SignedIn<Text>, request: Request, matter: Str, new: Details) 
 }
 
 fn save_correction(edit state: State, viewer: Viewer, new: Details) {
+  claim state.matters.row(viewer.matter) is some(saved)
+    and saved.company == new.company
+    and saved.current_prefix() == new.prefix
+  claim state.matters.differs_only_at(old state.matters, viewer.matter)
+  claim identical(state, State { ..old state, matters: state.matters })
+
   corrected = state.matter(viewer.matter).corrected_to(new.company, new.prefix)
   state.matters.put(viewer.matter, corrected)
 }

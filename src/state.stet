@@ -210,6 +210,8 @@ pub fn State.matter(self, id: Str) -> Matter { @matters.get(id) else panic("the 
 
 // The prefix that an item's pages were issued with. `first_page` has to be an item's.
 pub fn State.prefix_at(self, matter: Str, first_page: Int) -> Prefix {
+  claim issued_prefix(self, matter, first_page) == result
+
   item = @register.items.get((matter, first_page)) else panic("an item begins at that page")
   item.corrected_prefix else @matter(matter).first_prefix
 }
@@ -509,6 +511,8 @@ pub State is saved_state.Stored {
     // and package.stet keeps a route from doing so.
     if not tx.skips_proof {
       proved require if before.has_true_leads() { after.has_true_leads() and lead_picks_team }
+      proved require if before.has_true_leads() { lead_corrects }
+      proved require prefixes_last(before, after)
       proved require if before.register.is_sound() { register.is_sound() }
       proved require if before.items_match_documents() { after.items_match_documents() }
       proved require if before.items_match_documents() { new_handovers_are_right(before, after) }
