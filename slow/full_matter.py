@@ -14,6 +14,7 @@ from service import Client, open_matter, start
 
 DOCUMENTS, UPLOADERS = 50_000, 10
 TEXTS = {"name": "n" * 251 + ".pdf", "source": "s" * 1000, "pages": 3}
+LONGEST_DETAILS = {"company": "c" * 255, "prefix": "P" * 12}
 
 
 def timed(label, work):
@@ -64,6 +65,7 @@ def pass_over_incomplete():
         for count, attachments in [(DOCUMENTS - 5_000, 1_000), (5_000, 0)]:
             list(pool.map(lambda uploader: upload_letters(uploader, count, attachments), range(UPLOADERS)))
     client = Client(token)
+    client.call("PUT", path, LONGEST_DETAILS)
     assert timed("pass over 45,000 families", lambda: client.post(f"{path}/sets"))["originals"] == 5_000
     refusal = timed("find none complete", lambda: client.post(f"{path}/sets", status=409))
     assert refusal["error"] == "families_incomplete"
@@ -122,6 +124,8 @@ try:
         assert timed("close a set", lambda: ann.post(f"{matter}/sets"))["originals"] == 5_000
     assert all(entry["status"] == "released" for entry in fetch(hand_over("Bank")))
 
+    # `fetch` goes on expecting the references that were issued.
+    timed("correct the matter", lambda: ann.call("PUT", matter, LONGEST_DETAILS))
     timed("withhold every logo", lambda: ann.withhold(matter, logo, "r" * 500))
     assert timed("list conflicts", lambda: ann.get(f"{matter}/conflicts"))["items"] == []
     folder = hand_over("Court")
