@@ -70,3 +70,74 @@ that states no `attachments` can be numbered before they arrive.
 - Data from the first build (6405e38), taken through a correction, and README.md's example.
 
 I didn't try a full disk, the 200 GiB quota, the timing of replies, or the index in a browser.
+
+## 2027-01-08, of 3bb9541
+
+A second look at the same code, where the review above didn't go. One bug, again on a full server.
+
+### Bug: after 1,000 writes with keys, a full server refuses a recall that has one
+
+- **Input.** Start with `STET_MEMORY=256M`. The lead adds a reviewer, uploads 1,000 small files, each
+  with its own `Idempotency-Key`, closes a set and issues a handover. Another account uploads until it
+  gets 507, as `fill` in test/service.py does. The lead then sends these, each with a new key:
+  - `PUT …/documents/:id/mark` with `{"withheld":true,"reason":"Legal advice"}`, for a file named a.txt
+  - `POST …/recipients/:id/link`
+  - `PUT …/team/:member`, to make the reviewer an accountant
+- **Right answer.** 200, 201 and 200. The file and the old link then get 404, and the role is changed.
+  NOTES.md says that these work on a full server while the reserve lasts. Its exception is a mark with
+  long texts, and these are short. README.md recommends the keys, and 1,000 files in a day is ordinary.
+- **What it did.** 507 to all three, and to two more tries of the mark. The recipient still downloaded
+  the file, the old link still worked, and the member was still a reviewer. The reserve wasn't spent:
+  the same three requests then worked without keys.
+- **How far it goes.** After 990 uploads with keys, all three worked. After 1,000 they failed at 64M, 256M
+  and 1G, so unlike point 6 above, it doesn't hang on the texts or a small server. It needs no second
+  account: once the lead's own uploads with keys got 507, so did these, though an upload without a key
+  was still accepted. Withdrawing a redacted copy, revoking a link and dismissing a member worked with keys.
+
+### For the owner to decide
+
+I saw each of these happen, apart from the first, which is read from the routes.
+
+1. **A password can't be changed or reset.** A lead can't be replaced either. So a lead's leaked password
+   gives lasting access to all their matters, and after a forgotten one nobody can dismiss a member.
+2. **Withholding a redacted document for a new reason leaves its copy on offer.** Hand over a copy that
+   was redacted for "Personal data", and then mark the document "Wholly privileged". The recipient still
+   downloads the copy, now under the new reason. NOTES.md says so, but the reviewer may expect a recall.
+3. **A later duplicate's source never reaches a recipient who has the item.** Hand over Jo's letter, and
+   then collect the same letter from the director. The next handover gets `nothing_new`, and those after
+   it don't list the letter. Should a recipient be told who else held it?
+4. **`reviewed_through` doesn't notice a deletion.** An accountant deleted an attachment after the review,
+   and the set closed without it. The letter, which stated no `attachments`, was numbered as a whole family.
+5. **Issuing a handover ignores its body.** `{"through_set":1}` got 201, and handed over all four sets,
+   which can't be taken back. Closing a set refuses such a body. Should this too?
+6. **The placeholder for a replaced redacted copy misleads.** It says "This item was withheld after the
+   handover was issued", of an item that was withheld all along.
+7. **Handovers stay in memory for good.** 50,000 items for 1,000 recipients took 3.7 GB, and nothing can
+   be deleted to free it. README.md gives no advice on memory.
+8. **A very long history stops a recipient's handovers.** With 49,950 items that share one redacted copy
+   and a 500-byte reason, replace the copy and hand over, again and again. The 82nd handover got 422
+   `over_cpu`, and did again after a restart. With a short reason, the first 422 came after about 260.
+   I don't count this as a bug, since no real matter would get there.
+9. **Two refusals aren't documented.** After 100,000 writes with keys in a day, even a recall gets 429
+   unless it drops its key. And a download that starts just as its redacted copy is replaced, even by the
+   same bytes, can get 503, and the log then says that a file is missing (155 of 57,000 under constant puts).
+
+### What I tried without finding a fault
+
+- Both of a lead's quotas, 200 GiB and 1,000,000 files, to the last byte and file. They held across matters
+  and a kill, a deletion gave the room back, and a recall still worked. To spare the disk, I punched holes
+  in the large files once they were stored.
+- 50,000 items handed to 1,000 recipients, and one such handover saved by README.md's wget command, with
+  every hash checked. Full sets and 30 full handovers at once, while 40 callers read a full index.
+- Restarts with the memory full, whether of uploads or of handovers.
+- Ranges, resumed and conditional downloads and `HEAD`, before and after a recall. Uploads that were
+  multipart, compressed or partial (all refused). No token, file name or source was in the log.
+- 1,000 recalls and releases, each read at once on another connection. A 90 s download of a redacted copy
+  that was put again meanwhile. Paging through 300 conflicts among 3,000 withheld files.
+- In the simulator, the clock set back two days before `reviewed_through`, and four months with power cuts.
+- The simulator's full disk, where every write fails. Reads and a restart worked, and writes resumed
+  afterward. Recalls and logins got 507 meanwhile, so that doesn't show whether a real disk's reserve works.
+- Data from 4829f52, and going back to that build after a correction (refused). The folder of stored files
+  missing (503), and behind a link (refused without `MORE_DATA`).
+
+I didn't try a real full disk, the timing of replies, or the index in a browser, since there's none here.
