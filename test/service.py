@@ -14,10 +14,18 @@ def start():
     return server
 
 
+def restart(server):
+    server.kill()
+    server.wait()
+    return start()
+
+
 class Client:
-    def __init__(self, token=None):
+    def __init__(self, token=None, key=None):
         self.connection = http.client.HTTPConnection("127.0.0.1", int(os.environ["PORT"]), timeout=120)
         self.headers = {"authorization": f"Bearer {token}"} if token else {}
+        if key:
+            self.headers["idempotency-key"] = key
 
     def send(self, method, path, body=None):
         headers = dict(self.headers)
@@ -39,6 +47,14 @@ class Client:
 
     def get(self, path):
         return json.loads(self.download(path))
+
+    def items(self, path):
+        """Yields the items on every page of a list."""
+        cursor = ""
+        while cursor is not None:
+            page = self.get(f"{path}?{urlencode({'from': cursor})}")
+            yield from page["items"]
+            cursor = page["next"]
 
     def post(self, path, body=None, status=201):
         return json.load(self.open("POST", path, body, status))
