@@ -27,6 +27,7 @@
 11. A redacted entry tells nothing of the original's name, source, size or hash.
 12. Only a matter's lead can change its company name or its prefix.
 13. A correction of those is saved whole or not at all, and touches no other matter.
+14. While the reserve lasts, a new `Idempotency-Key` never stops a write that takes access away.
 
 ## Other rules
 
@@ -102,8 +103,7 @@
   object. Reads ignore unknown fields.
 - When the server is full, a write that adds data gets 507. Withholding a document, withdrawing a
   redacted copy, ending a link, changing a role and dismissing a member draw on a small reserve, and
-  work while that lasts. Each may take about 1 KB, so a mark can still get 507 if it has long texts
-  and an `Idempotency-Key`.
+  work while that lasts.
 - If there's only room for one mark, withholding with `all_copies` marks the named document, which
   recalls the file. Each repeat marks at least one more copy, or gets 507.
 - If `JOIN_CODE` is set, joining without it gets 403 `wrong_join_code`, whether or not the name is

@@ -1571,6 +1571,29 @@ test "whatever fails, an acknowledged mark keeps the file from the recipient" wi
   })
 }
 
+test "whatever fails, a mark that's repeated with its key doesn't undo a release" with scenarios {
+  set_time_limit(120s)
+  with_server(() => {
+    team = open_matter()
+    keyed = Team { ..team, reviewer: team.reviewer.with_header("idempotency-key", "first") }
+    (advice, body) = (team.upload("advice"), `{"withheld":true,"reason":"Legal advice"}`)
+    first = keyed.mark(advice, body)
+    team.release(advice)
+
+    // The upload gives the disk something to refuse.
+    replies = simulate(() => tasks.map_index(2, i => {
+      if i == 0 {
+        team.try_upload("memo", "name=a&source=jo&pages=1")
+      } else {
+        keyed.mark(advice, body)
+      }
+    }))
+
+    if replies[1].end is :status(200) { expect replies[1].body == first.body }
+    expect team.document(advice).json_at("withheld") == "null"
+  })
+}
+
 test "whatever fails, an acknowledged mark on all copies counts those that are left"
     with scenarios {
   set_time_limit(120s)

@@ -7,6 +7,7 @@ import ./access { Viewer }
 import ./paging { Wanted }
 import ./recipients
 import ./register { Prefix }
+import ./reserve
 import ./state { database, Matter, Name, Role, Seat, State }
 
 const max_matters_per_lead = 1_000
@@ -107,7 +108,7 @@ fn set_role(
   member: Str,
   new: NewSeat,
 ) -> Response {
-  database.write(request, caller, (state, tx) => {
+  reserve.insist(attempt => attempt.write(request, caller, (state, tx) => {
     viewer = access.writer_for(state, tx, matter, :manage_team)
     name = error.found(tx.members.get(member)).name
     seat = state.seats.get((viewer.matter, member))
@@ -116,19 +117,18 @@ fn set_role(
       fail error.conflict("The team is full.", code: "team_full")
     }
 
+    attempt.use_reserve_if(seat is not none, edit tx)  // A new role ends what the old one allowed.
     state.seats.put((viewer.matter, member), Seat { name, role: new.role })
-    if seat is not none { tx.allow_when_full() }  // A new role ends what the old one allowed.
     http.json_of(200, SeatView { id: member, name, role: new.role })
-  })
+  }))
 }
 
 fn dismiss(caller: SignedIn<Text>, request: Request, matter: Str, member: Str) -> Response {
-  database.write(request, caller, (state, tx) => {
+  reserve.write(request, caller, (state, tx) => {
     viewer = access.writer_for(state, tx, matter, :manage_team)
     if error.found(state.seats.get((viewer.matter, member))).role == :lead { fail lead_is_fixed() }
     state.seats.remove((viewer.matter, member))
     recipients.revoke_links_made_by(edit state, viewer, member)
-    tx.allow_when_full()
     tx.withhold_stored_responses(member)
     http.empty(204)
   })

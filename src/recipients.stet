@@ -8,6 +8,7 @@ import server/saved_state { Tx }
 import server/verbs { Verbs }
 import ./access { Viewer }
 import ./paging { Wanted }
+import ./reserve
 import ./state { database, Link, Name, Recipient, State }
 
 const max_recipients_per_matter = 1_000
@@ -33,10 +34,9 @@ fn add(caller: SignedIn<Text>, request: Request, matter: Str, new: NewRecipient)
 }
 
 fn replace_link(caller: SignedIn<Text>, request: Request, matter: Str, id: Str) -> Response {
-  database.write(request, caller, (state, tx) => {
+  reserve.write(request, caller, (state, tx) => {
     viewer = access.writer_for(state, tx, matter, :hand_over)
     name = error.found(state.recipients.get((viewer.matter, id))).name
-    tx.allow_when_full()
     save_with_new_link(edit state, edit tx, viewer, id, name)
   })
 }
@@ -59,13 +59,12 @@ fn save_with_new_link(
 }
 
 fn revoke_link(caller: SignedIn<Text>, request: Request, matter: Str, id: Str) -> Response {
-  database.write(request, caller, (state, tx) => {
+  reserve.write(request, caller, (state, tx) => {
     viewer = access.writer_for(state, tx, matter, :hand_over)
     if not state.recipients.update((viewer.matter, id), it => it.link = none) {
       fail error.not_found()
     }
 
-    tx.allow_when_full()
     http.empty(204)
   })
 }

@@ -7,6 +7,7 @@ import server/verbs { Verbs }
 import ./access { Viewer }
 import ./documents
 import ./register { PageCount }
+import ./reserve
 import ./state { database, Document, Name, Redaction, State }
 
 pub fn add_routes(edit router: http.Router<Text>) {
@@ -80,12 +81,11 @@ fn download(caller: SignedIn<Text>, edit out: http.Stream, request: Request, mat
 }
 
 fn withdraw(caller: SignedIn<Text>, request: Request, matter: Str, id: Str) -> Response {
-  database.write(request, caller, (state, tx) => {
+  reserve.write(request, caller, (state, tx) => {
     viewer = access.writer_for(state, tx, matter, :review)
     original = error.found(viewer.find(state, id))
     _ = error.found(viewer.redaction_of(state, original))
     viewer.withdraw_redaction(edit state, original)
-    tx.allow_when_full()  // It may be recalling the copy.
     http.empty(204)
   })
 }

@@ -7,6 +7,7 @@ import server/verbs { Verbs }
 import ./access { Viewer }
 import ./documents
 import ./paging { Wanted }
+import ./reserve { Attempt }
 import ./state { database, differ_only_by_mark, Reason, State, Withholding }
 
 // This keeps a change short, since other writers wait for it.
@@ -32,16 +33,19 @@ fn mark(caller: SignedIn<Text>, request: Request, matter: Str, id: Str, new: New
     fail error.bad_request("Give a reason to withhold a document, and none to release it.")
   }
 
-  if not (new.withheld and new.all_copies) {
-    return save_mark(caller, request, matter, id, new, :for_copies(max_copies_per_request))
-  }
+  reserve.insist(attempt => {
+    if not (new.withheld and new.all_copies) {
+      most: Room = :for_copies(max_copies_per_request)
+      return save(attempt, caller, request, matter, id, new, most)
+    }
 
-  batch: Room = :for_copies(copies_safe_to_try())
-  save_mark(caller, request, matter, id, new, batch) catch error.Error { status: 507, .. } {
-    // A full server's reserve takes one document's mark, which is enough to recall a file. This is
-    // a `write` too, and not a `change`, so that it uses the request's idempotency key.
-    save_mark(caller, request, matter, id, new, :for_one_mark)
-  }
+    batch: Room = :for_copies(copies_safe_to_try())
+    save(attempt, caller, request, matter, id, new, batch) catch error.Error { status: 507, .. } {
+      // A full server's reserve takes one document's mark, which is enough to recall a file. The
+      // batch is given up before the idempotency key is.
+      save(attempt, caller, request, matter, id, new, :for_one_mark)
+    }
+  })
 }
 
 // Once three quarters of the memory is in use, a request that holds about 1/80 of it is stopped.
@@ -56,7 +60,8 @@ fn copies_safe_to_try() -> Size {
 // What a change may add: the named document's mark and that many others, or one new mark in all.
 type Room = for_copies(Size) | for_one_mark
 
-fn save_mark(
+fn save(
+  attempt: Attempt,
   caller: SignedIn<Text>,
   request: Request,
   matter: Str,
@@ -64,9 +69,10 @@ fn save_mark(
   new: NewMark,
   room: Room,
 ) -> Response {
-  database.write(request, caller, (state, tx) => {
+  attempt.write(request, caller, (state, tx) => {
     viewer = access.writer_for(state, tx, matter, :review)
     named = error.found(viewer.find(state, id))
+    attempt.use_reserve_if(new.withheld, edit tx)  // It may be recalling a file.
     limit: Size = match room {
       :for_copies(copies) => copies
       // A repeat has to mark another copy or be refused, or a script would send it forever.
@@ -81,7 +87,6 @@ fn save_mark(
     due = if new.all_copies { copies_due(state, viewer, id, new.reason, limit) } else { Due {} }
     withholding = new.reason.map(reason => Withholding { reason, by: tx.user_id, at: tx.now })
     set_marks(edit state, viewer, due.batch + [id], withholding)
-    if new.withheld { tx.allow_when_full() }  // It may be recalling a file.
     document = documents.view(state, viewer, id, viewer.get(state, id))
     http.json_of(200, MarkView { document, copies_left: due.left })
   })

@@ -1,8 +1,8 @@
 #!/usr/bin/env python3
 """Withholds all the copies of files that have been handed over, with the server's memory full.
 
-Whenever a mark on one document is saved, the same mark on all copies has to recall the file. Each
-repeat has to mark more of them, or get 507 once there's no room for one.
+While the reserve lasts, the mark has to recall the file. Each repeat has to mark more of the copies, or
+get 507 once there's no room for one.
 """
 import itertools
 import json
@@ -32,13 +32,15 @@ def upload_copies(count, name="a.txt", source="jo"):
         return [f"{matter}/documents/{id}" for id in sorted(pool.map(upload, range(count)))]
 
 
+def send_mark(document, reason, all_copies, key):
+    fill(*stranger)
+    mark = {"withheld": True, "reason": reason, "all_copies": all_copies}
+    return Client(token, key).send("PUT", f"{document}/mark", mark)
+
+
 def withhold(document, reason, all_copies, key=None):
     """Returns the reply's body, or None for a 507."""
-    fill(*stranger)
-    lead = Client(token)
-    if key:
-        lead.headers["idempotency-key"] = key
-    reply = lead.send("PUT", f"{document}/mark", {"withheld": True, "reason": reason, "all_copies": all_copies})
+    reply = send_mark(document, reason, all_copies, key)
     assert reply.status in (200, 507), reply.read()
     return json.load(reply) if reply.status == 200 else None
 
@@ -57,17 +59,19 @@ def check_case(lone, copies, reason, has_key):
     def new_key():
         return str(uuid.uuid4()) if has_key else None
 
-    fits, left = withhold(lone, reason, False, new_key()) is not None, len(copies)
-    assert fits or has_key, "only a reply that's kept for a key may be too much for the reserve"
+    assert withhold(lone, reason, False, new_key())
+    left = len(copies)
     while left and (reply := withhold(copies[0], reason, True, key := new_key())):
         assert reply["copies_left"] < left and reply["document"]["withheld"]["reason"] == reason
         if key:
-            assert withhold(copies[0], reason, True, key) == reply, "a retry was done again"
+            retry = json.load(send_mark(copies[0], reason, True, key))
+            was_too_long_to_keep = len(reason) == 500 and retry.get("error") == "already_done"
+            assert retry == reply or was_too_long_to_keep, "a retry was done again"
         left = reply["copies_left"]
         assert left == count_releasable(copies) and not is_on_offer(copies[0])
 
     assert left == count_releasable(copies), "a refused mark was saved"
-    assert left == 0 or not fits, f"507 with {left} of {len(copies)} copies left, and room for one"
+    assert left == 0, f"507 with {left} of {len(copies)} copies left, and room for one"
 
 
 def check_end_of_reserve(copies):
