@@ -1051,6 +1051,53 @@ test "requests at the same time don't send a redacted copy twice" with scenarios
   })
 }
 
+// ## Writes that take no body
+
+test "issuing a handover refuses a body that it would ignore" with scenarios {
+  with_server(() => {
+    team = open_matter()
+    bank = team.add_recipient()
+    for i in 0..4 { _ = (team.upload("memo {i}"), team.close_set()) }
+
+    path = "{bank.path}/handovers"
+    refusal = team.lead.post(path, `{"through_set":1}`)
+    expect refusal.status() == 400 and refusal.text_at("error") == "unknown_name"
+    expect team.lead.post(path, "through_set=1", :form).status() == 400
+    expect anonymous().get(bank.link).int_at("handovers.size") == 0
+
+    issued = team.lead.post(path, `{}`)
+    expect issued.status() == 201 and issued.int_at("files") == 4
+  })
+}
+
+test "a body that would be ignored ends no link, document, redacted copy or seat" with scenarios {
+  with_server(() => {
+    team = open_matter()
+    (bank, (_, advice)) = (team.add_recipient(), team.number_advice())
+    team.redact(advice, first_copy)
+    memo = team.upload("memo")
+    reviewer_id = team.lead.get("{team.path}/team").text_at("items.2.id")
+    writes: List<(Text, Text)> = [
+      ("POST", "{bank.path}/link"),
+      ("DELETE", "{bank.path}/link"),
+      ("DELETE", "{team.path}/documents/{memo}"),
+      ("DELETE", team.redacted_path(advice)),
+      ("DELETE", "{team.path}/team/{reviewer_id}"),
+    ]
+
+    saved = scenarios.stored_rows()
+    for (method, path) in writes {
+      expect team.lead.call(method, path, `{"dry":true}`).status() == 400
+    }
+
+    expect scenarios.stored_rows() == saved and anonymous().get(bank.link).status() == 200
+
+    for (method, path) in writes {
+      expect team.lead.call(method, path, `{}`).status() == if method == "POST" { 201 } else { 204 }
+    }
+  })
+}
+
 // ## Secrets
 // Each scene is played twice, with a different secret, and a recipient has to be sent the same
 // headers and bytes both times.
