@@ -437,13 +437,24 @@ test "a misspelt or misplaced field is refused, and changes nothing" with scenar
   })
 }
 
+const stray_bodies: List<Text> = [
+  `{"a":null}`,
+  `{}{}`,
+  `{`,
+  `[]`,
+  `null`,
+  `""`,
+  " ",
+  "reviewed_through=a",
+]
+
 test "closing a set takes no body but an empty one or an empty object" with scenarios {
   with_server(() => {
     team = open_matter()
     for body_type in [scenarios.BodyType.json, :form, :text, :bytes] {
       for good in ["", `{}`, "\{ }\n"] {
         _ = team.upload("letter")
-        for bad in [`{"a":null}`, `{}{}`, `{`, `[]`, `null`, `""`, " ", "reviewed_through=a"] {
+        for bad in stray_bodies {
           expect team.reviewer.post("{team.path}/sets", bad, body_type).status() == 400
         }
 
@@ -2083,27 +2094,39 @@ const fields_to_try: List<Text> = [
   "matter", "id", "Parent", "parent ", "parent[]", "a;parent", "é",
 ]
 
+// Opens a matter with one of everything. Returns its team, and each route's method and pattern,
+// with a path that leads to something.
+fn open_for_every_route() -> (Team, List<(Text, Text, Text)>) {
+  team = open_matter()
+  bank = team.add_recipient()
+  _ = (team.upload("letter"), team.close_set(), team.hand_over(bank))
+  memo = team.upload("memo", 3)
+  team.withhold(memo)
+  team.redact(memo, first_copy)
+  reviewer_id = team.lead.get("{team.path}/team").text_at("items.2.id")
+  var routes = List<(Text, Text, Text)>()
+  for (method, pattern) in scenarios.served_routes() {
+    path = pattern
+      .replace("/matters/:matter/recipients/:id", bank.path)
+      .replace("/matters/:matter", team.path)
+      .replace("/inbox/:token", bank.link)
+      .replace(":id", memo)
+      .replace(":member", reviewer_id)
+      .replace(":number", "1")
+      .replace(":file", "ACME-000001.txt")
+
+    routes.push((method, pattern, path))
+  }
+
+  (team, routes)
+}
+
 test "a write under /matters refuses just the fields that it doesn't take, and a read refuses none"
     with scenarios {
   with_server(() => {
-    team = open_matter()
-    bank = team.add_recipient()
-    _ = (team.upload("letter"), team.close_set(), team.hand_over(bank))
-    memo = team.upload("memo", 3)
-    team.withhold(memo)
-    team.redact(memo, first_copy)
-    reviewer_id = team.lead.get("{team.path}/team").text_at("items.2.id")
+    (team, routes) = open_for_every_route()
     saved = scenarios.stored_rows()
-    for (method, pattern) in scenarios.served_routes() {
-      path = pattern
-        .replace("/matters/:matter/recipients/:id", bank.path)
-        .replace("/matters/:matter", team.path)
-        .replace("/inbox/:token", bank.link)
-        .replace(":id", memo)
-        .replace(":member", reviewer_id)
-        .replace(":number", "1")
-        .replace(":file", "ACME-000001.txt")
-
+    for (method, pattern, path) in routes {
       if method == "GET" {
         expect team.lead.get("{path}?utm_source=mail").status() == 200
       } else if pattern.starts_with("/matters") {
@@ -2118,6 +2141,44 @@ test "a write under /matters refuses just the fields that it doesn't take, and a
             expect reply.status() == 400
             expect reply.text_at("error") == "unknown_name" and reply.text_at("field") == field
           }
+        }
+      }
+    }
+
+    expect scenarios.stored_rows() == saved
+  })
+}
+
+type DocumentedBody = no_body | file | fields(example: Text)
+
+// The body that README.md gives for a write.
+fn documented_body(route: Str) -> DocumentedBody {
+  match route {
+    "POST /matters/:matter/documents" | "PUT /matters/:matter/documents/:id/redacted" => :file
+    "POST /matters" | "PUT /matters/:matter" => :fields(details("Acme Ltd", "ACME"))
+    "PUT /matters/:matter/team/:member" => :fields(`{"role":"accountant"}`)
+    "PUT /matters/:matter/documents/:id/mark" => :fields(`{"withheld":false}`)
+    "POST /matters/:matter/recipients" => :fields(`{"name":"Court"}`)
+    else => :no_body
+  }
+}
+
+test "no write under /matters is carried out with any of its body ignored" with scenarios {
+  body_type = each(scenarios.BodyType.all)
+  with_server(() => {
+    (team, routes) = open_for_every_route()
+    saved = scenarios.stored_rows()
+    for (method, pattern, path) in routes {
+      if method == "GET" or not pattern.starts_with("/matters") { continue }
+      match documented_body("{method} {pattern}") {
+        :file => {}
+        :fields(example) => for bad in [example.replace("}", `,"dry":true}`), "{example}dry"] {
+          expect team.lead.call(method, path, bad, body_type).status() == 400
+        }
+        :no_body => for bad in stray_bodies {
+          refusal = team.lead.call(method, path, bad, body_type)
+          expect refusal.status() == 400
+          expect refusal.body == team.lead.post("{team.path}/sets", bad, body_type).body
         }
       }
     }
