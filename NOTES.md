@@ -28,6 +28,7 @@
 12. Only a matter's lead can change its company name or its prefix.
 13. A correction of those is saved whole or not at all, and touches no other matter.
 14. While the reserve lasts, a new `Idempotency-Key` never stops a write that takes access away.
+15. No write under `/matters` is carried out with its body ignored.
 
 ## Other rules
 
@@ -99,8 +100,8 @@
   reader leaves the team. So is a recipient's download of a file or a redacted copy that's recalled.
   Putting the same bytes under another name doesn't cut it off.
 - A write under `/matters` with a query field that its route doesn't know gets 400 `unknown_name`, with
-  the first such name in `field`. Closing a set gets 400 unless its body is empty or an empty JSON
-  object. Reads ignore unknown fields.
+  the first such name in `field`. One that takes no body gets 400 unless its body is empty or an empty
+  JSON object. Reads ignore unknown fields.
 - When the server is full, a write that adds data gets 507. Withholding a document, withdrawing a
   redacted copy, ending a link, changing a role and dismissing a member draw on a small reserve, and
   work while that lasts.

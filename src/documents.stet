@@ -6,6 +6,7 @@ import server/http { Created, Reply, Request, Response, SignedIn }
 import server/rules
 import server/verbs { Verbs }
 import ./access { Viewer }
+import ./no_body { NoBody }
 import ./paging { Wanted }
 import ./register { PageCount }
 import ./state {
@@ -241,7 +242,7 @@ pub fn send_to_member(
 }
 
 // Takes back a mistaken upload.
-fn delete(caller: SignedIn<Text>, request: Request, matter: Str, id: Str) -> Response {
+fn delete(caller: SignedIn<Text>, request: Request, matter: Str, id: Str, _: NoBody) -> Response {
   database.write(request, caller, (state, tx) => {
     viewer = access.writer_for(state, tx, matter, :collect)
     document = error.found(viewer.find(state, id))

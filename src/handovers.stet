@@ -7,6 +7,7 @@ import server/verbs { Verbs }
 import ./access { Inbox, Viewer }
 import ./delivery { Line, Marked }
 import ./index_formats
+import ./no_body { NoBody }
 import ./paging { Wanted }
 import ./state {
   database, Document, document_in, Handover, has_conflict, is_right_handover, Manifest, own_page,
@@ -22,7 +23,7 @@ pub fn add_routes(edit router: http.Router<Text>) {
 }
 
 // Nothing is sent from here, since the recipient fetches the handover by their link.
-fn issue(caller: SignedIn<Text>, request: Request, matter: Str, id: Str) -> Response {
+fn issue(caller: SignedIn<Text>, request: Request, matter: Str, id: Str, _: NoBody) -> Response {
   database.write(request, caller, (state, tx) => {
     viewer = access.writer_for(state, tx, matter, :hand_over)
     inbox = viewer.inbox(state, id)

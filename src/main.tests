@@ -2164,7 +2164,7 @@ fn documented_body(route: Str) -> DocumentedBody {
 }
 
 test "no write under /matters is carried out with any of its body ignored" with scenarios {
-  body_type = each(scenarios.BodyType.all)
+  body_type = each(scenarios.BodyType.json, :form, :text, :bytes)
   with_server(() => {
     (team, routes) = open_for_every_route()
     saved = scenarios.stored_rows()

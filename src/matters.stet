@@ -4,6 +4,7 @@ import json { Json }
 import server/http { Created, Reply, Request, Response, SignedIn }
 import server/verbs { Verbs }
 import ./access { Viewer }
+import ./no_body { NoBody }
 import ./paging { Wanted }
 import ./recipients
 import ./register { Prefix }
@@ -123,7 +124,13 @@ fn set_role(
   }))
 }
 
-fn dismiss(caller: SignedIn<Text>, request: Request, matter: Str, member: Str) -> Response {
+fn dismiss(
+  caller: SignedIn<Text>,
+  request: Request,
+  matter: Str,
+  member: Str,
+  _: NoBody,
+) -> Response {
   reserve.write(request, caller, (state, tx) => {
     viewer = access.writer_for(state, tx, matter, :manage_team)
     if error.found(state.seats.get((viewer.matter, member))).role == :lead { fail lead_is_fixed() }

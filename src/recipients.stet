@@ -7,6 +7,7 @@ import server/http { Request, Response, SignedIn }
 import server/saved_state { Tx }
 import server/verbs { Verbs }
 import ./access { Viewer }
+import ./no_body { NoBody }
 import ./paging { Wanted }
 import ./reserve
 import ./state { database, Link, Name, Recipient, State }
@@ -33,7 +34,13 @@ fn add(caller: SignedIn<Text>, request: Request, matter: Str, new: NewRecipient)
   })
 }
 
-fn replace_link(caller: SignedIn<Text>, request: Request, matter: Str, id: Str) -> Response {
+fn replace_link(
+  caller: SignedIn<Text>,
+  request: Request,
+  matter: Str,
+  id: Str,
+  _: NoBody,
+) -> Response {
   reserve.write(request, caller, (state, tx) => {
     viewer = access.writer_for(state, tx, matter, :hand_over)
     name = error.found(state.recipients.get((viewer.matter, id))).name
@@ -58,7 +65,13 @@ fn save_with_new_link(
   http.json_of(201, LinkView { id, name, link: "/inbox/{token}" })
 }
 
-fn revoke_link(caller: SignedIn<Text>, request: Request, matter: Str, id: Str) -> Response {
+fn revoke_link(
+  caller: SignedIn<Text>,
+  request: Request,
+  matter: Str,
+  id: Str,
+  _: NoBody,
+) -> Response {
   reserve.write(request, caller, (state, tx) => {
     viewer = access.writer_for(state, tx, matter, :hand_over)
     if not state.recipients.update((viewer.matter, id), it => it.link = none) {

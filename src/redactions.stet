@@ -6,6 +6,7 @@ import server/rules
 import server/verbs { Verbs }
 import ./access { Viewer }
 import ./documents
+import ./no_body { NoBody }
 import ./register { PageCount }
 import ./reserve
 import ./state { database, Document, Name, Redaction, State }
@@ -80,7 +81,7 @@ fn download(caller: SignedIn<Text>, edit out: http.Stream, request: Request, mat
   documents.send_to_member(caller, edit out, request, matter, redaction.file, redaction.name)
 }
 
-fn withdraw(caller: SignedIn<Text>, request: Request, matter: Str, id: Str) -> Response {
+fn withdraw(caller: SignedIn<Text>, request: Request, matter: Str, id: Str, _: NoBody) -> Response {
   reserve.write(request, caller, (state, tx) => {
     viewer = access.writer_for(state, tx, matter, :review)
     original = error.found(viewer.find(state, id))

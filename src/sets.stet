@@ -7,6 +7,7 @@ import server/verbs { Verbs }
 import ./access { Viewer }
 import ./documents
 import ./families
+import ./no_body { NoBody }
 import ./paging { Wanted }
 import ./register { Item }
 import ./state { database, DisclosureSet, Document, Place, State }
@@ -173,19 +174,13 @@ fn view(state: State, viewer: Viewer, number: Int, set: DisclosureSet) -> SetVie
 pub data Closing { reviewed_through: Text? }
 pub Closing is http.Query { null_is_none = false }
 
-data NoFields is Json {}
-
 fn close(
   caller: SignedIn<Text>,
   request: Request,
   matter: Str,
   closing: Closing,
-  body: http.Body,
-  body_fields: http.Later<NoFields>,
+  _: NoBody,
 ) -> Response {
-  // A `reviewed_through` that's sent in the body mustn't be ignored.
-  if not body.bytes.is_empty() { _ = body_fields.read() }
-
   database.write(request, caller, (state, tx) => {
     viewer = access.writer_for(state, tx, matter, :review)
     waiting = state.documents.all_with_key(it => it.waiting, viewer.matter)
