@@ -65,9 +65,14 @@ fn Team.mark(self, id: Str, body: Str) -> Reply {
   @reviewer.put("{@path}/documents/{id}/mark", body)
 }
 
-fn Team.withhold(self, id: Str, reason: Str = "Legal advice") {
-  expect @mark(id, json.object().put("withheld", true).put("reason", reason).finish()).status()
-    == 200
+fn Team.try_withhold(self, id: Str, reason: Str, all_copies: Bool? = none) -> Reply {
+  var body = json.object().put("withheld", true).put("reason", reason)
+  if all_copies is some(stated) { body = body.put("all_copies", stated) }
+  @mark(id, body.finish())
+}
+
+fn Team.withhold(self, id: Str, reason: Str = "Legal advice", all_copies: Bool? = none) {
+  expect @try_withhold(id, reason, all_copies).status() == 200
 }
 
 fn Team.release(self, id: Str) { expect @mark(id, `{"withheld":false}`).status() == 200 }
@@ -678,6 +683,48 @@ test "a corrected reason reaches an issued placeholder, and outlasts a release" 
     expect_corrected(team, bank, "Personal data")
     expect bank.get("2").text_at("entries.0.status") == "recalled"
     expect bank.get("2").text_at("entries.0.reason") == "Personal data"
+  })
+}
+
+fn Team.reason_for(self, id: Str) -> Text { @document(id).text_at("withheld.reason") }
+
+test "a reason that another copy shares isn't corrected without all_copies" with scenarios {
+  with_server(() => {
+    team = open_matter()
+    bank = team.add_recipient()
+    copies = [team.upload("letter"), team.upload("letter")]
+    team.withhold(copies[1], "Advice on suing Mr X", all_copies: true)
+    _ = (team.close_set(), team.hand_over(bank))
+    for id in copies {
+      refusal = team.try_withhold(id, "Legal advice")
+      expect conflict_in(refusal) == "reason_shared"
+      expect refusal.text_at("message").contains("all_copies")
+    }
+
+    expect copies.all(id => team.reason_for(id) == "Advice on suing Mr X")
+    team.withhold(copies[1], "Legal advice", all_copies: true)
+    for body in bank.indexes(1) + [bank.get("1/ACME-000001-withheld.txt").body] {
+      expect body.contains("Legal advice") and not body.contains("Mr X")
+    }
+  })
+}
+
+test "all_copies is only needed to replace a shared reason, and may be false" with scenarios {
+  with_server(() => {
+    (team, other) = (open_matter(), open_matter("other"))
+    (a, b) = (team.upload("letter"), team.upload("letter"))
+    for id in [a, b, b] { team.withhold(id, "One") }
+    expect conflict_in(team.try_withhold(b, "Two")) == "reason_shared"
+    expect team.mark(b, `{"withheld":true,"reason":"Two","all_copies":null}`).status() == 400
+    team.withhold(b, "Two", all_copies: false)
+    expect team.reason_for(a) == "One" and team.reason_for(b) == "Two"
+
+    // Other bytes and other matters don't count.
+    team.withhold(team.upload("memo"), "Two")
+    other.withhold(other.upload("letter"), "Two")
+    for reason in ["Three", "One"] { team.withhold(b, reason) }
+    team.release(b)
+    expect team.mark(a, `{"withheld":false,"reason":null}`).status() == 200
   })
 }
 
