@@ -728,6 +728,29 @@ test "all_copies is only needed to replace a shared reason, and may be false" wi
   })
 }
 
+// The three copies are an original, its duplicate and one that's waiting.
+test "a corrected reason only stays on another copy if all_copies is false" (
+  marks: [(u8, Reason, Bool?); 8],
+) with scenarios {
+  with_server(() => {
+    team = open_matter()
+    var copies = List.filled_by(2, _ => team.upload("letter"))
+    _ = team.close_set()
+    copies.push(team.upload("letter"))
+    team.withhold(copies[0], all_copies: true)
+    for (pick, reason, all_copies) in marks {
+      id = copies[Int(pick) % 3]
+      was = team.reason_for(id)
+      is_corrected =
+        team.try_withhold(id, reason.name, all_copies).status() == 200 and reason.name != was
+      expect team.reason_for(id) == if is_corrected { reason.name } else { was }
+      if is_corrected and all_copies != false {
+        expect copies.all(other => team.reason_for(other) != was)
+      }
+    }
+  })
+}
+
 // The status and the reason of one of a handover's entries, such as "recalled: Legal advice".
 fn Outsider.standing(self, number: Int, entry: Int) -> Text {
   listed = @get("{number}")
@@ -1764,7 +1787,7 @@ type Step =
   | upload_again(pick: u8, source: Source)
   | attach(pick: u8, contents: Contents, source: Source)
   | delete(pick: u8)
-  | mark(pick: u8, reason: Reason?, all_copies: Bool)
+  | mark(pick: u8, reason: Reason?, all_copies: Bool?)
   | redact(pick: u8, bytes: Redacted, is_pdf: Bool)
   | withdraw(pick: u8)
   | correct(title: Title)
@@ -1834,15 +1857,22 @@ fn delete_in_both(team: Team, edit plain: Model, pick: u8) {
   }
 }
 
-fn mark_in_both(team: Team, edit plain: Model, pick: u8, reason: Reason?, all_copies: Bool) {
+fn mark_in_both(team: Team, edit plain: Model, pick: u8, reason: Reason?, all_copies: Bool?) {
   files = plain.files()
   picked = files[position(pick, files.size) else return]
-  var body = json.object().put("withheld", reason is not none).put("all_copies", all_copies)
+  var body = json.object().put("withheld", reason is not none)
   if reason is some(why) { body = body.put("reason", why.name) }
-  expect team.mark(picked.id, body.finish()).status() == 200
+  if all_copies is some(stated) { body = body.put("all_copies", stated) }
+  reply = team.mark(picked.id, body.finish())
+  if all_copies is none and plain.replaces_shared_reason(picked, reason) {
+    expect conflict_in(reply) == "reason_shared"
+    return
+  }
+
+  expect reply.status() == 200
   plain.mark(
     reason,
-    file => file.id == picked.id or (all_copies and file.contents == picked.contents),
+    file => file.id == picked.id or (all_copies == true and file.contents == picked.contents),
   )
 }
 
@@ -2033,7 +2063,7 @@ test "numbering and handovers agree with a plain model" (steps: [Step; 24]) with
 
 // Steps that are drawn freely seldom mark an item again after it's handed over. Here the same bytes
 // are a letter, its attachment and a duplicate of each.
-test "after any marks, a placeholder has the model's reason" (marks: [(u8, Reason?, Bool); 8])
+test "after any marks, a placeholder has the model's reason" (marks: [(u8, Reason?, Bool?); 8])
     with scenarios {
   set_time_limit(120s)
   var steps: List<Step> = [

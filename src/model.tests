@@ -134,6 +134,11 @@ pub fn Model.delete(edit self, file: File) -> Text? {
   none
 }
 
+pub fn Model.replaces_shared_reason(self, file: File, reason: Reason?) -> Bool {
+  if file.reason is none or reason is none or reason == file.reason { return false }
+  @files().count(it => it.contents == file.contents and it.reason == file.reason) > 1
+}
+
 pub fn Model.mark(edit self, reason: Reason?, applies: fn(File) -> Bool) {
   for file in @files() {
     is_afresh = reason is not none and @reason_for(file.contents) is none
