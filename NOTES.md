@@ -29,6 +29,8 @@
 13. A correction of those is saved whole or not at all, and touches no other matter.
 14. While the reserve lasts, a new `Idempotency-Key` never stops a write that takes access away.
 15. No write under `/matters` is carried out with its body ignored.
+16. Correcting a reason leaves the old one on another withheld copy only if `all_copies` is false, or
+    `copies_left` counts that copy.
 
 ## Other rules
 
@@ -58,6 +60,8 @@
 - A letter can't be deleted while it has attachments, nor any document while it's withheld.
 - A withheld item keeps all of its pages, and a mark can be changed at any time.
 - A mark is on one document. Withholding a letter doesn't withhold its attachments.
+- A mark that gives a withheld document a different reason, and leaves `all_copies` out, gets 409
+  `reason_shared` if another copy in the matter is withheld for the reason that's being replaced.
 - A conflict anywhere in a matter blocks all of its handovers, even if a copy isn't in a set yet.
   Sets can still be closed.
 - Of a withheld item, a recipient learns its references, its letter, its set and the reason, but not

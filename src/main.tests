@@ -770,7 +770,7 @@ test "a recalled item has its own document's reason, or else the first withheld 
     expect team.pages_of(alone) == "6-7"
 
     _ = team.mark(alone, `{"withheld":true,"reason":"Says too much","all_copies":true}`)
-    team.withhold(alone, "Personal data")
+    team.withhold(alone, "Personal data", all_copies: false)
     expect bank.standing(1, 0) == "recalled: Says too much"
     expect bank.standing(1, 2) == "recalled: Personal data"
 

@@ -23,18 +23,24 @@ pub fn add_routes(edit router: http.Router<Text>) {
 }
 
 // With `all_copies`, the mark goes on each of the matter's documents that has the same bytes.
-data NewMark is Json { withheld: Bool, reason: Reason? = none, all_copies: Bool = false }
+data NewMark is Json { withheld: Bool, reason: Reason? = none, all_copies: Bool?? = none }
+
+fn NewMark.is_for_all_copies(self) -> Bool { @all_copies is some(some(true)) }
 
 // If any copies are left, the same request marks more of them.
 data MarkView is Json { document: documents.DocumentView, copies_left: Int }
 
 fn mark(caller: SignedIn<Text>, request: Request, matter: Str, id: Str, new: NewMark) -> Response {
+  if new.all_copies is some(none) {
+    fail error.with_field(error.bad_request("is null"), "all_copies")
+  }
+
   if new.withheld != (new.reason is not none) {
     fail error.bad_request("Give a reason to withhold a document, and none to release it.")
   }
 
   reserve.insist(attempt => {
-    if not (new.withheld and new.all_copies) {
+    if not (new.withheld and new.is_for_all_copies()) {
       most: Room = :for_copies(max_copies_per_request)
       return save(attempt, caller, request, matter, id, new, most)
     }
@@ -72,6 +78,13 @@ fn save(
   attempt.write(request, caller, (state, tx) => {
     viewer = access.writer_for(state, tx, matter, :review)
     named = error.found(viewer.find(state, id))
+    if new.all_copies is none and replaces_shared_reason(state, viewer, id, new.reason) {
+      fail error.conflict(
+        "Another copy has the old reason. Send all_copies, as true to correct it too, or as false.",
+        code: "reason_shared",
+      )
+    }
+
     attempt.use_reserve_if(new.withheld, edit tx)  // It may be recalling a file.
     limit: Size = match room {
       :for_copies(copies) => copies
@@ -84,12 +97,31 @@ fn save(
       viewer.withdraw_redaction(edit state, named)
     }
 
-    due = if new.all_copies { copies_due(state, viewer, id, new.reason, limit) } else { Due {} }
+    due = if new.is_for_all_copies() {
+      copies_due(state, viewer, id, new.reason, limit)
+    } else {
+      Due {}
+    }
+
     withholding = new.reason.map(reason => Withholding { reason, by: tx.user_id, at: tx.now })
     set_marks(edit state, viewer, due.batch + [id], withholding)
     document = documents.view(state, viewer, id, viewer.get(state, id))
     http.json_of(200, MarkView { document, copies_left: due.left })
   })
+}
+
+fn replaces_shared_reason(state: State, viewer: Viewer, id: Str, reason: Reason?) -> Bool {
+  named = viewer.get(state, id)
+  replaced = named.withholding?.reason else return false
+  if reason is none or reason == replaced { return false }
+
+  sha256 = named.file.sha256
+  for row in state.documents.all_with_key(it => it.withheld_bytes, (viewer.matter, sha256)) {
+    (_, other) = row.key()
+    if other != id and viewer.open(row.value()).withholding?.reason == replaced { return true }
+  }
+
+  false
 }
 
 // Those that are `left` are only counted, since a full server may have no room for a list of them.
