@@ -1388,6 +1388,47 @@ test "a member leads 1,000 matters, not counting those that they only work on" w
   })
 }
 
+// A full server's reserve only takes a small change.
+test "taking access away changes one row, however many links, copies and handovers it ends" (
+  links: Few,
+  copies: Few,
+) with scenarios {
+  with_server(() => {
+    team = open_matter()
+    (letter, advice) = team.number_advice()
+    team.redact(advice, first_copy)
+    for _ in 0..copies { _ = team.number_advice() }
+    banks = List.filled_by(links + 1, _ => team.add_recipient())
+    for bank in banks { _ = team.issue(bank) }
+
+    seat = "{team.path}/team/{team.lead.get("{team.path}/team").text_at("items.1.id")}"
+    for write in [
+      team.lead.new_request(
+        "PUT",
+        "{team.path}/documents/{letter}/mark",
+        `{"withheld":true,"reason":"A"}`,
+      ),
+      team.lead.new_request("DELETE", team.redacted_path(advice), ""),
+      team.lead.new_request("POST", "{banks[0].path}/link", ""),
+      team.lead.new_request("DELETE", "{banks[0].path}/link", ""),
+      team.lead.new_request("PUT", seat, `{"role":"reviewer"}`),
+      team.lead.new_request("DELETE", seat, ""),
+    ] {
+      before = scenarios.stored_rows()
+      expect write.send().status() < 300
+      expect count_changed(before, scenarios.stored_rows()) == 1
+    }
+
+    expect banks.all(bank => anonymous().get(bank.link).status() == 404)
+  })
+}
+
+// This leaves out the library's own tables, such as its list of files.
+fn count_changed(before: [scenarios.StoredRow], after: [scenarios.StoredRow]) -> Int {
+  changed = before.filter(row => not after.has(row)) + after.filter(row => not before.has(row))
+  Set.of(changed.map(row => "{row.table} {row.key}")).count(id => not id.starts_with("kit_"))
+}
+
 test "a name takes 255 bytes, a source 1,000 and a reason 500" with scenarios {
   with_server(() => {
     team = open_matter()
