@@ -27,7 +27,8 @@
 11. A redacted entry tells nothing of the original's name, source, size or hash.
 12. Only a matter's lead can change its company name or its prefix.
 13. A correction of those is saved whole or not at all, and touches no other matter.
-14. While the reserve lasts, a new `Idempotency-Key` never stops a write that takes access away.
+14. While the reserve lasts, neither a new `Idempotency-Key` nor the number of a member's links stops
+    a write that takes access away.
 15. No write under `/matters` is carried out with its body ignored.
 16. Correcting a reason leaves the old one on another withheld copy only if `all_copies` is false, or
     `copies_left` counts that copy.
@@ -99,7 +100,8 @@
 - A handover offers its redacted bytes only while they're the current copy's, and usable, even once
   the original is released. Otherwise the entry is `recalled`, with the same reason and any recalled
   item's placeholder. Putting the same bytes back restores it.
-- A link lasts until it's replaced or revoked, or the member who made it leaves the team.
+- A link lasts until it's replaced or revoked, or the member who made it leaves the team. It doesn't
+  work again if they come back.
 - A file or an index that's being sent is cut off within about a second of when its link ends or its
   reader leaves the team. So is a recipient's download of a file or a redacted copy that's recalled.
   Putting the same bytes under another name doesn't cut it off.

@@ -139,10 +139,12 @@ pub check Inbox {
 pub fn hash_of(token: Str) -> [u8; 32] { sha256.sha256(token) }
 
 pub spec fn has_link(state: State, matter: Text, recipient: Text, token: Str) -> Bool {
-  state.recipients.row((matter, recipient))?.link?.hash == hash_of(token)
+  state.recipients.row((matter, recipient))?.link is some(link)
+    and link.hash == hash_of(token)
+    and state.seats.row((matter, link.made_by)) is not none
 }
 
-// A link that was revoked gets the same 404 as one that never existed.
+// A link that has ended gets the same 404 as one that never existed.
 pub fn inbox_for(state: State, token: Str) -> Inbox {
   claim if succeeds { has_link(state, result.matter, result.recipient, token) }
   claim if fails {
@@ -150,6 +152,7 @@ pub fn inbox_for(state: State, token: Str) -> Inbox {
   }
 
   ((matter, id), recipient) = error.found(state.recipients.find(it => it.link, hash_of(token)))
+  if not state.has_working_link(matter, recipient) { fail error.not_found() }
   Inbox { matter, recipient: id, name: recipient.name, reader: private_rows.read_as(matter) }
 }
 

@@ -500,6 +500,25 @@ test "a link ends for good when its maker leaves the team" with scenarios {
   })
 }
 
+test "a dismissal at the same time as a new link and a return ends the old links" with scenarios {
+  with_server(() => {
+    team = open_matter()
+    (bank, court) = (team.add_recipient(), team.add_recipient("Court"))
+    accountant_id = team.lead.get("{team.path}/team").text_at("items.1.id")
+    replies = simulate(only: [], () => tasks.map_index(3, i => match i {
+      0 => team.lead.delete("{team.path}/team/{accountant_id}")
+      1 => team.set_role(accountant_id, "reviewer")
+      else => team.lead.post("{court.path}/link", "")
+    }))
+
+    expect replies.map(reply => reply.status()) == [204, 200, 201]
+    links: List<Text> = [bank.link, court.link, replies[2].text_at("link")]
+    expect links.map(link => anonymous().get(link).status()) == [404, 404, 200]
+    listed = team.lead.get("{team.path}/recipients")
+    expect [0, 1].map(at => listed.json_at("items.{at}.has_link")) == ["false", "true"]
+  })
+}
+
 // ## Handovers
 
 fn counts(handover: Reply) -> (Int, Int) {

@@ -119,11 +119,13 @@ fn set_role(
     }
 
     attempt.use_reserve_if(seat is not none, edit tx)  // A new role ends what the old one allowed.
+    if seat is none { recipients.remove_links_made_by(edit state, viewer, member) }
     state.seats.put((viewer.matter, member), Seat { name, role: new.role })
     http.json_of(200, SeatView { id: member, name, role: new.role })
   }))
 }
 
+// Removing the seat ends the member's links too. Rewriting them all wouldn't fit in the reserve.
 fn dismiss(
   caller: SignedIn<Text>,
   request: Request,
@@ -135,7 +137,6 @@ fn dismiss(
     viewer = access.writer_for(state, tx, matter, :manage_team)
     if error.found(state.seats.get((viewer.matter, member))).role == :lead { fail lead_is_fixed() }
     state.seats.remove((viewer.matter, member))
-    recipients.revoke_links_made_by(edit state, viewer, member)
     tx.withhold_stored_responses(member)
     http.empty(204)
   })

@@ -82,12 +82,10 @@ fn revoke_link(
   })
 }
 
-// Whoever made a link has seen it, so it has to end when they leave the team.
-pub fn revoke_links_made_by(edit state: State, viewer: Viewer, member: Str) {
-  for (key, recipient) in state.recipients.all().under(viewer.matter).to_list() {
-    if recipient.link?.made_by == member {
-      state.recipients.put(key, Recipient { ..recipient, link: none })
-    }
+// A member's links ended when they left the team, and mustn't work again if they come back.
+pub fn remove_links_made_by(edit state: State, viewer: Viewer, member: Str) {
+  for id in state.recipients_linked_by(viewer.matter, member) {
+    _ = state.recipients.update((viewer.matter, id), it => it.link = none)
   }
 }
 
@@ -95,9 +93,11 @@ data RecipientView is Json { id: Text, name: Text, has_link: Bool }
 
 fn list(caller: SignedIn<Text>, request: Request, matter: Str, wanted: Wanted) -> Response {
   database.read(request, state => {
-    rows = state.recipients.all().under(access.viewer_for(state, caller, matter).matter)
+    viewer = access.viewer_for(state, caller, matter)
+    rows = state.recipients.all().under(viewer.matter)
     paging.respond(rows.page(wanted.from, wanted.limit, ((_, id), recipient) => {
-      RecipientView { id, name: recipient.name, has_link: recipient.link is not none }
+      has_link = state.has_working_link(viewer.matter, recipient)
+      RecipientView { id, name: recipient.name, has_link }
     }))
   })
 }

@@ -255,6 +255,21 @@ pub fn State.first_withheld_copy(self, matter: Str, sha256: Str) -> Text? {
   (try keys.first()).1
 }
 
+// Whoever made a link has seen it, so it ends when they leave the team, though it's still stored.
+pub fn State.has_working_link(self, matter: Str, recipient: Recipient) -> Bool {
+  recipient.link is some(link) and @seats.has((matter, link.made_by))
+}
+
+// The ids of the matter's recipients whose stored link this member made.
+pub fn State.recipients_linked_by(self, matter: Str, member: Str) -> List<Text> {
+  var ids = List<Text>()
+  for row in @recipients.all().under(matter) {
+    if row.value().link?.made_by == member { ids.push(row.key().1) }
+  }
+
+  ids
+}
+
 fn State.next_set(self, matter: Str) -> Int { @sets.count_under(matter) + 1 }
 
 fn State.is_reviewer(self, matter: Str, member: Str) -> Bool {
@@ -301,6 +316,12 @@ pub State is saved_state.Stored {
     })
 
     tx.guard_rule("only the lead can change the team", lead_picks_team)
+
+    links_stay_ended = seats.all_changes(before.seats, ((matter, member), old_seat, _) => {
+      old_seat is not none or after.recipients_linked_by(matter, member).is_empty()
+    })
+
+    tx.guard_rule("a member joins the team with no links", links_stay_ended)
 
     team_only = documents.all_changes(before.documents, ((matter, _), _, row) => {
       seats.has((matter, tx.user_id)) and (row is none or row?.owner == matter)

@@ -367,6 +367,22 @@ test "only an accountant or the lead can deal with recipients" {
     == rule
 }
 
+test "a member joins the team with no links" {
+  var before = sample_state()
+  link = Link { hash: [0; 32], made_by: "bo" }
+  before.recipients.put(("m", "bank"), Recipient { name: "Bank", link })
+  (member, is_removed) = (each("bo", "di"), each(false, true))
+  broken = rule_broken_from(before, "ann", state => {
+    state.seats.put(("m", member), Seat { name: member, role: :reviewer })
+    if is_removed {
+      _ = state.recipients.update(("m", "bank"), it => it.link = none)
+    }
+  })
+
+  rule = "a member joins the team with no links"
+  expect broken == if member == "bo" and not is_removed { rule } else { "" }
+}
+
 test "a handover is the recipient's next, and is saved with its lines" {
   rule = "a handover is the recipient's next, and is saved with its lines"
   expect broken_rule("ann", state => hand_over(edit state, 2)) == ""

@@ -12,7 +12,7 @@ import uuid
 from concurrent.futures import ThreadPoolExecutor
 
 sys.dont_write_bytecode = True
-from service import Client, fill, open_matter, start
+from service import Client, fill, open_matter, sign_up, start
 
 # The number of copies, the reason, and whether the mark has an idempotency key.
 CASES = list(itertools.product([20, 2], ["Legal advice", "r" * 200, "r" * 500], [False, True]))
@@ -94,11 +94,19 @@ try:
     ann.post(f"{matter}/sets")
     bank = ann.post(f"{matter}/recipients", {"name": "Bank"})
     ann.post(f"{matter}/recipients/{bank['id']}/handovers")
+    bo = sign_up("bo")
+    ann.call("PUT", f"{matter}/team/{bo['id']}", {"role": "accountant"})
+    court = Client(bo["token"], "a-key").post(f"{matter}/recipients", {"name": "Court"})
     most = upload_copies(MOST_COPIES, "n" * 255, "s" * 1000)
 
     stranger = open_matter("eve")
     for case in cases:
         check_case(*case)
     check_end_of_reserve(most)
+
+    # A link can still be revoked, so a member has to be dismissed too.
+    Client(token).call("DELETE", f"{matter}/recipients/{bank['id']}/link", status=204)
+    Client(token).call("DELETE", f"{matter}/team/{bo['id']}", status=204)
+    Client().call("GET", court["link"], status=404)
 finally:
     server.kill()
