@@ -1090,6 +1090,29 @@ test "replacing or withdrawing a redacted copy recalls it, and putting it back r
   })
 }
 
+test "an empty redacted copy is refused, though an empty document isn't" with scenarios {
+  with_server(() => {
+    team = open_matter()
+    (bank, advice, query) = (team.add_recipient(), team.upload("advice"), "name=r.pdf&pages=1")
+    expect conflict_in(team.try_redact(advice, "", query)) == "not_withheld"
+    team.withhold(advice)
+    expect team.try_redact(advice, "good", query).status() == 200
+    _ = (team.close_set(), team.issue(bank))
+
+    refusal = team.try_redact(advice, "", query)
+    expect refusal.status() == 400 and refusal.text_at("error") == "empty_file"
+    expect conflict_in(team.try_redact(advice, "", "name=r.pdf&pages=2")) == "pages_differ"
+    expect bank.get("1/ACME-000001-redacted.pdf").body == "good"
+    expect conflict_in(team.hand_over(bank)) == "nothing_new"
+    expect team.try_redact(advice, "X", query).status() == 200
+
+    empty = team.try_upload("", "name=a&source=jo&pages=1")
+    expect empty.status() == 201
+    team.withhold(empty.text_at("id"))
+    expect team.try_redact(advice, "", query).body == refusal.body
+  })
+}
+
 test "one redacted copy goes out for each item with those bytes, with the item's own reason"
     with scenarios {
   with_server(() => {
