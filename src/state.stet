@@ -367,6 +367,14 @@ pub State is saved_state.Stored {
       tx.keeps_rule("only a reviewer or the lead can change a redacted copy", reviewers_redact)
     proved require kept_reviewers_redact
 
+    redactions_have_bytes = redactions.all_changes(before.redactions, ((matter, _), _, row) => {
+      row?.read(private_rows.read_as(matter))?.file.blob.size != 0
+    })
+
+    kept_redactions_have_bytes =
+      tx.keeps_rule("no empty redacted copy is saved", redactions_have_bytes)
+    proved require kept_redactions_have_bytes
+
     redactions_lapse = documents.all_changes(before.documents, ((matter, _), old_row, new_row) => {
       reader = private_rows.read_as(matter)
       document = new_row?.read(reader) else old_row?.read(reader) else return true

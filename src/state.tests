@@ -147,8 +147,8 @@ test "a released document keeps its latest reason" {
 
 fn redaction_key(original: Str) -> (Text, Text) { ("m", document_of(original).file.sha256) }
 
-fn redact(edit current: State, original: Str, owner: Str = "m") {
-  redaction = Redaction { name: "b.txt", file: attachments.fake_file("blacked out") }
+fn redact(edit current: State, original: Str, owner: Str = "m", contents: Str = "XXXX") {
+  redaction = Redaction { name: "b.txt", file: attachments.fake_file(contents) }
   current.redactions.put(redaction_key(original), Private(owner, redaction))
 }
 
@@ -164,6 +164,19 @@ test "only a reviewer or the lead can change a redacted copy" {
   redact(edit before, "memo")
   expect rule_broken_from(before, user, state => state.redactions.remove(redaction_key("memo")))
     == expected
+}
+
+test "no empty redacted copy is saved, but an old one can stay, be replaced or be withdrawn" {
+  var before = sample_state()
+  save(edit before, "memo", withheld("memo"))
+  expect rule_broken_from(before, "ann", state => redact(edit state, "memo", contents: ""))
+    == "no empty redacted copy is saved"
+
+  redact(edit before, "memo", contents: "")
+  expect rule_broken_from(before, "ann", state => save(edit state, "twin", withheld("memo"))) == ""
+  expect rule_broken_from(before, "ann", state => redact(edit state, "memo")) == ""
+  expect rule_broken_from(before, "ann", state => state.redactions.remove(redaction_key("memo")))
+    == ""
 }
 
 test "a redacted copy goes when its original is withheld afresh, or no document has it" {
