@@ -85,9 +85,11 @@
 - A redacted copy serves all the matter's documents that have its original's bytes, even later
   uploads. It isn't a document, and plays no part in numbering, duplicates, conflicts or the limit on
   documents. It has an upload's other limits, and counts against the lead's quota.
-- Putting a redacted copy gets 409, in this order, if the document isn't withheld (`not_withheld`),
-  `pages` isn't its page count (`pages_differ`), or a withheld document in the matter has the body's
-  bytes (`bytes_withheld`).
+- Putting a redacted copy is refused, in this order, if the document isn't withheld (409
+  `not_withheld`), `pages` isn't its page count (409 `pages_differ`), the body is empty (400
+  `empty_file`), or a withheld document in the matter has its bytes (409 `bytes_withheld`).
+- A document may be empty. An empty redacted copy that's already stored stays until it's replaced or
+  withdrawn.
 - Releasing a document or changing its reason keeps its redacted copy. The copy is withdrawn when the
   original is withheld while no document with its bytes is, or the last document with them is deleted.
 - Withdrawing a redacted copy doesn't stop a document that has the same bytes. Withholding that

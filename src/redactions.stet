@@ -48,6 +48,10 @@ fn upload(
     (state, tx, file) => {
       viewer = access.writer_for(state, tx, matter, :review)
       original = original_for(state, viewer, id, new.pages)
+      if file.blob.size == 0 {
+        fail error.bad_request("A redacted copy can't be empty.", code: "empty_file")
+      }
+
       if state.first_withheld_copy(viewer.matter, file.sha256) is not none {
         fail error.conflict("A withheld document has these bytes.", code: "bytes_withheld")
       }
