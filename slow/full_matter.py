@@ -71,6 +71,28 @@ def pass_over_incomplete():
     assert refusal["error"] == "families_incomplete"
 
 
+def correct_shared_reason():
+    """Fills a new matter with withheld copies, of which only the last two share the reason that's corrected."""
+    path = f"/matters/{Client(token).post('/matters', {'company': 'Same Ltd', 'prefix': 'SAME'})['id']}"
+
+    def upload_copies(_):
+        client = Client(token)
+        return [client.upload(path, b"logo", **TEXTS)["id"] for _ in range(DOCUMENTS // UPLOADERS)]
+
+    def mark(document, letter, status=200, **fields):
+        body = {"withheld": True, "reason": "r" * 499 + letter, **fields}
+        Client(token).call("PUT", f"{path}/documents/{document}/mark", body, status)
+
+    with ThreadPoolExecutor(UPLOADERS) as pool:
+        *_, twin, last = sorted(sum(pool.map(upload_copies, range(UPLOADERS)), []))
+    Client(token).withhold(path, last, "r" * 500)
+    for document in twin, last:
+        mark(document, "a", all_copies=False)
+    timed("find a shared reason", lambda: mark(last, "b", 409))
+    mark(twin, "c", all_copies=False)
+    timed("find no shared reason", lambda: mark(last, "b"))
+
+
 def hand_over(name):
     recipient = ann.post(f"{matter}/recipients", {"name": name})
     path = f"{matter}/recipients/{recipient['id']}/handovers"
@@ -139,5 +161,6 @@ try:
     for attachments in [0, 1, 999]:
         collapse_duplicates(attachments)
     pass_over_incomplete()
+    correct_shared_reason()
 finally:
     server.kill()
