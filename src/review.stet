@@ -23,6 +23,7 @@ pub fn add_routes(edit router: http.Router<Text>) {
 }
 
 // With `all_copies`, the mark goes on each of the matter's documents that has the same bytes.
+// Leaving it out isn't the same as false, and a null, which is `some(none)`, is refused.
 data NewMark is Json { withheld: Bool, reason: Reason? = none, all_copies: Bool?? = none }
 
 fn NewMark.is_for_all_copies(self) -> Bool { @all_copies is some(some(true)) }
