@@ -1,113 +1,21 @@
 // These tests run the real server on a simulated network, disk and clock.
-import codec
 import json
-import sha256
 import tasks
 import server/access_test { Customer }
 import server/request_search
 import server/scenarios { Reply, TestClient, anonymous, as_user, kill, power_loss, start, wait }
 import server/two_worlds
 import ./model { Contents, Model, Reason, Redacted, Sent, Source, Title }
+import ./scenes/steps {
+  conflict_in, details, Few, first_copy, full_advice, hash_of, open_matter, open_mistyped, Outsider,
+  page_number, second_copy, send_name, sign_up, Team,
+}
 
 fn with_server(scene: fn()) { scenarios.run(main, scene) }
-
-// Returns the new member and their id.
-fn sign_up(name: Str) -> (TestClient, Text) {
-  reply = anonymous().post("/join", "name={name}&password={name}+password", :form)
-  (as_user(name).with_login(reply), reply.text_at("id"))
-}
-
-// A matter with one member in each role. `path` is its address.
-data Team { path: Text, lead: TestClient, accountant: TestClient, reviewer: TestClient }
-
-fn details(company: Str, prefix: Str) -> Text {
-  json.object().put("company", company).put("prefix", prefix).finish()
-}
-
-fn open_matter(name: Str = "acme") -> Team { open_matter_with(name, details("{name} Ltd", "ACME")) }
-
-fn open_matter_with(name: Str, body: Str) -> Team {
-  (lead, _) = sign_up(name)
-  (accountant, accountant_id) = sign_up("{name}-accountant")
-  (reviewer, reviewer_id) = sign_up("{name}-reviewer")
-  path = "/matters/{lead.post("/matters", body).text_at("id")}"
-  team = Team { path, lead, accountant, reviewer }
-  expect team.set_role(accountant_id, "accountant").status() == 200
-  expect team.set_role(reviewer_id, "reviewer").status() == 200
-  team
-}
-
-fn Team.set_role(self, member: Str, role: Str) -> Reply {
-  @lead.put("{@path}/team/{member}", json.object().put("role", role).finish())
-}
-
-fn Team.try_upload(self, contents: Str, query: Str) -> Reply {
-  @accountant.call_with_bytes("POST", "{@path}/documents?{query}", contents)
-}
-
-// Uploads a file that's named after its contents, and returns its id.
-fn Team.upload(self, contents: Str, pages: Int = 1, parent: Str = "", source: Str = "jo") -> Text {
-  link = if parent.is_empty() { "" } else { "&parent={parent}" }
-  name = "{contents.percent_encode()}.txt"
-  @try_upload(contents, "name={name}&source={source}&pages={pages}{link}").text_at("id")
-}
-
-// Uploads a letter that states its number of attachments.
-fn Team.upload_stating(self, attachments: Int, contents: Str, pages: Int = 1) -> Text {
-  @try_upload(contents, "name={contents}.txt&source=jo&pages={pages}&attachments={attachments}")
-    .text_at("id")
-}
-
-fn Team.document(self, id: Str) -> Reply { @reviewer.get("{@path}/documents/{id}") }
-fn Team.delete(self, id: Str) -> Reply { @accountant.delete("{@path}/documents/{id}") }
-
-fn Team.mark(self, id: Str, body: Str) -> Reply {
-  @reviewer.put("{@path}/documents/{id}/mark", body)
-}
-
-fn Team.try_withhold(self, id: Str, reason: Str, all_copies: Bool? = none) -> Reply {
-  var body = json.object().put("withheld", true).put("reason", reason)
-  if all_copies is some(stated) { body = body.put("all_copies", stated) }
-  @mark(id, body.finish())
-}
-
-fn Team.withhold(self, id: Str, reason: Str = "Legal advice", all_copies: Bool? = none) {
-  expect @try_withhold(id, reason, all_copies).status() == 200
-}
-
-fn Team.release(self, id: Str) { expect @mark(id, `{"withheld":false}`).status() == 200 }
-
-fn Team.close_set(self) -> Reply { @reviewer.post("{@path}/sets", "") }
-
-// A document's first and last references, without their prefix, such as "1-2".
-fn Team.pages_of(self, id: Str) -> Text {
-  saved = @document(id)
-  "{page_number(saved.text_at("first_reference"))}-{page_number(saved.text_at("last_reference"))}"
-}
-
-fn page_number(reference: Str) -> Int {
-  reference.trim_prefix("ACME-").to_int() else panic("bad reference")
-}
-
-// `path` is the address that the team knows a recipient by, and `link` is their own.
-data Outsider { path: Text, link: Text }
-
-fn Team.add_recipient(self, name: Str = "Bank") -> Outsider {
-  reply = @accountant.post("{@path}/recipients", json.object().put("name", name).finish())
-  Outsider { path: "{@path}/recipients/{reply.text_at("id")}", link: reply.text_at("link") }
-}
-
-fn Team.hand_over(self, to: Outsider) -> Reply { @accountant.post("{to.path}/handovers", "") }
-
-fn Outsider.get(self, path: Str) -> Reply { anonymous().get("{@link}/{path}") }
 
 // ## Joining
 
 const firm_code = "a-long-code-for-the-firm"
-
-fn send_name(client: TestClient, path: Str, name: Str) -> Reply {
-  client.post(path, "name={name}&password={name}+password", :form)
-}
 
 test "with JOIN_CODE, joining needs exactly that code and logging in doesn't" with scenarios {
   with_server(() => {
@@ -770,12 +678,6 @@ test "a corrected reason only stays on another copy if all_copies is false" (
   })
 }
 
-// The status and the reason of one of a handover's entries, such as "recalled: Legal advice".
-fn Outsider.standing(self, number: Int, entry: Int) -> Text {
-  listed = @get("{number}")
-  "{listed.text_at("entries.{entry}.status")}: {listed.text_at("entries.{entry}.reason")}"
-}
-
 test "a recalled item has its own document's reason, or else the first withheld copy's"
     with scenarios {
   with_server(() => {
@@ -833,50 +735,6 @@ test "an index of several batches has each item once" with scenarios {
 }
 
 // ## Redacted copies
-
-const full_advice = "We advise you to stop trading"
-const first_copy = "We advise you to XXXX"
-const second_copy = "We XXXX"
-
-fn hash_of(contents: Str) -> Text { codec.hex(sha256.sha256(contents)) }
-
-fn Team.redacted_path(self, id: Str) -> Text { "{@path}/documents/{id}/redacted" }
-
-fn Team.try_redact(self, id: Str, contents: Str, query: Str = "name=minutes.PDF&pages=3") -> Reply {
-  @reviewer.call_with_bytes("PUT", "{@redacted_path(id)}?{query}", contents)
-}
-
-fn Team.redact(self, id: Str, contents: Str) { expect @try_redact(id, contents).status() == 200 }
-fn Team.withdraw(self, id: Str) -> Reply { @reviewer.delete(@redacted_path(id)) }
-
-// Downloads the document's redacted copy, and checks that the document shows the same one.
-fn Team.redacted_copy(self, id: Str) -> Text? {
-  (reply, shown) = (@accountant.get(@redacted_path(id)), @document(id))
-  if shown.json_at("redacted") == "null" {
-    expect reply.status() == 404
-    return none
-  }
-
-  expect shown.text_at("redacted.sha256") == hash_of(reply.body)
-  expect shown.int_at("redacted.size") == reply.body.size
-  reply.body
-}
-
-// Closes a set with a letter on pages 1 and 2, and its withheld attachment on pages 3 to 5. Returns
-// their ids.
-fn Team.number_advice(self) -> (Text, Text) {
-  letter = @upload("letter", 2)
-  query = "name=Advice+on+trading.docx&source=Counsel&pages=3&parent={letter}"
-  advice = @try_upload(full_advice, query).text_at("id")
-  @withhold(advice)
-  expect @close_set().status() == 201
-  (letter, advice)
-}
-
-fn conflict_in(reply: Reply) -> Text {
-  expect reply.status() == 409
-  reply.text_at("error")
-}
 
 test "a redacted copy is put, replaced and withdrawn for every document with those bytes"
     with scenarios {
@@ -986,19 +844,6 @@ test "a redacted copy goes with the last document that has its original's bytes"
     expect team.delete(twin).status() == 204
     expect team.redacted_copy(team.upload(full_advice, 3)) is none
   })
-}
-
-// Issues a handover, and returns how many files, redacted copies and placeholders it has.
-fn Team.issue(self, to: Outsider) -> (Int, Int, Int) {
-  handover = @hand_over(to)
-  (handover.int_at("files"), handover.int_at("redacted"), handover.int_at("placeholders"))
-}
-
-// What a handover gives as the redacted copy from page 3.
-fn Outsider.redacted_copy(self, number: Int) -> Text? {
-  reply = @get("{number}/ACME-000003-redacted.pdf")
-  expect reply.status() is 200 | 404
-  if reply.status() == 200 { reply.body } else { none }
 }
 
 test "a redacted copy is handed over under its original's references" with scenarios {
@@ -1487,38 +1332,6 @@ test "a name takes 255 bytes, a source 1,000 and a reason 500" with scenarios {
 
 // ## Correcting a matter
 
-// A matter for "Acem Ltd", in which a letter of 2 pages and its withheld attachment of 3 are
-// waiting. Returns its team, a recipient and the attachment's id.
-fn open_mistyped() -> (Team, Outsider, Text) {
-  team = open_matter_with("ann", details("Acem Ltd", "ACEM"))
-  advice = team.upload("advice", 3, team.upload("letter", 2))
-  team.withhold(advice)
-  (team, team.add_recipient(), advice)
-}
-
-fn Team.try_correct(self, company: Str, prefix: Str) -> Reply {
-  @lead.put(@path, details(company, prefix))
-}
-
-fn Team.correct(self, company: Str, prefix: Str) {
-  expect @try_correct(company, prefix).status() == 200
-}
-
-// The matter's company and prefix, such as "Acme Ltd, ACME".
-fn Team.title(self) -> Text {
-  shown = @reviewer.get(@path)
-  "{shown.text_at("company")}, {shown.text_at("prefix")}"
-}
-
-// A handover's index in each of its forms.
-fn Outsider.indexes(self, number: Int) -> List<Text> {
-  ["", "/index.html", "/index.csv"].map(form => {
-    reply = @get("{number}{form}")
-    expect reply.status() == 200
-    reply.body
-  })
-}
-
 test "the lead corrects a matter's company and prefix, and that outlasts a restart" with scenarios {
   with_server(() => {
     (team, _, _) = open_mistyped()
@@ -1859,8 +1672,6 @@ test "whatever fails, a correction is saved whole or not at all" with scenarios 
 }
 
 // ## Against a model
-
-type Few = Int where 0 <= it <= 3
 
 // A `pick` chooses among the families or files that there are so far, counting back from the
 // newest.
