@@ -1,6 +1,5 @@
-import server/attachments
-import server/saved_state
-import ./state { Document, Matter, Place, Recipient, Seat }
+import ./samples
+import ./state { Document, Place, Recipient }
 
 test "a file keeps its name's ending only if that's plain" {
   expect extension_of("Minutes.2019.PDF") == ".pdf"
@@ -14,18 +13,12 @@ test "a file's name gives its page" {
 
 test "a document that was released before former reasons were stored shows the issued one" {
   var stored = State {}
-  stored.matters.insert("m", Matter { company: "Acme", first_prefix: "ACME", lead: "ann" })
-  stored.seats.insert(("m", "ann"), Seat { name: "ann", role: :lead })
   stored.recipients.insert(("m", "bank"), Recipient { name: "Bank", link: none })
-  viewer = access.writer_for(stored, saved_state.fake_tx("ann", Moment.epoch()), "m", :review)
+  viewer = samples.add_matter(edit stored)
   first_page =
     stored.register.issue("m", register.Item { document: "a", pages: 1, parent_page: none })
   viewer.add(edit stored, "a", Document {
-    name: "advice",
-    source: "jo",
-    pages: 1,
-    parent: none,
-    file: attachments.fake_file(),
+    ..samples.letter("advice"),
     place: Place { set: 1, first_page, is_duplicate: false },
   })
 

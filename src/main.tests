@@ -7,8 +7,8 @@ import server/scenarios { Reply, TestClient, anonymous, as_user, kill, power_los
 import server/two_worlds
 import ./model { Contents, Model, Reason, Redacted, Sent, Source, Title }
 import ./scenes/steps {
-  conflict_in, details, Few, first_copy, full_advice, hash_of, open_matter, open_mistyped, Outsider,
-  page_number, second_copy, send_name, sign_up, Team,
+  conflict_in, counts_in, details, MemberIds, Few, first_copy, full_advice, hash_of, open_matter,
+  open_mistyped, Outsider, page_number, second_copy, send_name, sign_up, Team,
 }
 
 fn with_server(scene: fn()) { scenarios.run(main, scene) }
@@ -81,17 +81,18 @@ test "the lead decides who is on the team, and can't be replaced" with scenarios
     team = open_matter()
     (bo, bo_id) = sign_up("bo")
     expect bo.get(team.path).status() == 404 and bo.get("/matters").int_at("items.size") == 0
-    expect team.reviewer.put("{team.path}/team/{bo_id}", `{"role":"reviewer"}`).status() == 403
+    expect team.reviewer.put(team.seat_path(bo_id), `{"role":"reviewer"}`).status() == 403
 
     expect team.set_role(bo_id, "reviewer").text_at("name") == "bo"
     expect bo.get("/matters").text_at("items.0.company") == "acme Ltd"
-    expect bo.get("{team.path}/team").int_at("items.size") == 4
-    expect team.lead.delete("{team.path}/team/{bo_id}").status() == 204
+    listed = bo.get("{team.path}/team")
+    expect List.filled_by(listed.int_at("items.size"), at => listed.text_at("items.{at}.id"))
+      == [team.ids.lead, team.ids.accountant, team.ids.reviewer, bo_id]
+    expect team.dismiss(bo_id).status() == 204
     expect bo.get(team.path).status() == 404
 
-    lead_id = team.lead.get("{team.path}/team").text_at("items.0.id")
-    expect team.lead.delete("{team.path}/team/{lead_id}").status() == 409
-    expect team.set_role(lead_id, "reviewer").status() == 409
+    expect team.dismiss(team.ids.lead).status() == 409
+    expect team.set_role(team.ids.lead, "reviewer").status() == 409
     expect team.set_role(bo_id, "lead").status() == 409
     expect team.set_role("nobody", "reviewer").status() == 404
   })
@@ -400,9 +401,8 @@ test "a link ends for good when its maker leaves the team" with scenarios {
     team = open_matter()
     bank = team.add_recipient()
     other_link = team.lead.post("{team.path}/recipients", `{"name":"Court"}`).text_at("link")
-    accountant_id = team.lead.get("{team.path}/team").text_at("items.1.id")
-    expect team.lead.delete("{team.path}/team/{accountant_id}").status() == 204
-    expect team.set_role(accountant_id, "accountant").status() == 200
+    expect team.dismiss(team.ids.accountant).status() == 204
+    expect team.set_role(team.ids.accountant, "accountant").status() == 200
     expect anonymous().get(bank.link).status() == 404
       and anonymous().get(other_link).status() == 200
   })
@@ -412,10 +412,9 @@ test "a dismissal at the same time as a new link and a return ends the old links
   with_server(() => {
     team = open_matter()
     (bank, court) = (team.add_recipient(), team.add_recipient("Court"))
-    accountant_id = team.lead.get("{team.path}/team").text_at("items.1.id")
     replies = simulate(only: [], () => tasks.map_index(3, i => match i {
-      0 => team.lead.delete("{team.path}/team/{accountant_id}")
-      1 => team.set_role(accountant_id, "reviewer")
+      0 => team.dismiss(team.ids.accountant)
+      1 => team.set_role(team.ids.accountant, "reviewer")
       else => team.lead.post("{court.path}/link", "")
     }))
 
@@ -429,10 +428,6 @@ test "a dismissal at the same time as a new link and a return ends the old links
 
 // ## Handovers
 
-fn counts(handover: Reply) -> (Int, Int) {
-  (handover.int_at("files"), handover.int_at("placeholders"))
-}
-
 test "each recipient is handed what's in a set and they haven't had yet" with scenarios {
   with_server(() => {
     team = open_matter()
@@ -443,16 +438,16 @@ test "each recipient is handed what's in a set and they haven't had yet" with sc
 
     _ = team.close_set()
     expect team.reviewer.post("{bank.path}/handovers", "").status() == 403
-    expect counts(team.hand_over(bank)) == (1, 1)
+    expect team.issue(bank) == (1, 0, 1)
     expect team.hand_over(bank).text_at("error") == "nothing_new"
 
     _ = (team.upload("memo"), team.upload("memo"))
     _ = team.close_set()
-    expect counts(team.hand_over(bank)) == (1, 0)
-    expect counts(team.hand_over(court)) == (2, 1)
+    expect team.issue(bank) == (1, 0, 0)
+    expect team.issue(court) == (2, 0, 1)
 
     team.release(advice)
-    expect counts(team.hand_over(bank)) == (1, 0)
+    expect team.issue(bank) == (1, 0, 0)
     expect anonymous().get(bank.link).int_at("handovers.size") == 3
     expect team.reviewer.get("{court.path}/handovers").int_at("items.0.through_set") == 2
   })
@@ -473,7 +468,7 @@ test "a handover is blocked while identical bytes are marked both ways" with sce
     expect anonymous().get(bank.link).int_at("handovers.size") == 0
 
     team.withhold(waiting)
-    expect counts(team.hand_over(bank)) == (1, 2)
+    expect team.issue(bank) == (1, 0, 2)
   })
 }
 
@@ -602,7 +597,7 @@ test "a corrected reason reaches an issued placeholder, and outlasts a release" 
     for _ in 0..each(1, 2) { team.release(advice) }
     start([])
     expect_corrected(team, bank, "Legal advice")
-    expect counts(team.hand_over(bank)) == (1, 0)
+    expect team.issue(bank) == (1, 0, 0)
     expect bank.get("2").text_at("entries.0.first_reference") == "ACME-000003"
     expect bank.get("2").text_at("entries.0.last_reference") == "ACME-000005"
 
@@ -1044,13 +1039,12 @@ test "a body that would be ignored ends no link, document, redacted copy or seat
     (bank, (_, advice)) = (team.add_recipient(), team.number_advice())
     team.redact(advice, first_copy)
     memo = team.upload("memo")
-    reviewer_id = team.lead.get("{team.path}/team").text_at("items.2.id")
     writes: List<(Text, Text)> = [
       ("POST", "{bank.path}/link"),
       ("DELETE", "{bank.path}/link"),
       ("DELETE", "{team.path}/documents/{memo}"),
       ("DELETE", team.redacted_path(advice)),
-      ("DELETE", "{team.path}/team/{reviewer_id}"),
+      ("DELETE", team.seat_path(team.ids.reviewer)),
     ]
 
     saved = scenarios.stored_rows()
@@ -1193,9 +1187,10 @@ test "a recipient can't tell that another matter withholds the same file" with s
 test "by any route, a recipient can't tell what's withheld" with scenarios {
   set_time_limit(5m)
   two_worlds.run(with_server, worlds => {
-    (lead, _) = sign_up("ann")
+    (lead, lead_id) = sign_up("ann")
     id = lead.post("/matters", `{"company":"A","prefix":"A"}`).text_at("id")
-    team = Team { path: "/matters/{id}", lead, accountant: lead, reviewer: lead }
+    ids = MemberIds { lead: lead_id, accountant: lead_id, reviewer: lead_id }
+    team = Team { path: "/matters/{id}", lead, accountant: lead, reviewer: lead, ids }
     bank = team.add_recipient("A")
     secret = worlds.secretly_either(
       owner: lead,
@@ -1247,7 +1242,7 @@ test "a team takes 1,000 members" with scenarios {
 
     // A full team's roles can still change, and dismissing a member makes room.
     expect team.set_role(ids[1], "accountant").status() == 200
-    expect team.lead.delete("{team.path}/team/{ids[1]}").status() == 204
+    expect team.dismiss(ids[1]).status() == 204
     expect team.set_role(ids[0], "reviewer").status() == 200
   })
 }
@@ -1288,7 +1283,7 @@ test "taking access away changes one row, however many links, copies and handove
     banks = List.filled_by(links + 1, _ => team.add_recipient())
     for bank in banks { _ = team.issue(bank) }
 
-    seat = "{team.path}/team/{team.lead.get("{team.path}/team").text_at("items.1.id")}"
+    seat = team.seat_path(team.ids.accountant)
     for write in [
       team.lead.new_request(
         "PUT",
@@ -1810,8 +1805,7 @@ fn hand_over_in_both(team: Team, plain: Model, to: Outsider, edit handovers: Lis
     expect reply.int_at("number") == handovers.size
     files = due.count(item => item.reason is none)
     redacted = due.count(item => item.redacted is not none)
-    expect counts(reply) == (files, due.size - files - redacted)
-    expect reply.int_at("redacted") == redacted
+    expect counts_in(reply) == (files, redacted, due.size - files - redacted)
   }
 }
 
@@ -2038,7 +2032,7 @@ fn set_up_customer(name: Str) -> Customer {
   team.correct("{name} Holdings Ltd", "AH")
   Customer {
     people: [team.lead, team.accountant, team.reviewer],
-    leavers: [(spare, team.lead.new_request("DELETE", "{team.path}/team/{spare_id}", ""))],
+    leavers: [(spare, team.lead.new_request("DELETE", team.seat_path(spare_id), ""))],
   }
 }
 
@@ -2074,7 +2068,6 @@ fn open_for_every_route() -> (Team, List<(Text, Text, Text)>) {
   memo = team.upload("memo", 3)
   team.withhold(memo)
   team.redact(memo, first_copy)
-  reviewer_id = team.lead.get("{team.path}/team").text_at("items.2.id")
   var routes = List<(Text, Text, Text)>()
   for (method, pattern) in scenarios.served_routes() {
     path = pattern
@@ -2082,7 +2075,7 @@ fn open_for_every_route() -> (Team, List<(Text, Text, Text)>) {
       .replace("/matters/:matter", team.path)
       .replace("/inbox/:token", bank.link)
       .replace(":id", memo)
-      .replace(":member", reviewer_id)
+      .replace(":member", team.ids.reviewer)
       .replace(":number", "1")
       .replace(":file", "ACME-000001.txt")
 

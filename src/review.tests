@@ -1,21 +1,10 @@
-import server/attachments
-import server/saved_state
-import ./state { Document, Seat }
+import ./samples
 
 test "many copies are marked a batch at a time" {
   var state = State {}
-  state.seats.insert(("m", "ann"), Seat { name: "ann", role: :lead })
-  viewer = access.writer_for(state, saved_state.fake_tx("ann", Moment.epoch()), "m", :review)
+  viewer = samples.add_matter(edit state)
   ids: List<Text> = ["a", "b", "c"]
-  logo = Document {
-    name: "logo",
-    source: "jo",
-    pages: 1,
-    parent: none,
-    file: attachments.fake_file(),
-  }
-
-  for id in ids { viewer.add(edit state, id, logo) }
+  for id in ids { viewer.add(edit state, id, samples.letter("logo")) }
 
   withholding = Withholding { reason: "Private", by: "ann", at: Moment.epoch() }
   expect copies_due(state, viewer, "b", "Private", 1) == Due { batch: ["a"], left: 1 }

@@ -1,23 +1,11 @@
-import server/attachments
-import server/saved_state
-import ./state { Matter, Seat }
+import ./samples
 
 test "a full set leaves whole families for the next one" {
   var state = State {}
-  state.matters.insert("m", Matter { company: "Acme", first_prefix: "ACME", lead: "ann" })
-  state.seats.insert(("m", "ann"), Seat { name: "ann", role: :lead })
-  viewer = access.writer_for(state, saved_state.fake_tx("ann", Moment.epoch()), "m", :review)
+  viewer = samples.add_matter(edit state)
   parents: List<(Text, Text?)> = [("a", none), ("b", none), ("c", none), ("d", "a"), ("e", "b")]
   for (id, parent) in parents {
-    document = Document {
-      name: id,
-      source: "jo",
-      pages: 1,
-      parent,
-      file: attachments.fake_file(id),
-    }
-
-    viewer.add(edit state, id, document)
+    viewer.add(edit state, id, Document { ..samples.letter(id), parent })
   }
 
   expect close_set(edit state, viewer, 1, 3, "ann", Moment.epoch()).originals == 2
@@ -28,17 +16,8 @@ test "a full set leaves whole families for the next one" {
 
 test "families that are passed over take none of a set's room" {
   var state = State {}
-  state.matters.insert("m", Matter { company: "Acme", first_prefix: "ACME", lead: "ann" })
-  state.seats.insert(("m", "ann"), Seat { name: "ann", role: :lead })
-  viewer = access.writer_for(state, saved_state.fake_tx("ann", Moment.epoch()), "m", :review)
-  letter = Document {
-    name: "a",
-    source: "jo",
-    pages: 1,
-    parent: none,
-    file: attachments.fake_file(),
-  }
-
+  viewer = samples.add_matter(edit state)
+  letter = samples.letter("letter")
   for id in ["a", "b", "c"] {
     viewer.add(edit state, id, Document { ..letter, stated_attachments: 3 })
     for i in 0..2 {
@@ -53,22 +32,12 @@ test "families that are passed over take none of a set's room" {
 
 test "each set keeps the prefix that it was closed with" {
   var state = State {}
-  state.matters.insert("m", Matter { company: "Acme", first_prefix: "ACME", lead: "ann" })
-  state.seats.insert(("m", "ann"), Seat { name: "ann", role: :lead })
-  viewer = access.writer_for(state, saved_state.fake_tx("ann", Moment.epoch()), "m", :review)
+  viewer = samples.add_matter(edit state)
   corrections: List<register.Prefix?> = [none, "AH", "AC2027", none]
   var sets = List<DisclosureSet>()
   for at, corrected in corrections {
     _ = state.matters.update("m", it => it.corrected_prefix = corrected)
-    file = attachments.fake_file("{at}")
-    viewer.add(edit state, "{at}", Document {
-      name: "a",
-      source: "jo",
-      pages: 2,
-      parent: none,
-      file,
-    })
-
+    viewer.add(edit state, "{at}", samples.letter("{at}", pages: 2))
     sets.push(close_set(edit state, viewer, at + 1, 1, "ann", Moment.epoch()))
   }
 

@@ -25,12 +25,20 @@ pub fn send_name(client: TestClient, path: Str, name: Str) -> Reply {
 
 // Returns the new member and their id.
 pub fn sign_up(name: Str) -> (TestClient, Text) {
-  reply = anonymous().post("/join", "name={name}&password={name}+password", :form)
+  reply = send_name(anonymous(), "/join", name)
   (as_user(name).with_login(reply), reply.text_at("id"))
 }
 
 // A matter with one member in each role. `path` is its address.
-pub data Team { path: Text, lead: TestClient, accountant: TestClient, reviewer: TestClient }
+pub data Team {
+  path: Text,
+  lead: TestClient,
+  accountant: TestClient,
+  reviewer: TestClient,
+  ids: MemberIds,
+}
+
+pub data MemberIds { lead: Text, accountant: Text, reviewer: Text }
 
 pub fn details(company: Str, prefix: Str) -> Text {
   json.object().put("company", company).put("prefix", prefix).finish()
@@ -41,19 +49,24 @@ pub fn open_matter(name: Str = "acme") -> Team {
 }
 
 pub fn open_matter_with(name: Str, body: Str) -> Team {
-  (lead, _) = sign_up(name)
+  (lead, lead_id) = sign_up(name)
   (accountant, accountant_id) = sign_up("{name}-accountant")
   (reviewer, reviewer_id) = sign_up("{name}-reviewer")
   path = "/matters/{lead.post("/matters", body).text_at("id")}"
-  team = Team { path, lead, accountant, reviewer }
+  ids = MemberIds { lead: lead_id, accountant: accountant_id, reviewer: reviewer_id }
+  team = Team { path, lead, accountant, reviewer, ids }
   expect team.set_role(accountant_id, "accountant").status() == 200
   expect team.set_role(reviewer_id, "reviewer").status() == 200
   team
 }
 
+pub fn Team.seat_path(self, member: Str) -> Text { "{@path}/team/{member}" }
+
 pub fn Team.set_role(self, member: Str, role: Str) -> Reply {
-  @lead.put("{@path}/team/{member}", json.object().put("role", role).finish())
+  @lead.put(@seat_path(member), json.object().put("role", role).finish())
 }
+
+pub fn Team.dismiss(self, member: Str) -> Reply { @lead.delete(@seat_path(member)) }
 
 pub fn Team.try_correct(self, company: Str, prefix: Str) -> Reply {
   @lead.put(@path, details(company, prefix))
@@ -183,11 +196,12 @@ pub fn Team.add_recipient(self, name: Str = "Bank") -> Outsider {
 
 pub fn Team.hand_over(self, to: Outsider) -> Reply { @accountant.post("{to.path}/handovers", "") }
 
-// Issues a handover, and returns how many files, redacted copies and placeholders it has.
-pub fn Team.issue(self, to: Outsider) -> (Int, Int, Int) {
-  handover = @hand_over(to)
+// How many files, redacted copies and placeholders a handover has.
+pub fn counts_in(handover: Reply) -> (Int, Int, Int) {
   (handover.int_at("files"), handover.int_at("redacted"), handover.int_at("placeholders"))
 }
+
+pub fn Team.issue(self, to: Outsider) -> (Int, Int, Int) { counts_in(@hand_over(to)) }
 
 pub fn Outsider.get(self, path: Str) -> Reply { anonymous().get("{@link}/{path}") }
 
