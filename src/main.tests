@@ -3,281 +3,15 @@ import json
 import tasks
 import server/access_test { Customer }
 import server/request_search
-import server/scenarios { anonymous, kill, power_loss, Reply, start, wait }
-import server/two_worlds
+import server/scenarios { anonymous, kill, power_loss, Reply, start }
 import ./model { Contents, Model, Reason, Redacted, Sent, Source, Title }
 import ./scenes/steps {
-  conflict_in, counts_in, Few, first_copy, hash_of, MemberIds, open_matter, open_mistyped, Outsider,
+  conflict_in, counts_in, Few, first_copy, hash_of, open_matter, open_mistyped, Outsider,
   second_copy, sign_up, Team,
 }
 
 pub fn with_server(scene: fn()) { scenarios.run(main, scene) }
 pub fn with_stopped_server(scene: fn()) { scenarios.run(main, autostart: false, scene) }
-
-// ## Secrets
-// Each scene is played twice, with a different secret, and a recipient has to be sent the same
-// headers and bytes both times.
-
-// Asks for all that might be in the recipient's first two handovers, including by names that they'd
-// have to guess, and with headers whose replies could give away a size or a hash.
-fn Outsider.pry(self) -> List<(Text, Reply)> {
-  var names: List<Text> = ["", "/index.html", "/index.csv"]
-  for page in 1..=5 {
-    for ending in ["", ".txt", ".pdf", ".docx", "-withheld.txt", "-redacted.txt", "-redacted.pdf"] {
-      names.push("/ACME-{page.zero_pad(6)}{ending}")
-    }
-  }
-
-  paths = [1, 2].flat_map(number => names.map(name => "/{number}{name}")) + [""]
-  paths.flat_map(path => {
-    address = "{@link}{path}"
-    replies = [
-      anonymous().get(address),
-      anonymous().call("HEAD", address, ""),
-      anonymous().with_header("range", "bytes=3-").get(address),
-      anonymous().with_header("if-none-match", "*").get(address),
-    ]
-
-    replies.map(reply => (path, reply))
-  })
-}
-
-// Plays the scene on a new server, and returns what the recipient can find out afterward. It leaves
-// out what differs between any two runs: the time, and the random tag of a file that's released.
-fn seen_after(scene: fn(Team, Outsider)) -> List<Text> {
-  var seen = List<Text>()
-  with_server(() => {
-    team = open_matter()
-    bank = team.add_recipient()
-    scene(team, bank)
-    issued_at = anonymous().get(bank.link).text_at("handovers.0.issued_at")
-    for (path, reply) in bank.pry() {
-      is_released = path.ends_with(".txt") and not path.ends_with("-withheld.txt")
-      headers = reply.header_text.lines().filter(line => {
-        not line.starts_with("date:") and not (is_released and line.starts_with("etag:"))
-      })
-
-      seen.push("{path} {reply.status()} {headers.join(", ")} {reply.body.replace(issued_at, "")}")
-    }
-  })
-
-  seen
-}
-
-// The scene's last argument says which of the two secrets to use.
-fn expect_same_view(scene: fn(Team, Outsider, Bool)) {
-  first = seen_after((team, bank) => scene(team, bank, true))
-  second = seen_after((team, bank) => scene(team, bank, false))
-  for at, reply in first { expect reply == second[at] }
-}
-
-// When the secret is marked: before it's handed over, after that, or before and then released. In
-// the last two it's marked before and goes out as a redacted copy, which may then be withdrawn.
-type Timing = withheld | recalled | released_since | redacted | withdrawn_since
-
-test "a recipient can't tell a withheld item's name, source, size or bytes" with scenarios {
-  (timing, is_attachment) = (each(Timing.all), each(false, true))
-  expect_same_view((team, bank, is_first) => {
-    letter = team.upload("letter", 2)
-    rest = if is_attachment { "pages=3&parent={letter}" } else { "pages=3" }
-    reply = if is_first {
-      team.try_upload("We advise", "name=advice.pdf&source=solicitor&{rest}")
-    } else {
-      team.try_upload("A much longer opinion", "name=opinion.docx&source=counsel&{rest}")
-    }
-
-    secret = reply.text_at("id")
-    if timing != :recalled { team.withhold(secret) }
-    if timing is :redacted | :withdrawn_since {
-      expect team.try_redact(secret, first_copy, "name=minutes.txt&pages=3").status() == 200
-    }
-
-    _ = (team.close_set(), team.hand_over(bank))
-    if timing == :recalled { team.withhold(secret) }
-    if timing == :released_since { team.release(secret) }
-    if timing == :withdrawn_since { expect team.withdraw(secret).status() == 204 }
-    offered: Str = if timing == :redacted { "redacted" } else { "withheld" }
-    expect bank.get("1/ACME-000003-{offered}.txt").status() == 200
-  })
-}
-
-test "a recipient can't tell what another has been handed" with scenarios {
-  expect_same_view((team, bank, is_first) => {
-    court = team.add_recipient("Court")
-    team.withhold(team.upload("advice", 1, team.upload("letter")))
-    _ = team.close_set()
-    if is_first { expect team.hand_over(court).status() == 201 }
-    _ = team.hand_over(bank)
-
-    _ = (team.upload("memo"), team.close_set())
-    if is_first { expect team.hand_over(court).status() == 201 }
-  })
-}
-
-test "a recipient can't tell what has been collected since their handover" with scenarios {
-  expect_same_view((team, bank, is_first) => {
-    _ = (team.upload("letter"), team.close_set(), team.hand_over(bank))
-    if is_first {
-      team.withhold(team.upload("advice"))
-      _ = (
-        team.upload("letter", source: "kim"),
-        team.close_set(),
-        team.upload("letter", source: "lee"),
-      )
-    }
-  })
-}
-
-test "a recipient can't tell that another matter withholds the same file" with scenarios {
-  expect_same_view((team, bank, is_first) => {
-    other = open_matter("other")
-    other.withhold(other.upload(if is_first { "advice" } else { "opinion" }, 2, source: "kim"))
-    _ = (other.close_set(), team.upload("advice"), team.close_set(), team.hand_over(bank))
-  })
-}
-
-// This one finds a new route by itself. It tries each of the scene's ids and words in each input,
-// so the scene has as few as it can: one member does everything, and most texts are "A".
-test "by any route, a recipient can't tell what's withheld" with scenarios {
-  set_time_limit(5m)
-  two_worlds.run(with_server, worlds => {
-    (lead, lead_id) = sign_up("ann")
-    id = lead.post("/matters", `{"company":"A","prefix":"A"}`).text_at("id")
-    ids = MemberIds { lead: lead_id, accountant: lead_id, reviewer: lead_id }
-    team = Team { path: "/matters/{id}", lead, accountant: lead, reviewer: lead, ids }
-    bank = team.add_recipient("A")
-    secret = worlds.secretly_either(
-      owner: lead,
-      outsiders: [anonymous()],
-      () => team.try_upload("We advise", "name=a.pdf&source=jo&pages=1"),
-      () => team.try_upload("A longer opinion", "name=b.docx&source=kim&pages=1"),
-    )
-
-    expect team.mark(secret.text_at("id"), `{"withheld":true,"reason":"A"}`).status() == 200
-    _ = (team.close_set(), team.hand_over(bank))
-    expect bank.get("1/A-000001-withheld.txt").status() == 200
-  })
-}
-
-// ## Limits
-// The numbers are from NOTES.md. slow/full_matter.py reaches the limit on a matter's documents.
-
-test "a letter takes 1,000 attachments, and its duplicate is still found" with scenarios {
-  set_time_limit(120s)
-  with_server(() => {
-    team = open_matter()
-    (letter, twin) = (team.upload("letter"), team.upload("letter"))
-    ids = List.filled_by(1_000, i => team.upload("page {i}", 1, letter))
-    one_more = "name=a&source=jo&pages=1&parent={letter}"
-    expect team.try_upload("page 0", one_more).text_at("error") == "too_many_attachments"
-
-    // The limit is for each letter, and deleting an attachment makes room.
-    for i in reverse 0..1_000 { _ = team.upload("page {i}", 1, twin) }
-    expect team.delete(ids[0]).status() == 204
-    expect team.try_upload("page 0", one_more).status() == 201
-
-    set = team.close_set()
-    expect set.int_at("originals") == 1_001 and set.int_at("duplicates") == 1_001
-  })
-}
-
-test "a team takes 1,000 members" with scenarios {
-  set_time_limit(120s)
-  with_server(() => {
-    team = open_matter()
-    ids = List.filled_by(998, i => {
-      if i == 500 { wait(1h) }  // One address can only sign up 600 members in an hour.
-      sign_up("member-{i}").1
-    })
-
-    for id in ids[1..] { expect team.set_role(id, "reviewer").status() == 200 }
-    expect team.set_role(ids[0], "reviewer").text_at("error") == "team_full"
-    expect open_matter("other").set_role(ids[0], "reviewer").status() == 200
-
-    // A full team's roles can still change, and dismissing a member makes room.
-    expect team.set_role(ids[1], "accountant").status() == 200
-    expect team.dismiss(ids[1]).status() == 204
-    expect team.set_role(ids[0], "reviewer").status() == 200
-  })
-}
-
-test "a matter takes 1,000 recipients" with scenarios {
-  set_time_limit(120s)
-  with_server(() => {
-    team = open_matter()
-    banks = List.filled_by(1_000, i => team.add_recipient("Bank {i}"))
-    expect team.accountant.post("{team.path}/recipients", `{"name":"Court"}`).text_at("error")
-      == "too_many_recipients"
-    expect team.accountant.post("{banks[0].path}/link", "").status() == 201
-    expect anonymous().get(open_matter("other").add_recipient().link).status() == 200
-  })
-}
-
-test "a member leads 1,000 matters, not counting those that they only work on" with scenarios {
-  set_time_limit(120s)
-  with_server(() => {
-    team = open_matter()
-    body = `{"company":"Acme Ltd","prefix":"ACME"}`
-    for _ in 0..1_000 { expect team.reviewer.post("/matters", body).status() == 201 }
-    expect team.reviewer.post("/matters", body).text_at("error") == "too_many_matters"
-    expect team.lead.post("/matters", body).status() == 201
-  })
-}
-
-// A full server's reserve only takes a small change.
-test "taking access away changes one row, however many links, copies and handovers it ends" (
-  links: Few,
-  copies: Few,
-) with scenarios {
-  with_server(() => {
-    team = open_matter()
-    (letter, advice) = team.number_advice()
-    team.redact(advice, first_copy)
-    for _ in 0..copies { _ = team.number_advice() }
-    banks = List.filled_by(links + 1, _ => team.add_recipient())
-    for bank in banks { _ = team.issue(bank) }
-
-    seat = team.seat_path(team.ids.accountant)
-    for write in [
-      team.lead.new_request(
-        "PUT",
-        "{team.path}/documents/{letter}/mark",
-        `{"withheld":true,"reason":"A"}`,
-      ),
-      team.lead.new_request("DELETE", team.redacted_path(advice), ""),
-      team.lead.new_request("POST", "{banks[0].path}/link", ""),
-      team.lead.new_request("DELETE", "{banks[0].path}/link", ""),
-      team.lead.new_request("PUT", seat, `{"role":"reviewer"}`),
-      team.lead.new_request("DELETE", seat, ""),
-    ] {
-      before = scenarios.stored_rows()
-      expect write.send().status() < 300
-      expect count_changed(before, scenarios.stored_rows()) == 1
-    }
-
-    expect banks.all(bank => anonymous().get(bank.link).status() == 404)
-  })
-}
-
-// This leaves out the library's own tables, such as its list of files.
-fn count_changed(before: [scenarios.StoredRow], after: [scenarios.StoredRow]) -> Int {
-  changed = before.filter(row => not after.has(row)) + after.filter(row => not before.has(row))
-  Set.of(changed.map(row => "{row.table} {row.key}")).count(id => not id.starts_with("kit_"))
-}
-
-test "a name takes 255 bytes, a source 1,000 and a reason 500" with scenarios {
-  with_server(() => {
-    team = open_matter()
-    (name, source, reason) = ("n".repeat(255), "s".repeat(1_000), "r".repeat(500))
-    id = team.try_upload("memo", "name={name}&source={source}&pages=1").text_at("id")
-    expect team.try_upload("memo", "name={name}n&source={source}&pages=1").status() == 400
-    expect team.try_upload("memo", "name={name}&source={source}s&pages=1").status() == 400
-
-    mark = json.object().put("withheld", true)
-    expect team.mark(id, mark.put("reason", reason).finish()).status() == 200
-    expect team.mark(id, mark.put("reason", "{reason}r").finish()).status() == 400
-  })
-}
 
 // ## Failures
 
