@@ -8,8 +8,6 @@ import ./scenes/steps { open_matter, sign_up, Team }
 pub fn with_server(scene: fn()) { scenarios.run(main, scene) }
 pub fn with_stopped_server(scene: fn()) { scenarios.run(main, autostart: false, scene) }
 
-// ## Every route
-
 fn set_up_customer(name: Str) -> Customer {
   team = open_matter(name)
   (spare, spare_id) = sign_up("{name}-spare")

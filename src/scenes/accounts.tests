@@ -1,7 +1,7 @@
 // Joining, logging in and logging out.
-import server/scenarios { anonymous, start }
+import server/scenarios { anonymous, as_user, start }
 import ../main { with_server, with_stopped_server }
-import ./steps { send_name, sign_up }
+import ./steps { open_matter, send_name, sign_up }
 
 with scenarios
 
@@ -48,5 +48,19 @@ test "a JOIN_CODE of fewer than 16 bytes stops the server from starting" {
     code = "é".repeat(8)
     start(["JOIN_CODE={code}"])
     expect send_name(anonymous().with_header("join-code", code), "/join", "bo").status() == 200
+  })
+}
+
+test "logging out ends just that token, and none of the member's links" {
+  with_server(() => {
+    team = open_matter()
+    bank = team.add_recipient()
+    again = as_user("again").with_login(send_name(anonymous(), "/login", "acme-accountant"))
+    expect team.accountant.post("/logout", "").status() == 204
+    for is_restarted in [false, true] {
+      if is_restarted { start([]) }
+      expect team.accountant.get(team.path).status() == 401 and again.get(team.path).status() == 200
+      expect anonymous().get(bank.link).status() == 200
+    }
   })
 }

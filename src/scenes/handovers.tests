@@ -184,3 +184,25 @@ test "an index of several batches has each item once" {
     expect bank.get("1/index.csv").body.lines().size == 1 + count
   })
 }
+
+test "the team sees who withheld, closed and issued, and a recipient doesn't" {
+  with_server(() => {
+    team = open_matter()
+    bank = team.add_recipient()
+    team.withhold(team.upload("advice"))
+    _ = (team.lead.post("{team.path}/sets", ""), team.hand_over(bank))
+    ids = team.ids
+    expect team.lead.get("{team.path}/documents").text_at("items.0.withheld.by") == ids.reviewer
+    expect team.lead.get("{team.path}/sets").text_at("items.0.closed_by") == ids.lead
+    expect team.lead.get("{bank.path}/handovers").text_at("items.0.issued_by") == ids.accountant
+
+    paths = ["", "/1", "/1/index.html", "/1/index.csv", "/1/ACME-000001-withheld.txt"]
+    for reply in paths.map(path => anonymous().get("{bank.link}{path}")) {
+      expect reply.status() == 200
+      expect [ids.lead, ids.accountant, ids.reviewer].all(id => not reply.contains(id))
+    }
+
+    sheet = bank.get("1/index.csv").bytes()
+    expect sheet.starts_with([0xEF, 0xBB, 0xBF]) and sheet[3..].starts_with("first_reference,")
+  })
+}

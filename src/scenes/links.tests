@@ -2,7 +2,7 @@
 import tasks
 import server/scenarios { anonymous }
 import ../main { with_server }
-import ./steps { open_matter }
+import ./steps { conflict_in, open_matter }
 
 with scenarios
 
@@ -49,5 +49,38 @@ test "a dismissal at the same time as a new link and a return ends the old links
     expect links.map(link => anonymous().get(link).status()) == [404, 404, 200]
     listed = team.lead.get("{team.path}/recipients")
     expect [0, 1].map(at => listed.json_at("items.{at}.has_link")) == ["false", "true"]
+  })
+}
+
+test "a link is shown only once, even to a repeat with the same key" {
+  with_server(() => {
+    team = open_matter()
+    _ = team.add_recipient()
+    keyed = team.accountant.with_header("idempotency-key", "K")
+    (path, body) = ("{team.path}/recipients", `{"name":"Court"}`)
+    (first, repeat) = (keyed.post(path, body), keyed.post(path, body))
+    expect first.status() == 201 and conflict_in(repeat) == "already_done"
+    link = first.text_at("link")
+    expect not repeat.contains("/inbox/") and not repeat.contains(link.trim_prefix("/inbox/"))
+
+    listed = team.accountant.get(path)
+    expect listed.int_at("items.size") == 2
+    expect [0, 1].map(at => listed.text_at("items.{at}.name")) == ["Bank", "Court"]
+    expect anonymous().get(link).status() == 200
+  })
+}
+
+test "an accountant who's made a reviewer keeps their links, and can't replace them or leave" {
+  with_server(() => {
+    team = open_matter()
+    bank = team.add_recipient()
+    expect team.set_role(team.ids.accountant, "reviewer").status() == 200
+    expect anonymous().get(bank.link).status() == 200
+    for refusal in [
+      team.accountant.post("{bank.path}/link", ""),
+      team.accountant.delete(team.seat_path(team.ids.accountant)),
+    ] {
+      expect refusal.status() == 403 and refusal.text_at("error") == "not_allowed"
+    }
   })
 }

@@ -3,7 +3,7 @@ import json
 import server/scenarios { start }
 import ../main { with_server }
 import ../model { Reason }
-import ./steps { conflict_in, open_matter, Outsider, Team }
+import ./steps { conflict_in, open_matter, Outsider, sign_up, Team }
 
 with scenarios
 
@@ -47,6 +47,41 @@ test "identical bytes that are marked both ways are listed until every copy agre
     _ = team.mark(copies[0], `{"withheld":true,"reason":"Legal advice","all_copies":true}`)
     expect team.reviewer.get("{team.path}/conflicts").int_at("items.size") == 0
     expect team.reviewer.get("{team.path}/withheld").int_at("items.size") == 3
+  })
+}
+
+test "conflicts are listed a page at a time, passing over copies that agree" {
+  with_server(() => {
+    team = open_matter()
+    ids = ["A", "A", "B", "B", "C", "C"].map(contents => team.upload(contents))
+    for at in [0, 1, 2, 4] { team.withhold(ids[at]) }
+
+    path = "{team.path}/conflicts?limit="
+    first = team.reviewer.get("{path}1")
+    second = team.reviewer.get("{path}1&from={first.text_at("next")}")
+    for (listed, at) in [(first, 2), (second, 4)] {
+      expect listed.int_at("items.size") == 1
+      expect listed.json_at("items.0.withheld") == json.encode([ids[at]])
+      expect listed.json_at("items.0.releasable") == json.encode([ids[at + 1]])
+    }
+
+    expect second.json_at("next") == "null"
+    expect [0, 1_001, 1_000].map(limit => team.reviewer.get("{path}{limit}").status())
+      == [400, 400, 200]
+  })
+}
+
+test "a null all_copies is refused before the caller's role is looked at" {
+  with_server(() => {
+    team = open_matter()
+    path = "{team.path}/documents/{team.upload("advice")}/mark"
+    (stranger, _) = sign_up("bo")
+    for (caller, status) in [(team.reviewer, 200), (team.accountant, 403), (stranger, 404)] {
+      refusal = caller.put(path, `{"withheld":true,"reason":"Legal advice","all_copies":null}`)
+      expect refusal.status() == 400 and refusal.text_at("error") == "bad_request"
+      expect refusal.text_at("field") == "all_copies"
+      expect caller.put(path, `{"withheld":true,"reason":"Legal advice"}`).status() == status
+    }
   })
 }
 
