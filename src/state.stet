@@ -1,5 +1,5 @@
 // The stored data, and the rules that every change to it has to follow.
-part family_rules, invariants
+part family_rules, invariants, mark_rules, redaction_rules, team_rules
 
 import json { Json }
 import server/attachments
@@ -288,47 +288,20 @@ pub State is saved_state.Stored {
     // A new table won't compile until it's listed here.
     State {
       matters,
-      seats,
+      seats: _,
       documents,
       sets,
       register,
       originals,
-      redactions,
+      redactions: _,
       recipients,
       handovers,
       manifests,
     } = after
 
-    matters_are_fixed = matters.all_changes(before.matters, (_, old_matter, new_matter) => {
-      matter = old_matter else return true
-      new_matter?.first_prefix == matter.first_prefix and new_matter?.lead == matter.lead
-    })
-
-    kept_matters_are_fixed =
-      tx.keeps_rule("a matter keeps its first prefix and its lead", matters_are_fixed)
-    proved require kept_matters_are_fixed
-
-    lead_corrects = matters.all_old_rows(before.matters, matter => matter.lead == tx.user_id)
-    tx.guard_rule("only its lead can correct a matter", lead_corrects)
-
-    lead_picks_team = seats.all_changes(before.seats, ((matter, _), _, _) => {
-      matters.get(matter)?.lead == tx.user_id
-    })
-
-    tx.guard_rule("only the lead can change the team", lead_picks_team)
-
-    links_stay_ended = seats.all_changes(before.seats, ((matter, member), old_seat, _) => {
-      old_seat is not none or after.recipients_linked_by(matter, member).is_empty()
-    })
-
-    tx.guard_rule("a member joins the team with no links", links_stay_ended)
-
-    team_only = documents.all_changes(before.documents, ((matter, _), _, row) => {
-      seats.has((matter, tx.user_id)) and (row is none or row?.owner == matter)
-    })
-
-    kept_team_only = tx.keeps_rule("only its team can change a matter's documents", team_only)
-    proved require kept_team_only
+    keep_team_rules(before, after, edit tx)
+    keep_mark_rules(before, after, edit tx)
+    keep_redaction_rules(before, after, edit tx)
 
     families_are_whole = documents.all_changes(before.documents, ((matter, id), _, row) => {
       stored = row else return after.attachment_count(matter, id) == 0
@@ -337,57 +310,6 @@ pub State is saved_state.Stored {
     })
 
     tx.guard_rule("an attachment has its letter", families_are_whole)
-
-    reviewers_mark = documents.all_changes(before.documents, ((matter, _), old_row, new_row) => {
-      reader = private_rows.read_as(matter)
-      old_row?.read(reader)?.withholding == new_row?.read(reader)?.withholding
-        or after.is_reviewer(matter, tx.user_id)
-    })
-
-    kept_reviewers_mark =
-      tx.keeps_rule("only a reviewer or the lead can change a mark", reviewers_mark)
-    proved require kept_reviewers_mark
-
-    reasons_last = documents.all_changes(before.documents, ((matter, _), old_row, new_row) => {
-      reader = private_rows.read_as(matter)
-      now = new_row?.read(reader) else return true
-      now.withholding is not none or now.former_reason == old_row?.read(reader)?.latest_reason()
-    })
-
-    kept_reasons_last = tx.keeps_rule("a released document keeps its latest reason", reasons_last)
-    proved require kept_reasons_last
-
-    reviewers_redact = redactions.all_changes(before.redactions, ((matter, sha256), _, row) => {
-      goes_with_original = row is none and not after.has_bytes(matter, sha256)
-      goes_with_original
-        or (after.is_reviewer(matter, tx.user_id) and (row is none or row?.owner == matter))
-    })
-
-    kept_reviewers_redact =
-      tx.keeps_rule("only a reviewer or the lead can change a redacted copy", reviewers_redact)
-    proved require kept_reviewers_redact
-
-    redactions_have_bytes = redactions.all_changes(before.redactions, ((matter, _), _, row) => {
-      row?.read(private_rows.read_as(matter))?.file.blob.size != 0
-    })
-
-    kept_redactions_have_bytes =
-      tx.keeps_rule("no empty redacted copy is saved", redactions_have_bytes)
-    proved require kept_redactions_have_bytes
-
-    redactions_lapse = documents.all_changes(before.documents, ((matter, _), old_row, new_row) => {
-      reader = private_rows.read_as(matter)
-      document = new_row?.read(reader) else old_row?.read(reader) else return true
-      sha256 = document.file.sha256
-      if not redactions.has((matter, sha256)) { return true }
-      after.has_bytes(matter, sha256)
-        and (document.withholding is none or before.first_withheld_copy(matter, sha256) is not none)
-    })
-
-    tx.guard_rule(
-      "a redacted copy goes when its original is withheld afresh, or no document has it",
-      redactions_lapse,
-    )
 
     issued_rows_are_fixed = register.items.all_old_rows(before.register.items, _ => false)
       and sets.all_old_rows(before.sets, _ => false)
@@ -539,12 +461,23 @@ pub State is saved_state.Stored {
     // These are proved and never run. Tests skip the proofs, since they break the rules on purpose,
     // and package.stet keeps a route from doing so.
     if not tx.skips_proof {
-      proved require if before.has_true_leads() { after.has_true_leads() and lead_picks_team }
-      proved require if before.has_true_leads() { lead_corrects }
       proved require prefixes_last(before, after)
       proved require if before.register.is_sound() { register.is_sound() }
       proved require if before.items_match_documents() { after.items_match_documents() }
       proved require if before.items_match_documents() { new_handovers_are_right(before, after) }
     }
   }
+}
+
+// Whether `rule` holds of each document that the change added, edited or removed. It's given the
+// ids of the matter and the document, and then the document as it was and as it is now.
+inline fn all_document_changes(
+  before: State,
+  after: State,
+  rule: fn(Str, Str, read Document?, read Document?) -> Bool,
+) -> Bool {
+  after.documents.all_changes(before.documents, ((matter, id), old_row, new_row) => {
+    reader = private_rows.read_as(matter)
+    rule(matter, id, old_row?.read(reader), new_row?.read(reader))
+  })
 }
