@@ -1,5 +1,5 @@
 // The stored data, and the rules that every change to it has to follow.
-part family_rules, invariants, mark_rules, redaction_rules, team_rules
+part family_rules, handover_rules, invariants, mark_rules, redaction_rules, set_rules, team_rules
 
 import json { Json }
 import server/attachments
@@ -85,10 +85,6 @@ pub fn Document.latest_reason(self) -> Reason? { @withholding?.reason else @form
 pub fn Document.with_mark(take self, withholding: Withholding?) -> Document {
   former_reason = if withholding is none { @latest_reason() } else { none }
   Document { ..self, withholding, former_reason }
-}
-
-fn Document.unmarked(self) -> Document {
-  Document { ..self, withholding: none, former_reason: none }
 }
 
 // Each key is a matter's id, or begins with one.
@@ -270,201 +266,40 @@ pub fn State.recipients_linked_by(self, matter: Str, member: Str) -> List<Text> 
   ids
 }
 
-fn State.next_set(self, matter: Str) -> Int { @sets.count_under(matter) + 1 }
-
-fn State.is_reviewer(self, matter: Str, member: Str) -> Bool {
-  @seats.get((matter, member))?.role is some(:reviewer | :lead)
-}
-
-fn State.is_sender(self, matter: Str, member: Str) -> Bool {
-  @seats.get((matter, member))?.role is some(:accountant | :lead)
-}
+// ## Rules
+// Each subject's file begins with a list of its rules, which says which of them are proved. Tests
+// break the rules on purpose, and so skip the proofs. package.stet keeps a route from doing so.
 
 pub State is saved_state.Stored {
   keeps_members = true
   keeps_files = true
 
   fn rules(before: State, after: State, edit tx: Tx) {
-    // A new table won't compile until it's listed here.
+    // A new table won't compile until it's listed here, as a reminder to give it rules.
     State {
-      matters,
+      matters: _,
       seats: _,
-      documents,
-      sets,
-      register,
-      originals,
+      documents: _,
+      sets: _,
+      register: _,
+      originals: _,
       redactions: _,
-      recipients,
-      handovers,
-      manifests,
+      recipients: _,
+      handovers: _,
+      manifests: _,
     } = after
 
     keep_team_rules(before, after, edit tx)
     keep_mark_rules(before, after, edit tx)
     keep_redaction_rules(before, after, edit tx)
+    keep_set_rules(before, after, edit tx)
+    keep_family_rules(before, after, edit tx)
+    keep_handover_rules(before, after, edit tx)
 
-    families_are_whole = documents.all_changes(before.documents, ((matter, id), _, row) => {
-      stored = row else return after.attachment_count(matter, id) == 0
-      parent = stored.read(private_rows.read_as(matter))?.parent else return true
-      documents.has((matter, parent))
-    })
-
-    tx.guard_rule("an attachment has its letter", families_are_whole)
-
-    issued_rows_are_fixed = register.items.all_old_rows(before.register.items, _ => false)
-      and sets.all_old_rows(before.sets, _ => false)
-      and originals.all_old_rows(before.originals, _ => false)
-      and handovers.all_old_rows(before.handovers, _ => false)
-      and manifests.all_old_rows(before.manifests, _ => false)
-
-    kept_issued_rows_are_fixed =
-      tx.keeps_rule("what has been issued never changes", issued_rows_are_fixed)
-    proved require kept_issued_rows_are_fixed
-
-    sets_hold_new_pages = sets.all_changes(before.sets, ((matter, number), _, new_set) => {
-      set = new_set else return true
-      pages_before = before.register.pages_issued(matter)
-      number == before.next_set(matter)
-        and set.first_page == pages_before + 1
-        and set.pages == register.pages_issued(matter) - pages_before
-    })
-
-    new_pages_have_a_set = register.totals.all_changes(before.register.totals, (matter, _, _) => {
-      number = before.next_set(matter)
-      sets.has((matter, number)) and not before.sets.has((matter, number))
-    })
-
-    kept_sets_match_register = tx.keeps_rule(
-      "pages are only issued with the next set, whose range is just those pages",
-      sets_hold_new_pages and new_pages_have_a_set,
-    )
-    proved require kept_sets_match_register
-
-    prefixes_are_current = register.items.all_changes(
-      before.register.items,
-      ((matter, _), _, item) => {
-        item?.corrected_prefix == matters.get(matter)?.corrected_prefix
-      },
-    )
-
-    kept_prefixes_are_current =
-      tx.keeps_rule("pages are issued with their matter's current prefix", prefixes_are_current)
-    proved require kept_prefixes_are_current
-
-    only_marks_change = documents.all_changes(before.documents, ((matter, _), old_row, new_row) => {
-      reader = private_rows.read_as(matter)
-      was = old_row?.read(reader) else return true
-      was.place is none or (new_row?.read(reader) is some(now) and now.unmarked() == was.unmarked())
-    })
-
-    kept_only_marks_change =
-      tx.keeps_rule("in a set, only a document's mark can change", only_marks_change)
-    proved require kept_only_marks_change
-
-    places_are_true = documents.all_changes(before.documents, ((matter, _), _, row) => {
-      reader = private_rows.read_as(matter)
-      document = row?.read(reader) else return true
-      place = document.place else return true
-      item = register.items.get((matter, place.first_page)) else return false
-      original = documents.get((matter, item.document))?.read(reader) else return false
-      letter = documents.get((matter, document.parent else ""))?.read(reader)
-      original.file.sha256 == document.file.sha256
-        and item.pages == document.pages
-        and item.parent_page == letter?.place?.first_page
-    })
-
-    tx.guard_rule("a document's pages hold its bytes, under its letter", places_are_true)
-
-    joins_new_set = documents.all_changes(before.documents, ((matter, _), old_row, new_row) => {
-      reader = private_rows.read_as(matter)
-      place = new_row?.read(reader)?.place else return true
-      old_row?.read(reader)?.place is not none
-        or (sets.has((matter, place.set)) and not before.sets.has((matter, place.set)))
-    })
-
-    tx.guard_rule("a document can only go in the set that's being closed", joins_new_set)
-
-    families_move_together = documents.all_changes(
-      before.documents,
-      ((matter, id), old_row, new_row) => {
-        reader = private_rows.read_as(matter)
-        document = new_row?.read(reader) else return true
-        old_row?.read(reader)?.place is not none
-          or moves_with_family(before, after, matter, id, document)
-      },
-    )
-
-    tx.guard_rule(
-      "a family is one letter and its attachments, which go in a set together",
-      families_move_together,
-    )
-
-    // The rules above keep a family from changing once it's in a set.
-    families_are_as_stated = documents.all_changes(
-      before.documents,
-      ((matter, id), old_row, new_row) => {
-        reader = private_rows.read_as(matter)
-        document = new_row?.read(reader) else return true
-        stated = document.stated_attachments
-        if old_row?.read(reader) is some(was) and was.stated_attachments != stated { return false }
-        document.place is none or stated is none or stated == after.attachment_count(matter, id)
-      },
-    )
-
-    tx.guard_rule(
-      "a letter is only numbered with as many attachments as were stated",
-      families_are_as_stated,
-    )
-
-    duplicates_are_whole = documents.all_changes(
-      before.documents,
-      ((matter, id), old_row, new_row) => {
-        reader = private_rows.read_as(matter)
-        document = new_row?.read(reader) else return true
-        place = document.place else return true
-        is_new_duplicate = place.is_duplicate and old_row?.read(reader)?.place is none
-        not is_new_duplicate
-          or document.parent is not none
-          or after.matches_original(matter, id, place.first_page)
-      },
-    )
-
-    tx.guard_rule("only a whole family is a duplicate", duplicates_are_whole)
-
-    senders_only = recipients.all_changes(
-      before.recipients,
-      ((matter, _), _, _) => after.is_sender(matter, tx.user_id),
-    )
-      and manifests.all_changes(
-        before.manifests,
-        ((matter, _, _), _, _) => after.is_sender(matter, tx.user_id),
-      )
-
-    kept_senders_only =
-      tx.keeps_rule("only an accountant or the lead can deal with recipients", senders_only)
-    proved require kept_senders_only
-
-    // So one change can't issue two to a recipient, neither of which would know of the other.
-    handovers_are_in_turn = manifests.all_changes(before.manifests, (key, _, _) => {
-      key.2 == before.handovers.count_under((key.0, key.1)) + 1 and handovers.has(key)
-    })
-      and handovers.all_changes(before.handovers, (key, _, _) => {
-        manifests.has(key) and not before.manifests.has(key)
-      })
-
-    kept_handovers_are_in_turn = tx.keeps_rule(
-      "a handover is the recipient's next, and is saved with its lines",
-      handovers_are_in_turn,
-    )
-    proved require kept_handovers_are_in_turn
-
-    // These are proved and never run. Tests skip the proofs, since they break the rules on purpose,
-    // and package.stet keeps a route from doing so.
+    // Proved for every route, and never run. It ties sets to documents, and handovers rely on it.
+    // Stet only proves the rules above route by route if this function has such a line of its own.
     if not tx.skips_proof {
-      proved require prefixes_last(before, after)
-      proved require if before.register.is_sound() { register.is_sound() }
       proved require if before.items_match_documents() { after.items_match_documents() }
-      proved require if before.items_match_documents() { new_handovers_are_right(before, after) }
     }
   }
 }
@@ -480,4 +315,12 @@ inline fn all_document_changes(
     reader = private_rows.read_as(matter)
     rule(matter, id, old_row?.read(reader), new_row?.read(reader))
   })
+}
+
+fn State.is_reviewer(self, matter: Str, member: Str) -> Bool {
+  @seats.get((matter, member))?.role is some(:reviewer | :lead)
+}
+
+fn State.is_sender(self, matter: Str, member: Str) -> Bool {
+  @seats.get((matter, member))?.role is some(:accountant | :lead)
 }

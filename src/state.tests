@@ -1,5 +1,5 @@
-// These tests break each rule in `State.rules` on purpose. The routes never do, so nothing else
-// would notice if a rule were weakened or removed.
+// These tests break each rule that `State.rules` keeps, on purpose. The routes never do, so nothing
+// else would notice if a rule were weakened or removed.
 
 // Ann leads the matter "m", with Cy as its accountant. It has a letter with one attachment, and a
 // notice that's been given pages 1 and 2 and handed over.
