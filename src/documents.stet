@@ -3,7 +3,9 @@ import error
 import json { Json }
 import server/attachments
 import server/http { Created, Reply, Request, Response, SignedIn }
+import server/private_rows { Private }
 import server/rules
+import server/store
 import server/verbs { Verbs }
 import ./access { Viewer }
 import ./no_body { NoBody }
@@ -28,7 +30,7 @@ pub fn add_routes(edit router: http.Router<Text>) {
     group.write_stream("POST /matters/:matter/documents", upload)
   })
 
-  router.read("GET /matters/:matter/documents", list)
+  router.read("GET /matters/:matter/documents", list_all)
   router.read("GET /matters/:matter/waiting", list_waiting)
   router.read("GET /matters/:matter/documents/:id", show)
   router.stream("GET /matters/:matter/documents/:id/file", download)
@@ -172,33 +174,53 @@ fn check_page_count(state: State, viewer: Viewer, sha256: Str, pages: PageCount)
   }
 }
 
-fn list(caller: SignedIn<Text>, request: Request, matter: Str, wanted: Wanted) -> Response {
+// Which of a matter's documents to list. One that's `waiting` isn't in a set yet.
+pub type Selection = all | waiting | withheld | in_set(Int)
+
+pub fn list(
+  caller: SignedIn<Text>,
+  request: Request,
+  matter: Str,
+  selection: Selection,
+  wanted: Wanted,
+) -> Response {
   database.read(request, state => {
     viewer = access.viewer_for(state, caller, matter)
-    rows = state.documents.all().under(viewer.matter)
-    paging.respond(
-      rows.page(
-        wanted.from,
-        wanted.limit,
-        ((_, id), row) => view(state, viewer, id, viewer.open(row)),
-      )
-    )
+    rows = match selection {
+      :all => return page_of(state, viewer, state.documents.all().under(viewer.matter), wanted)
+      :waiting => state.documents.all_with_key(it => it.waiting, viewer.matter)
+      :withheld => state.documents.all_with_key(it => it.withheld, viewer.matter)
+      :in_set(number) => {
+        _ = error.found(state.sets.get((viewer.matter, number)))
+        state.documents.all_with_key(it => it.set, (viewer.matter, number))
+      }
+    }
+
+    page_of(state, viewer, rows, wanted)
   })
 }
 
-// Lists the documents that aren't in a set yet.
-fn list_waiting(caller: SignedIn<Text>, request: Request, matter: Str, wanted: Wanted) -> Response {
-  database.read(request, state => {
-    viewer = access.viewer_for(state, caller, matter)
-    rows = state.documents.all_with_key(it => it.waiting, viewer.matter)
-    paging.respond(
-      rows.page(
-        wanted.from,
-        wanted.limit,
-        ((_, id), row) => view(state, viewer, id, viewer.open(row)),
-      )
+fn page_of<Order: store.Order<(Text, Text), Private<Document>, store.InMemory>>(
+  state: State,
+  viewer: Viewer,
+  take rows: store.Iter<(Text, Text), Private<Document>, store.InMemory, Order>,
+  wanted: Wanted,
+) -> Response {
+  paging.respond(
+    rows.page(
+      wanted.from,
+      wanted.limit,
+      ((_, id), row) => view(state, viewer, id, viewer.open(row)),
     )
-  })
+  )
+}
+
+fn list_all(caller: SignedIn<Text>, request: Request, matter: Str, wanted: Wanted) -> Response {
+  list(caller, request, matter, :all, wanted)
+}
+
+fn list_waiting(caller: SignedIn<Text>, request: Request, matter: Str, wanted: Wanted) -> Response {
+  list(caller, request, matter, :waiting, wanted)
 }
 
 fn show(caller: SignedIn<Text>, request: Request, matter: Str, id: Str) -> DocumentView {

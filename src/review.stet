@@ -153,17 +153,7 @@ fn list_withheld(
   matter: Str,
   wanted: Wanted,
 ) -> Response {
-  database.read(request, state => {
-    viewer = access.viewer_for(state, caller, matter)
-    rows = state.documents.all_with_key(it => it.withheld, viewer.matter)
-    paging.respond(
-      rows.page(
-        wanted.from,
-        wanted.limit,
-        ((_, id), row) => documents.view(state, viewer, id, viewer.open(row)),
-      )
-    )
-  })
+  documents.list(caller, request, matter, :withheld, wanted)
 }
 
 // Identical bytes that are marked both ways, with the ids of the documents on each side.

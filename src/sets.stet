@@ -218,16 +218,5 @@ fn list_documents(
   number: Int,
   wanted: Wanted,
 ) -> Response {
-  database.read(request, state => {
-    viewer = access.viewer_for(state, caller, matter)
-    _ = error.found(state.sets.get((viewer.matter, number)))
-    rows = state.documents.all_with_key(it => it.set, (viewer.matter, number))
-    paging.respond(
-      rows.page(
-        wanted.from,
-        wanted.limit,
-        ((_, id), row) => documents.view(state, viewer, id, viewer.open(row)),
-      )
-    )
-  })
+  documents.list(caller, request, matter, :in_set(number), wanted)
 }
