@@ -11,7 +11,7 @@ import ./delivery { Line }
 import ./register
 import ./state {
   Document, document_in, Documents, has_withheld_copy, issued_prefix, Place, Redaction, Role, State,
-  usable_copy, Withholding,
+  usable_redaction, Withholding,
 }
 
 // ## The team

@@ -6,13 +6,16 @@ fn withheld(sha256: Str, first_page: Int?) -> Marked {
   Marked { sha256, reason: "why", redacted: none, first_page }
 }
 
-fn with_copy(redacted: Str, first_page: Int) -> Marked {
+fn with_redaction(redacted: Str, first_page: Int) -> Marked {
   Marked { ..withheld("original", first_page), redacted }
 }
 
 fn file(first_page: Int) -> Line { Line { first_page, reason: none } }
 fn placeholder(first_page: Int) -> Line { Line { first_page, reason: "why" } }
-fn copy_of(redacted: Str, first_page: Int) -> Line { Line { first_page, reason: "why", redacted } }
+
+fn redacted_line(redacted: Str, first_page: Int) -> Line {
+  Line { first_page, reason: "why", redacted }
+}
 
 expect plan([], []) == []
 
@@ -33,13 +36,13 @@ test "a later handover has only what's new, or has been released since" {
 }
 
 test "a redacted copy is due unless those bytes were sent for that item" {
-  others = [file(1), placeholder(1), copy_of("old", 1), copy_of("new", 2)]
-  expect plan([with_copy("new", 1)], others) == [copy_of("new", 1)]
-  expect plan([with_copy("new", 1)], [copy_of("new", 1), copy_of("old", 1)]) == []
+  others = [file(1), placeholder(1), redacted_line("old", 1), redacted_line("new", 2)]
+  expect plan([with_redaction("new", 1)], others) == [redacted_line("new", 1)]
+  expect plan([with_redaction("new", 1)], [redacted_line("new", 1), redacted_line("old", 1)]) == []
 }
 
 test "after a redacted copy, the file can be due but a placeholder can't" {
-  received = [copy_of("c", 1), copy_of("d", 2)]
+  received = [redacted_line("c", 1), redacted_line("d", 2)]
   expect plan([releasable("a", 1), withheld("b", 2)], received) == [file(1)]
 }
 

@@ -71,12 +71,12 @@ pub fn Inbox.disclose(self, state: State, line: Line) -> Disclosure {
 
 // The item is as the register has it. It's the file exactly when the line is, and no copy is
 // withheld now. It's redacted exactly when the line has the bytes of its own document's usable
-// copy. An issued reason is only shown if the document has none of its own.
+// redaction. An issued reason is only shown if the document has none of its own.
 pub spec fn is_disclosure_of(state: State, matter: Text, line: Line, shown: Disclosure) -> Bool {
   item = state.register.items.row((matter, line.first_page)) else return false
   document = document_in(state.documents, matter, item.document) else return false
   is_recalled = has_withheld_copy(state.documents, matter, document.file.sha256)
-  usable = usable_copy(state.documents, state.redactions, matter, document)
+  usable = usable_redaction(state.documents, state.redactions, matter, document)
   is_current = usable is some(current) and line.redacted == current.file.sha256
   latest_reason = document.withholding?.reason else document.former_reason else line.reason
   shown.first_page == line.first_page

@@ -90,7 +90,10 @@ fn read_redaction(state: State, reader: Reader, original: Document) -> Redaction
 }
 
 fn read_usable_redaction(state: State, reader: Reader, original: Document) -> Redaction? {
-  claim identical(result, usable_copy(state.documents, state.redactions, reader.owner, original))
+  claim identical(
+    result,
+    usable_redaction(state.documents, state.redactions, reader.owner, original),
+  )
 
   redaction = try read_redaction(state, reader, original)
   if first_withholding(state, reader, redaction.file.sha256) is none { redaction } else { none }

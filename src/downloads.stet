@@ -10,7 +10,7 @@ import ./access { Disclosure }
 import ./handovers { HandoverView }
 import ./index { Entry }
 import ./index_formats { uncached }
-import ./state { database, document_in, Handover, Manifest, State, usable_copy }
+import ./state { database, document_in, Handover, Manifest, State, usable_redaction }
 import ./transfers
 
 pub fn add_routes(edit router: http.Router<Text>) {

@@ -10,7 +10,7 @@ import ./state { State }
 pub type Status = released | redacted | withheld | recalled
 
 // `file` is what to download, from beside the index. Unless the item is released, the entry has a
-// `reason`, and nothing about the document's contents. A redacted one describes the copy instead.
+// `reason`, and nothing about the document's contents. A redacted one describes the redaction.
 pub data Entry {
   first_reference: Text,
   last_reference: Text,

@@ -105,8 +105,8 @@ pub spec fn has_withheld_copy(documents: Documents, matter: Text, sha256: Text) 
   }
 }
 
-// The current redacted copy of a document's bytes, unless a withheld document has the copy's.
-pub spec fn usable_copy(
+// The current redacted copy of a document's bytes, unless a withheld document has its bytes.
+pub spec fn usable_redaction(
   documents: Documents,
   redactions: Redactions,
   matter: Text,
@@ -126,7 +126,7 @@ pub spec fn redacted_as(
   document: Document,
 ) -> Text? {
   if document.withholding is none { return none }
-  usable_copy(documents, redactions, matter, document)?.file.sha256
+  usable_redaction(documents, redactions, matter, document)?.file.sha256
 }
 
 pub spec fn has_conflict(documents: Documents, matter: Text) -> Bool {

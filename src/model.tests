@@ -59,7 +59,7 @@ pub data Model {
   title: Title = :as_opened,
   references: List<Text> = [],
   families: List<Family> = [],
-  copies: List<RedactedCopy> = [],
+  redactions: List<RedactedCopy> = [],
   uploads: Int = 0,
   pages: Int = 0,
   set_ends: List<Int> = [],
@@ -75,16 +75,16 @@ fn Model.reason_for(self, contents: Contents) -> Reason? {
   @files().first_where(file => file.contents == contents and file.reason is not none)?.reason
 }
 
-pub fn Model.copy_of(self, original: Contents) -> RedactedCopy? {
-  @copies.first_where(it => it.original == original)
+pub fn Model.redaction_of(self, original: Contents) -> RedactedCopy? {
+  @redactions.first_where(it => it.original == original)
 }
 
 fn Model.is_withheld(self, bytes: Redacted) -> Bool {
   @files().any(file => file.contents.name == bytes.name and file.reason is not none)
 }
 
-pub fn Model.usable_copy(self, original: Contents) -> RedactedCopy? {
-  @copies.first_where(it => it.original == original and not @is_withheld(it.bytes))
+pub fn Model.usable_redaction(self, original: Contents) -> RedactedCopy? {
+  @redactions.first_where(it => it.original == original and not @is_withheld(it.bytes))
 }
 
 // Returns the error's code if the copy is refused.
@@ -92,12 +92,12 @@ pub fn Model.redact(edit self, file: File, bytes: Redacted, name: Str) -> Text? 
   if file.reason is none { return "not_withheld" }
   if @is_withheld(bytes) { return "bytes_withheld" }
   @withdraw(file.contents)
-  @copies.push(RedactedCopy { original: file.contents, bytes, name })
+  @redactions.push(RedactedCopy { original: file.contents, bytes, name })
   none
 }
 
 pub fn Model.withdraw(edit self, original: Contents) {
-  @copies.retain(it => it.original != original)
+  @redactions.retain(it => it.original != original)
 }
 
 // The reason that an item's entry shows now, or none if the recipient is offered its file.
@@ -217,7 +217,7 @@ pub fn Model.next_handover(self, received: [Sent]) -> List<Sent> {
     if not family.is_original() { continue }
     for at, file in family.files {
       earlier = received.filter(it => it.first_page == file.first_page)
-      redacted = if file.reason is none { none } else { @usable_copy(file.contents)?.bytes }
+      redacted = if file.reason is none { none } else { @usable_redaction(file.contents)?.bytes }
       is_due = match (file.reason, redacted) {
         (none, _) => earlier.all(it => it.reason is not none)
         (_, some(bytes)) => earlier.all(it => it.redacted != bytes)

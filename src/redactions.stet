@@ -23,7 +23,7 @@ pub fn add_routes(edit router: http.Router<Text>) {
 pub data Upload { name: Name, pages: PageCount }
 pub Upload is http.Query
 
-// The request's body is the copy, which replaces any other.
+// The request's body is the redacted copy, which replaces any other.
 fn upload(
   caller: SignedIn<Text>,
   edit out: http.Stream,

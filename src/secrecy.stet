@@ -10,7 +10,7 @@ fn outcome_of(state: State, token: Str, number: Int, file: Str) -> Outcome {
 }
 
 // Unless it was handed over as a file, asking for an item reveals no document's name, source, size
-// or bytes. If it was handed over redacted, that reveals only which copy is usable now.
+// or bytes. If it was handed over redacted, that reveals only which redaction is usable now.
 pub fn placeholders_hide_documents(
   a: State,
   b: State,
@@ -37,13 +37,13 @@ pub fn placeholders_hide_documents(
     }
   }
 
-  spec copies_agree = every matter: Text {
+  spec redactions_agree = every matter: Text {
     every id: Text {
       if document_in(a.documents, matter, id) is some(in_a)
           and document_in(b.documents, matter, id) is some(in_b) {
         identical(
-          usable_copy(a.documents, a.redactions, matter, in_a),
-          usable_copy(b.documents, b.redactions, matter, in_b),
+          usable_redaction(a.documents, a.redactions, matter, in_a),
+          usable_redaction(b.documents, b.redactions, matter, in_b),
         )
       }
     }
@@ -54,7 +54,7 @@ pub fn placeholders_hide_documents(
         and a.manifests.row((key.0, key.1, number)) is some(manifest) {
       every line in manifest.lines {
         line.first_page != index.page_in(file)
-          or (line.reason is not none and (line.redacted is none or copies_agree))
+          or (line.reason is not none and (line.redacted is none or redactions_agree))
       }
     }
   }

@@ -23,29 +23,30 @@ pub fn add_routes(edit router: http.Router<Text>) {
 
 // ## Numbering
 
-data Member { id: Text, document: Document }
+data FamilyDocument { id: Text, document: Document }
 
 // The attachments are in the order that they were uploaded.
-data Family { letter: Member, attachments: List<Member> }
+data Family { letter: FamilyDocument, attachments: List<FamilyDocument> }
 
 fn family_of(state: State, viewer: Viewer, letter_id: Str) -> Family {
   rows = state.documents.all_with_key(it => it.parent, (viewer.matter, letter_id))
   Family {
-    letter: Member { id: letter_id, document: viewer.get(state, letter_id) },
-    attachments: rows.to_list().map((((_, id), row)) => Member { id, document: viewer.open(row) }),
+    letter: FamilyDocument { id: letter_id, document: viewer.get(state, letter_id) },
+    attachments: rows.to_list()
+      .map((((_, id), row)) => { FamilyDocument { id, document: viewer.open(row) } }),
   }
 }
 
 fn Family.size(self) -> Int { 1 + @attachments.size }
 
 fn Family.key(self) -> [u8; 32] {
-  hashes: List<Text> = @attachments.map(member => member.document.file.sha256)
+  hashes: List<Text> = @attachments.map(it => it.document.file.sha256)
   families.fingerprint(@letter.document.file.sha256, hashes).key()
 }
 
 // Two families that match have the same bytes at each position of this list.
-fn Family.in_order_of_bytes(self) -> List<Member> {
-  [@letter] + @attachments.sorted_by(member => member.document.file.sha256[..])
+fn Family.in_order_of_bytes(self) -> List<FamilyDocument> {
+  [@letter] + @attachments.sorted_by(it => it.document.file.sha256[..])
 }
 
 // The ids of the oldest `limit` waiting letters that have no attachments due.
@@ -85,8 +86,8 @@ fn close_set(
     } else {
       state.originals.insert(key, letter_id)
       letter_page = give_pages(edit state, viewer, number, family.letter, none)
-      for member in family.attachments {
-        _ = give_pages(edit state, viewer, number, member, letter_page)
+      for attachment in family.attachments {
+        _ = give_pages(edit state, viewer, number, attachment, letter_page)
       }
 
       originals += family.size()
@@ -111,15 +112,16 @@ fn give_pages(
   edit state: State,
   viewer: Viewer,
   set: Int,
-  member: Member,
+  original: FamilyDocument,
   parent_page: Int?,
 ) -> Int {
   claim if (old state).items_match_documents() { state.items_match_documents() }
 
   corrected_prefix = state.matter(viewer.matter).corrected_prefix
-  item = Item { document: member.id, pages: member.document.pages, parent_page, corrected_prefix }
+  pages = original.document.pages
+  item = Item { document: original.id, pages, parent_page, corrected_prefix }
   first_page = state.register.issue(viewer.matter, item)
-  viewer.set_place(edit state, member.id, Place { set, first_page, is_duplicate: false })
+  viewer.set_place(edit state, original.id, Place { set, first_page, is_duplicate: false })
   first_page
 }
 
@@ -128,9 +130,9 @@ fn collapse(edit state: State, viewer: Viewer, set: Int, duplicate: Family, orig
   claim if (old state).items_match_documents() { state.items_match_documents() }
 
   twins = original.in_order_of_bytes()
-  for at, member in duplicate.in_order_of_bytes() {
+  for at, collapsed in duplicate.in_order_of_bytes() {
     first_page = twins[at].document.place?.first_page else panic("an original has its pages")
-    viewer.set_place(edit state, member.id, Place { set, first_page, is_duplicate: true })
+    viewer.set_place(edit state, collapsed.id, Place { set, first_page, is_duplicate: true })
   }
 }
 

@@ -232,7 +232,8 @@ pub fn State.attachments_due(self, matter: Str, id: Str, document: Document) -> 
   (try document.stated_attachments) - @attachment_count(matter, id)
 }
 
-// The ids of the matter's documents that have these bytes.
+// The ids of the matter's documents that have these bytes. In a name, a *copy* is always such a
+// document, and a redacted copy is a *redaction*.
 pub fn State.copies_of(self, matter: Str, sha256: Str) -> List<Text> {
   @documents.all_with_key(it => it.bytes, (matter, sha256)).keys().map(key => key.1)
 }

@@ -120,7 +120,7 @@ fn withdraw_in_both(team: Team, edit plain: Model, pick: u8) {
   files = plain.files()
   picked = files[position(pick, files.size) else return]
   expect team.withdraw(picked.id).status()
-    == if plain.copy_of(picked.contents) is none { 404 } else { 204 }
+    == if plain.redaction_of(picked.contents) is none { 404 } else { 204 }
   plain.withdraw(picked.contents)
 }
 
@@ -174,7 +174,7 @@ fn expect_documents(team: Team, plain: Model) {
       expect listed.json_at("{item}.withheld") == "null"
     }
 
-    if plain.copy_of(file.contents) is some(redacted) {
+    if plain.redaction_of(file.contents) is some(redacted) {
       expect listed.text_at("{item}.redacted.name") == redacted.name
       expect listed.text_at("{item}.redacted.sha256") == hash_of(redacted.bytes.name)
     } else {
@@ -214,7 +214,7 @@ fn expect_handover(plain: Model, to: Outsider, number: Int, items: [Sent]) {
 
     status = listed.text_at("{entry}.status")
     body = to.get("{number}/{listed.text_at("{entry}.file")}").body
-    if plain.usable_copy(item.contents) is some(current) and item.redacted == current.bytes {
+    if plain.usable_redaction(item.contents) is some(current) and item.redacted == current.bytes {
       expect status == "redacted" and body == current.bytes.name
       expect listed.text_at("{entry}.reason") == plain.reason_shown(item)?.name
       expect listed.text_at("{entry}.name") == current.name

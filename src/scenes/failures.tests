@@ -2,7 +2,7 @@
 import tasks
 import server/scenarios { Reply }
 import ../main { with_server }
-import ./steps { first_copy, open_matter, open_mistyped, Outsider, second_copy, Team }
+import ./steps { first_redaction, open_matter, open_mistyped, Outsider, second_redaction, Team }
 
 with scenarios
 
@@ -124,11 +124,11 @@ test "whatever fails, an acknowledged mark on all copies counts those that are l
 
 test "whatever fails, an acknowledged change to a redacted copy recalls the old one" {
   set_time_limit(120s)
-  replacement: Text? = each(none, some(second_copy))
+  replacement: Text? = each(none, some(second_redaction))
   with_server(() => {
     team = open_matter()
     (bank, (_, advice)) = (team.add_recipient(), team.number_advice())
-    team.redact(advice, first_copy)
+    team.redact(advice, first_redaction)
     _ = team.issue(bank)
 
     reply = simulate(() => {
@@ -136,8 +136,9 @@ test "whatever fails, an acknowledged change to a redacted copy recalls the old 
     })
 
     saved = team.redacted_copy(advice)
-    expect saved == replacement or (saved == first_copy and reply.end is not :status(200 | 204))
-    expect bank.redacted_copy(1) == if saved == first_copy { saved } else { none }
+    expect saved == replacement
+      or (saved == first_redaction and reply.end is not :status(200 | 204))
+    expect bank.redacted_copy(1) == if saved == first_redaction { saved } else { none }
   })
 }
 

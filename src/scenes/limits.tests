@@ -2,7 +2,7 @@
 import json
 import server/scenarios { anonymous, wait }
 import ../main { with_server }
-import ./steps { Few, first_copy, open_matter, sign_up }
+import ./steps { Few, first_redaction, open_matter, sign_up }
 
 with scenarios
 
@@ -98,7 +98,7 @@ test "taking access away changes one row, however many links, copies and handove
   with_server(() => {
     team = open_matter()
     (letter, advice) = team.number_advice()
-    team.redact(advice, first_copy)
+    team.redact(advice, first_redaction)
     for _ in 0..copies { _ = team.number_advice() }
     banks = List.filled_by(links + 1, _ => team.add_recipient())
     for bank in banks { _ = team.issue(bank) }

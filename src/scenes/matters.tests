@@ -2,7 +2,7 @@
 import tasks
 import server/scenarios { anonymous, power_loss, start }
 import ../main { with_server }
-import ./steps { conflict_in, details, first_copy, open_matter, open_mistyped, sign_up, Team }
+import ./steps { conflict_in, details, first_redaction, open_matter, open_mistyped, sign_up, Team }
 
 with scenarios
 
@@ -75,11 +75,11 @@ test "a set that's closed after a correction has the new prefix" {
 test "a set takes the latest of two corrections, and a redacted copy outlasts both" {
   with_server(() => {
     (team, bank, advice) = open_mistyped()
-    expect team.try_redact(advice, first_copy, "name=minutes.pdf&pages=3").status() == 200
+    expect team.try_redact(advice, first_redaction, "name=minutes.pdf&pages=3").status() == 200
     for prefix in ["ACME", "AC2027"] { team.correct("Acme Ltd", prefix) }
     _ = (team.close_set(), team.hand_over(bank))
     expect bank.get("1/AC2027-000001.txt").body == "letter"
-    expect bank.get("1/AC2027-000003-redacted.pdf").body == first_copy
+    expect bank.get("1/AC2027-000003-redacted.pdf").body == first_redaction
   })
 }
 
@@ -133,14 +133,14 @@ test "pages run on under a new prefix, and an item's duplicate, copy and release
     team.correct("Acme Ltd", "ACME")
     twin = team.upload("advice", 3, team.upload("letter", 2))
     team.withhold(twin)
-    team.redact(twin, first_copy)
+    team.redact(twin, first_redaction)
     _ = team.upload("memo")
     expect team.close_set().text_at("first_reference") == "ACME-000006"
     expect team.document(twin).text_at("first_reference") == "ACEM-000003"
 
     expect team.issue(bank) == (2, 1, 0)
     expect bank.get("1/ACEM-000001.txt").body == "letter"
-    expect bank.get("1/ACEM-000003-redacted.pdf").body == first_copy
+    expect bank.get("1/ACEM-000003-redacted.pdf").body == first_redaction
     expect bank.get("1/ACME-000006.txt").body == "memo"
     expect bank.get("1/ACEM-000006.txt").status() == 404
 

@@ -3,7 +3,7 @@
 import server/scenarios { anonymous, Reply }
 import server/two_worlds
 import ../main { with_server }
-import ./steps { first_copy, MemberIds, open_matter, Outsider, sign_up, Team }
+import ./steps { first_redaction, MemberIds, open_matter, Outsider, sign_up, Team }
 
 with scenarios
 
@@ -78,7 +78,7 @@ test "a recipient can't tell a withheld item's name, source, size or bytes" {
     secret = reply.text_at("id")
     if timing != :recalled { team.withhold(secret) }
     if timing is :redacted | :withdrawn_since {
-      expect team.try_redact(secret, first_copy, "name=minutes.txt&pages=3").status() == 200
+      expect team.try_redact(secret, first_redaction, "name=minutes.txt&pages=3").status() == 200
     }
 
     _ = (team.close_set(), team.hand_over(bank))

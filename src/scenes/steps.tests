@@ -140,8 +140,8 @@ pub fn Team.pages_of(self, id: Str) -> Text {
 // ## Redacted copies
 
 pub const full_advice = "We advise you to stop trading"
-pub const first_copy = "We advise you to XXXX"
-pub const second_copy = "We XXXX"
+pub const first_redaction = "We advise you to XXXX"
+pub const second_redaction = "We XXXX"
 
 // Closes a set with a letter on pages 1 and 2, and its withheld attachment on pages 3 to 5. Returns
 // their ids.

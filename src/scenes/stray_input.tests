@@ -3,7 +3,7 @@
 import json
 import server/scenarios { anonymous }
 import ../main { with_server }
-import ./steps { details, first_copy, open_matter, Team }
+import ./steps { details, first_redaction, open_matter, Team }
 
 with scenarios
 
@@ -15,7 +15,7 @@ fn open_for_every_route() -> (Team, List<(Text, Text, Text)>) {
   _ = (team.upload("letter"), team.close_set(), team.hand_over(bank))
   memo = team.upload("memo", 3)
   team.withhold(memo)
-  team.redact(memo, first_copy)
+  team.redact(memo, first_redaction)
   var routes = List<(Text, Text, Text)>()
   for (method, pattern) in scenarios.served_routes() {
     path = pattern
@@ -162,7 +162,7 @@ test "a body that would be ignored ends no link, document, redacted copy or seat
   with_server(() => {
     team = open_matter()
     (bank, (_, advice)) = (team.add_recipient(), team.number_advice())
-    team.redact(advice, first_copy)
+    team.redact(advice, first_redaction)
     memo = team.upload("memo")
     writes: List<(Text, Text)> = [
       ("POST", "{bank.path}/link"),
