@@ -1,13 +1,13 @@
 fn releasable(sha256: Str, first_page: Int?) -> Marked {
-  Marked { sha256, reason: none, redacted: none, first_page }
+  Marked { sha256, form: :file, first_page }
 }
 
 fn withheld(sha256: Str, first_page: Int?) -> Marked {
-  Marked { sha256, reason: "why", redacted: none, first_page }
+  Marked { sha256, form: :placeholder("why"), first_page }
 }
 
 fn with_redaction(redacted: Str, first_page: Int) -> Marked {
-  Marked { ..withheld("original", first_page), redacted }
+  Marked { sha256: "original", form: :redacted("why", redacted), first_page }
 }
 
 fn file(first_page: Int) -> Line { Line { first_page, reason: none } }
@@ -50,4 +50,12 @@ test "a conflict blocks a handover, even if one copy has no pages or was sent lo
   expect plan([releasable("a", 1), withheld("a", each(none, some(2)))], []) fails Blocked {}
   expect plan([withheld("a", 1), releasable("a", none)], []) fails Blocked {}
   expect plan([releasable("a", 1), withheld("a", none)], [file(1)]) fails Blocked {}
+}
+
+test "a line is stored with the fields that earlier builds wrote" {
+  expect Line(1, :file) == file(1) and file(1).form() is :file
+  expect Line(1, :placeholder("why")) == placeholder(1)
+  expect placeholder(1).form() is :placeholder("why")
+  expect Line(1, :redacted("why", "c")) == redacted_line("c", 1)
+  expect redacted_line("c", 1).form() is :redacted("why", "c")
 }

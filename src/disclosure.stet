@@ -42,21 +42,17 @@ pub fn Inbox.disclose(self, state: State, line: Line) -> Disclosure {
   item = state.register.items.get((@matter, line.first_page)) else panic("a line is for an item")
   document = read_document(state, @reader, item.document)
   set = document.place?.set else panic("an item's document is in a set")
-  contents: Contents = if line.reason is some(issued) {
-    // A document that was released before former reasons were stored has none.
-    reason = document.latest_reason() else issued
-    if line.redacted is none {
-      :withheld(reason)
-    } else if read_usable_redaction(state, @reader, document) is some(redaction)
-        and line.redacted == redaction.file.sha256 {
-      :redacted(redaction, reason)
-    } else {
-      :recalled(reason)
+  contents: Contents = match line.form() {
+    :file => match first_withholding(state, @reader, document.file.sha256) {
+      some(first) => :recalled(document.withholding?.reason else first.reason)
+      none => :file(document)
     }
-  } else if first_withholding(state, @reader, document.file.sha256) is some(first) {
-    :recalled(document.withholding?.reason else first.reason)
-  } else {
-    :file(document)
+    :redacted(issued, sha256) => match read_usable_redaction(state, @reader, document) {
+      some(redaction) if redaction.file.sha256 == sha256 =>
+        :redacted(redaction, reason_to_show(document, issued))
+      else => :recalled(reason_to_show(document, issued))
+    }
+    :placeholder(issued) => :withheld(reason_to_show(document, issued))
   }
 
   Disclosure {
@@ -68,6 +64,9 @@ pub fn Inbox.disclose(self, state: State, line: Line) -> Disclosure {
     contents,
   }
 }
+
+// A document that was released before former reasons were stored has none of its own.
+fn reason_to_show(document: Document, issued: Str) -> Text { document.latest_reason() else issued }
 
 // The item is as the register has it. It's the file exactly when the line is, and no copy is
 // withheld now. It's redacted exactly when the line has the bytes of its own document's usable

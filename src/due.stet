@@ -1,7 +1,7 @@
 // What a recipient is due, going by the stored marks and their earlier handovers. This gathers the
 // facts, and delivery.stet decides.
 import ./access { Inbox, Viewer }
-import ./delivery { Line, Marked }
+import ./delivery { Form, Line, Marked }
 import ./state {
   Document, document_in, has_conflict, is_right_handover, own_page, redacted_as, State, was_sent,
 }
@@ -18,9 +18,12 @@ pub fn lines_for(state: State, viewer: Viewer, inbox: Inbox) -> List<Line> {
   }
 
   marks = marks_in(state, viewer)
-  current = Set.of(marks.filter_map(mark => mark.redacted))
+  current = Set.of(marks.filter_map(mark => {
+    if mark.form is :redacted(_, sha256) { some(sha256) } else { none }
+  }))
+
   prove every mark in marks {
-    if mark.redacted is some(sha256) { current.has(sha256) }
+    if mark.redacted() is some(sha256) { current.has(sha256) }
   }
 
   delivery.plan(marks, received_by(state, inbox, current))
@@ -80,15 +83,19 @@ fn mark_on(state: State, viewer: Viewer, document: Document) -> Marked {
     none
   }
 
-  reason = document.withholding?.reason
-  redaction = if reason is none { none } else { viewer.usable_redaction(state, document) }
-  Marked { sha256: document.file.sha256, reason, redacted: redaction?.file.sha256, first_page }
+  Marked { sha256: document.file.sha256, form: form_for(state, viewer, document), first_page }
+}
+
+fn form_for(state: State, viewer: Viewer, document: Document) -> Form {
+  reason = document.withholding?.reason else return :file
+  redaction = viewer.usable_redaction(state, document) else return :placeholder(reason)
+  :redacted(reason, redaction.file.sha256)
 }
 
 spec fn describes(state: State, matter: Text, mark: Marked, document: Document) -> Bool {
   mark.sha256 == document.file.sha256
-    and mark.reason == document.withholding?.reason
-    and mark.redacted == redacted_as(state.documents, state.redactions, matter, document)
+    and mark.reason() == document.withholding?.reason
+    and mark.redacted() == redacted_as(state.documents, state.redactions, matter, document)
     and mark.first_page == own_page(document)
 }
 
@@ -162,7 +169,7 @@ fn keep_needed(
 
 // `current` has the hashes of the redacted copies that would be handed over now.
 fn is_outdated(line: Line, current: Set<Text>) -> Bool {
-  line.reason is not none and line.redacted is some(sha256) and not current.has(sha256)
+  line.form() is :redacted(_, sha256) and not current.has(sha256)
 }
 
 spec fn stands_for(kept: [Line], line: Line, current: Set<Text>) -> Bool {

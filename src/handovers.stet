@@ -37,9 +37,9 @@ fn issue(caller: SignedIn<Text>, request: Request, matter: Str, id: Str, _: NoBo
 
     handover = Handover {
       through_set: state.sets.count_under(viewer.matter),
-      files: lines.count(line => line.reason is none),
-      redacted: lines.count(line => line.redacted is not none),
-      placeholders: lines.count(line => line.reason is not none and line.redacted is none),
+      files: lines.count(line => line.form() is :file),
+      redacted: lines.count(line => line.form() is :redacted(_, _)),
+      placeholders: lines.count(line => line.form() is :placeholder(_)),
       issued_by: tx.user_id,
       issued_at: tx.now,
     }
