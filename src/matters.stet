@@ -109,20 +109,29 @@ fn set_role(
   member: Str,
   new: NewSeat,
 ) -> Response {
-  reserve.insist(attempt => attempt.write(request, caller, (state, tx) => {
-    viewer = access.writer_for(state, tx, matter, :manage_team)
-    name = error.found(tx.members.get(member)).name
-    seat = state.seats.get((viewer.matter, member))
-    if new.role == :lead or seat?.role == :lead { fail lead_is_fixed() }
-    if seat is none and state.seats.count_under(viewer.matter) >= max_team_size {
-      fail error.conflict("The team is full.", code: "team_full")
-    }
+  reserve.write_if(
+    request,
+    caller,
+    (state, tx) => {
+      viewer = access.writer_for(state, tx, matter, :manage_team)
+      _ = error.found(tx.members.get(member))
+      seat = state.seats.get((viewer.matter, member))
+      if new.role == :lead or seat?.role == :lead { fail lead_is_fixed() }
+      if seat is none and state.seats.count_under(viewer.matter) >= max_team_size {
+        fail error.conflict("The team is full.", code: "team_full")
+      }
 
-    attempt.use_reserve_if(seat is not none, edit tx)  // A new role ends what the old one allowed.
-    if seat is none { recipients.remove_links_made_by(edit state, viewer, member) }
-    state.seats.put((viewer.matter, member), Seat { name, role: new.role })
-    http.json_of(200, SeatView { id: member, name, role: new.role })
-  }))
+      seat is not none  // A new role ends what the old one allowed.
+    },
+    (state, tx, _) => {
+      viewer = access.writer_for(state, tx, matter, :manage_team)
+      name = tx.members.get(member)?.name else panic("the member was just found")
+      is_joining = not state.seats.has((viewer.matter, member))
+      if is_joining { recipients.remove_links_made_by(edit state, viewer, member) }
+      state.seats.put((viewer.matter, member), Seat { name, role: new.role })
+      http.json_of(200, SeatView { id: member, name, role: new.role })
+    },
+  )
 }
 
 // Removing the seat ends the member's links too. Rewriting them all wouldn't fit in the reserve.

@@ -1,14 +1,14 @@
 // The routes for marking documents as withheld or releasable.
 import error
 import json { Json }
-import runtime
 import server/http { Request, Response, SignedIn }
+import server/saved_state { Tx }
 import server/verbs { Verbs }
 import ./access { Viewer }
 import ./documents
 import ./paging { Wanted }
-import ./reserve { Attempt }
-import ./state { database, differ_only_by_mark, Reason, State, Withholding }
+import ./reserve { Room }
+import ./state { database, differ_only_by_mark, Document, Reason, State, Withholding }
 
 // This keeps a change short, since other writers wait for it.
 const max_copies_per_request = 5_000
@@ -17,102 +17,85 @@ const max_copies_per_request = 5_000
 const memory_per_copy = 16 << 10
 
 pub fn add_routes(edit router: http.Router<Text>) {
-  router.write("PUT /matters/:matter/documents/:id/mark", mark)
+  router.write("PUT /matters/:matter/documents/:id/mark", put_mark)
   router.read("GET /matters/:matter/withheld", list_withheld)
   router.read("GET /matters/:matter/conflicts", list_conflicts)
 }
 
-// With `all_copies`, the mark goes on each of the matter's documents that has the same bytes.
-// Leaving it out isn't the same as false, and a null, which is `some(none)`, is refused.
-data NewMark is Json { withheld: Bool, reason: Reason? = none, all_copies: Bool?? = none }
+// ## Marking
 
-fn NewMark.is_for_all_copies(self) -> Bool { @all_copies is some(some(true)) }
+// A mark as it's sent. `all_copies` is none if it's left out, and `some(none)` if it's null.
+data SentMark is Json { withheld: Bool, reason: Reason? = none, all_copies: Bool?? = none }
+
+// Whether a mark also goes on each of the matter's documents that has the same bytes.
+type Scope = all_copies | one_copy | unstated
+
+// A mark withholds if it has a `reason`, and otherwise releases.
+data Mark { reason: Reason?, scope: Scope }
+
+fn Mark.withholds(self) -> Bool { @reason is not none }
+
+fn SentMark.checked(self) -> Mark {
+  scope: Scope = match @all_copies {
+    some(some(true)) => :all_copies
+    some(some(false)) => :one_copy
+    some(none) => fail error.with_field(error.bad_request("is null"), "all_copies")
+    none => :unstated
+  }
+
+  if @withheld != (@reason is not none) {
+    fail error.bad_request("Give a reason to withhold a document, and none to release it.")
+  }
+
+  Mark { reason: @reason, scope }
+}
 
 // If any copies are left, the same request marks more of them.
 data MarkView is Json { document: documents.DocumentView, copies_left: Int }
 
-fn mark(caller: SignedIn<Text>, request: Request, matter: Str, id: Str, new: NewMark) -> Response {
-  if new.all_copies is some(none) {
-    fail error.with_field(error.bad_request("is null"), "all_copies")
-  }
-
-  if new.withheld != (new.reason is not none) {
-    fail error.bad_request("Give a reason to withhold a document, and none to release it.")
-  }
-
-  reserve.insist(attempt => {
-    if not (new.withheld and new.is_for_all_copies()) {
-      most: Room = :for_copies(max_copies_per_request)
-      return save(attempt, caller, request, matter, id, new, most)
-    }
-
-    batch: Room = :for_copies(copies_safe_to_try())
-    save(attempt, caller, request, matter, id, new, batch) catch error.Error { status: 507, .. } {
-      // A full server's reserve takes one document's mark, which is enough to recall a file. The
-      // batch is given up before the idempotency key is.
-      save(attempt, caller, request, matter, id, new, :for_one_mark)
-    }
-  })
-}
-
-// Once three quarters of the memory is in use, a request that holds about 1/80 of it is stopped.
-// No `catch` runs then, so a batch has to be small enough to reach the store and be refused.
-fn copies_safe_to_try() -> Size {
-  limit = runtime.read(:memory_limit) else return max_copies_per_request
-  used = runtime.read(:memory) else return max_copies_per_request
-  spare = max(limit / 4 * 3 - used, limit / 128)
-  min(spare / memory_per_copy, max_copies_per_request)
-}
-
-// What a change may add: the named document's mark and that many others, or one new mark in all.
-type Room = for_copies(Size) | for_one_mark
-
-fn save(
-  attempt: Attempt,
+fn put_mark(
   caller: SignedIn<Text>,
   request: Request,
   matter: Str,
   id: Str,
-  new: NewMark,
-  room: Room,
+  sent: SentMark,
 ) -> Response {
-  attempt.write(request, caller, (state, tx) => {
-    viewer = access.writer_for(state, tx, matter, :review)
-    named = error.found(viewer.find(state, id))
-    if new.all_copies is none and replaces_shared_reason(state, viewer, id, new.reason) {
-      fail error.conflict(
-        "Another copy has the old reason. Send all_copies, as true to correct it too, or as false.",
-        code: "reason_shared",
-      )
-    }
-
-    attempt.use_reserve_if(new.withheld, edit tx)  // It may be recalling a file.
-    limit: Size = match room {
-      :for_copies(copies) => copies
-      // A repeat has to mark another copy or be refused, or a script would send it forever.
-      :for_one_mark => if named.withholding?.reason == new.reason { 1 } else { 0 }
-    }
-
-    // A redacted copy from before the file was released was made for another reason.
-    if new.withheld and state.first_withheld_copy(viewer.matter, named.file.sha256) is none {
-      viewer.withdraw_redaction(edit state, named)
-    }
-
-    due = if new.is_for_all_copies() {
-      copies_due(state, viewer, id, new.reason, limit)
-    } else {
-      Due {}
-    }
-
-    withholding = new.reason.map(reason => Withholding { reason, by: tx.user_id, at: tx.now })
-    set_marks(edit state, viewer, due.batch + [id], withholding)
-    document = documents.view(state, viewer, id, viewer.get(state, id))
-    http.json_of(200, MarkView { document, copies_left: due.left })
-  })
+  mark = sent.checked()
+  reserve.write_if(
+    request,
+    caller,
+    (state, tx) => {
+      check_mark(state, access.writer_for(state, tx, matter, :review), id, mark)
+      mark.withholds()  // It may be recalling a file.
+    },
+    (state, tx, room) => {
+      viewer = access.writer_for(state, tx, matter, :review)
+      copies_left = save_mark(edit state, tx, viewer, id, mark, room)
+      document = documents.view(state, viewer, id, viewer.get(state, id))
+      http.json_of(200, MarkView { document, copies_left })
+    },
+    is_batch: mark.withholds() and mark.scope == :all_copies,
+  )
 }
 
-fn replaces_shared_reason(state: State, viewer: Viewer, id: Str, reason: Reason?) -> Bool {
-  named = viewer.get(state, id)
+// Fails unless the document exists, and the mark can't leave a corrected reason behind by mistake.
+fn check_mark(state: State, viewer: Viewer, id: Str, mark: Mark) {
+  named = error.found(viewer.find(state, id))
+  if mark.scope == :unstated and replaces_shared_reason(state, viewer, id, named, mark.reason) {
+    fail error.conflict(
+      "Another copy has the old reason. Send all_copies, as true to correct it too, or as false.",
+      code: "reason_shared",
+    )
+  }
+}
+
+fn replaces_shared_reason(
+  state: State,
+  viewer: Viewer,
+  id: Str,
+  named: Document,
+  reason: Reason?,
+) -> Bool {
   replaced = named.withholding?.reason else return false
   if reason is none or reason == replaced { return false }
 
@@ -123,6 +106,36 @@ fn replaces_shared_reason(state: State, viewer: Viewer, id: Str, reason: Reason?
   }
 
   false
+}
+
+// Returns how many of the copies that were to be marked didn't fit.
+fn save_mark(edit state: State, tx: Tx, viewer: Viewer, id: Str, mark: Mark, room: Room) -> Int {
+  named = viewer.get(state, id)
+
+  // A redacted copy from before the file was released was made for another reason.
+  if mark.withholds() and state.first_withheld_copy(viewer.matter, named.file.sha256) is none {
+    viewer.withdraw_redaction(edit state, named)
+  }
+
+  due = match mark.scope {
+    :all_copies => copies_due(state, viewer, id, mark.reason, copies_that_fit(room, named, mark))
+    :one_copy | :unstated => Due {}
+  }
+
+  withholding = mark.reason.map(reason => Withholding { reason, by: tx.user_id, at: tx.now })
+  set_marks(edit state, viewer, due.batch + [id], withholding)
+  due.left
+}
+
+// How many other copies can be marked along with the named document.
+fn copies_that_fit(room: Room, named: Document, mark: Mark) -> Size {
+  match room {
+    :unlimited => max_copies_per_request
+    :memory(bytes) => min(bytes / memory_per_copy, max_copies_per_request)
+    // The named document's mark is enough to recall a file. A repeat has to mark another copy or be
+    // refused, or a script would send it forever.
+    :one_row => if named.withholding?.reason == mark.reason { 1 } else { 0 }
+  }
 }
 
 // Those that are `left` are only counted, since a full server may have no room for a list of them.
@@ -146,6 +159,8 @@ fn set_marks(edit state: State, viewer: Viewer, ids: [Text], withholding: Withho
 
   for id in ids { viewer.set_mark(edit state, id, withholding) }
 }
+
+// ## Lists
 
 fn list_withheld(
   caller: SignedIn<Text>,
