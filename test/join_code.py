@@ -1,11 +1,9 @@
-#!/usr/bin/env python3
+#!/usr/bin/env -S python3 -B
 """Tries what a scene can't: an empty JOIN_CODE, and codes that aren't UTF-8 or are sent twice."""
 import os
 import subprocess
-import sys
 
-sys.dont_write_bytecode = True
-from service import Client, start
+from service import Client, Server
 
 CODE = b"a-long-code-for-the-firm"
 
@@ -21,14 +19,13 @@ def join(*codes):
     return connection.getresponse().status
 
 
-for short in [b"", b"\xff" * 15]:
-    os.environb[b"JOIN_CODE"] = short
-    assert subprocess.run([os.environ["PROGRAM"]], capture_output=True, timeout=30).returncode == 2
+def check_wont_start(code):
+    environment = {**os.environ, "JOIN_CODE": code}
+    assert subprocess.run([os.environ["PROGRAM"]], env=environment, capture_output=True, timeout=30).returncode == 2
     assert not os.path.exists("data"), "the data was opened"
 
-os.environb[b"JOIN_CODE"] = CODE
-server = start()
-try:
+
+check_wont_start(b"")
+check_wont_start(b"\xff" * 15)
+with Server(JOIN_CODE=CODE):
     assert [join(CODE + b"\xff"), join(b"wrong", CODE), join(CODE)] == [403, 403, 200]
-finally:
-    server.kill()

@@ -1,40 +1,28 @@
-#!/usr/bin/env python3
+#!/usr/bin/env -S python3 -B
 """Takes a caller's access away, in each way, while they're slowly reading each kind of long reply.
 
 Their replies have to break off, and everyone else's have to arrive whole.
 """
-import sys
 import time
-from concurrent.futures import ThreadPoolExecutor
 
-sys.dont_write_bytecode = True
-from service import Client, arrives_whole, open_matter, sign_up, start
+from service import MEBIBYTE, Client, Matter, Server, arrives_whole, in_parallel
 
 
-def upload_copy(number):
-    """Each copy adds 2 KB or more to one entry of the index, so that it outgrows a socket's buffers."""
-    Client(token).upload(matter, b"circular", name="a.txt", source=f"{number:04}" + '"' * 996, pages=1)
+def add_long_replies(matter):
+    """Numbers a file, a redacted copy and an index that outgrow a socket's buffers. Returns the first two's paths."""
+    scan = matter.upload(bytes(64 * MEBIBYTE), name="scan.pdf")
+    advice = matter.upload(b"advice", name="advice.pdf")
+    matter.withhold_all_copies(advice, "Legal advice")
+    matter.redact(advice, b"X" * (64 * MEBIBYTE))
+
+    # Each copy adds 2 KB or more to one entry of the index.
+    in_parallel(lambda number: matter.upload(b"circular", source=f"{number:04}" + '"' * 996), range(8_000))
+    for _ in range(2):
+        matter.close_set()
+    return [f"{scan['path']}/file", f"{advice['path']}/redacted"]
 
 
-def set_role(member, role):
-    ann.call("PUT", f"{matter}/team/{member['id']}", {"role": role})
-
-
-def add_member(name):
-    member = sign_up(name)
-    set_role(member, "accountant")
-    return member
-
-
-def add_recipient(by):
-    recipient = by.post(f"{matter}/recipients", {"name": "Bank"})
-    recipient["path"] = f"{matter}/recipients/{recipient['id']}"
-    by.post(f"{recipient['path']}/handovers")
-    return recipient
-
-
-def begin_as_member(member):
-    paths = [f"{matter}/documents/{scan['id']}/file", f"{advice_path}/redacted", f"{kept['path']}/handovers/1"]
+def begin_as_member(member, paths):
     return [(path, Client(member["token"]).open("GET", path)) for path in paths]
 
 
@@ -43,37 +31,26 @@ def begin_as_recipient(recipient):
     return [(path, Client().open("GET", f"{recipient['link']}/{path}")) for path in paths]
 
 
-server = start()
-try:
-    token, matter = open_matter()
-    scan = Client(token).upload(matter, bytes(64 << 20), name="scan.pdf", source="jo", pages=1)
-    advice = Client(token).upload(matter, b"advice", name="advice.pdf", source="jo", pages=1)
-    advice_path = f"{matter}/documents/{advice['id']}"
-    Client(token).withhold(matter, advice["id"], "Legal advice")
-    Client(token).redact(advice_path, b"X" * (64 << 20), name="minutes.pdf", pages=1)
-    with ThreadPoolExecutor(10) as pool:
-        list(pool.map(upload_copy, range(8_000)))
-
-    ann = Client(token)
-    for _ in range(2):
-        ann.post(f"{matter}/sets")
-
-    leaver, stayer = add_member("bo"), add_member("cy")
-    kept, revoked, replaced = (add_recipient(ann) for _ in range(3))
-    orphaned = add_recipient(Client(leaver["token"]))
+def main():
+    matter = Matter.open()
+    files = add_long_replies(matter)
+    leaver, stayer = matter.add_member("bo", "accountant"), matter.add_member("cy", "accountant")
+    kept, revoked, replaced = (matter.hand_over_to_new() for _ in range(3))
+    orphaned = matter.as_member(leaver).hand_over_to_new()
+    team_paths = [*files, f"{kept['path']}/handovers/1"]
     cases = [
-        ("a dismissed member", begin_as_member(leaver), False),
-        ("a member with a new role", begin_as_member(stayer), True),
+        ("a dismissed member", begin_as_member(leaver, team_paths), False),
+        ("a member with a new role", begin_as_member(stayer, team_paths), True),
         ("a revoked link", begin_as_recipient(revoked), False),
         ("a replaced link", begin_as_recipient(replaced), False),
         ("a dismissed member's link", begin_as_recipient(orphaned), False),
         ("a link that was left alone", begin_as_recipient(kept), True),
     ]
 
-    ann.call("DELETE", f"{matter}/team/{leaver['id']}", status=204)
-    set_role(stayer, "reviewer")
-    ann.call("DELETE", f"{revoked['path']}/link", status=204)
-    ann.post(f"{replaced['path']}/link")
+    matter.dismiss(leaver)
+    matter.set_role(stayer, "reviewer")
+    matter.revoke_link(revoked)
+    matter.replace_link(replaced)
     time.sleep(3)
 
     wrong = [
@@ -83,5 +60,7 @@ try:
         if arrives_whole(reply) != has_access
     ]
     assert not wrong, "\n".join(wrong)
-finally:
-    server.kill()
+
+
+with Server():
+    main()
