@@ -1,4 +1,4 @@
-#!/usr/bin/env python3
+#!/usr/bin/env -S python3 -B
 """Uses all of a lead's idempotency keys for a day. Each write that takes access away still has to work.
 
 Run it in an empty folder, with the built server's path in PROGRAM and a free port in PORT.
@@ -6,29 +6,33 @@ Run it in an empty folder, with the built server's path in PROGRAM and a free po
 import json
 import os
 import sys
-from concurrent.futures import ThreadPoolExecutor
 
-sys.dont_write_bytecode = True
 sys.path.insert(0, os.path.join(os.path.dirname(os.path.abspath(__file__)), "..", "test"))
-from service import Client, start
-from taking_access import LONGEST_MARK, Scene
+from service import Server, in_parallel
+from taking_access import LONGEST_REASON, Scene
 
-server = start()
-try:
+
+def main():
     scene = Scene("ann")
-    marks = [f"{scene.upload(b'logo', 'a.txt', 'jo')}/mark" for _ in range(3)]
-    first_answer = Client(scene.token, "first").call("PUT", marks[0], LONGEST_MARK)
-    Client(scene.token).call("PUT", marks[0], {"withheld": False, "all_copies": True})
-    with ThreadPoolExecutor(9) as pool:
-        list(pool.map(scene.use_keys, [11_111] * 9))  # With the first, that makes 100,000.
+    matter = scene.matter
+    logo, *_ = [matter.upload(b"logo") for _ in range(3)]
+
+    def withhold_logos(key):
+        return matter.with_key(key).mark(logo, LONGEST_REASON, all_copies=True)
+
+    first_answer = withhold_logos("first")
+    matter.mark(logo, None, all_copies=True)
+    in_parallel(scene.use_keys, [11_111] * 9)  # With the first, that makes 100,000.
 
     wrong = list(scene.take_access_away(has_keys=True))
     assert not wrong, "\n".join(wrong)
-    assert scene.try_adding_member() == 429
-    Client(scene.token, "release").call("PUT", marks[0], {"withheld": False}, status=429)
-    assert Client(scene.token, "first").call("PUT", marks[0], LONGEST_MARK) == first_answer
+    scene.expect_new_member_refused(429)
+    matter.with_key("release").mark(logo, None, 429)
+    assert withhold_logos("first") == first_answer
 
     # There's memory to spare, so all the copies are marked at once.
-    assert json.loads(Client(scene.token, "last").call("PUT", marks[0], LONGEST_MARK))["copies_left"] == 0
-finally:
-    server.kill()
+    assert json.loads(withhold_logos("last"))["copies_left"] == 0
+
+
+with Server():
+    main()

@@ -1,61 +1,48 @@
-#!/usr/bin/env python3
+#!/usr/bin/env -S python3 -B
 """Takes access away with new idempotency keys, and repeats old ones, with the server's memory full."""
-import os
-import sys
-
-sys.dont_write_bytecode = True
-from service import Client, fill, open_matter, restart, sign_up, start
-
-ADVICE = {"withheld": True, "reason": "Legal advice"}
+from service import Client, Matter, Server
 
 
-def hand_over(token, matter):
-    lead = Client(token)
-    lead.post(f"{matter}/sets")
-    bank = lead.post(f"{matter}/recipients", {"name": "Bank"})
-    lead.post(f"{matter}/recipients/{bank['id']}/handovers")
-    return bank
+def upload_with_key(matter, number):
+    return matter.with_key(f"upload-{number}").upload(str(number))
 
 
-def upload_with_key(number):
-    return Client(ann, f"upload-{number}").upload(busy, str(number), name="a.txt", source="jo", pages=1)["id"]
-
-
-os.environ["STET_MEMORY"] = "64M"
-server = start()
-try:
+def main(server):
     # Ann has used 1,000 keys.
-    (ann, busy), bo = open_matter("ann"), sign_up("bo")
-    Client(ann).call("PUT", f"{busy}/team/{bo['id']}", {"role": "reviewer"})
-    ids = [upload_with_key(number) for number in range(1_000)]
-    bank = hand_over(ann, busy)
+    busy = Matter.open("ann")
+    bo = busy.add_member("bo", "reviewer")
+    documents = [upload_with_key(busy, number) for number in range(1_000)]
+    busy.close_set()
+    bank = busy.hand_over_to_new()
 
     # Cy has used one, on a document whose texts make a mark's reply too long for the reserve.
-    cy, quiet = open_matter("cy")
-    letter = Client(cy).upload(quiet, b"letter", name="n" * 56 + ".txt", source="s" * 150, pages=1)
-    letter_mark = f"{quiet}/documents/{letter['id']}/mark"
-    letter_file = f"{hand_over(cy, quiet)['link']}/1/ACME-000001.txt"
-    first_answer = Client(cy, "K").call("PUT", letter_mark, ADVICE)
-    Client(cy).call("PUT", letter_mark, {"withheld": False})
+    quiet = Matter.open("cy")
+    letter = quiet.upload(b"letter", name="n" * 56 + ".txt", source="s" * 150)
+    quiet.close_set()
+    letter_file = f"{quiet.hand_over_to_new()['link']}/1/ACME-000001.txt"
+    first_answer = quiet.with_key("K").mark(letter, "Legal advice")
+    quiet.mark(letter, None)
 
-    fill(*open_matter("eve"))
+    Matter.open("eve").fill_server()
 
-    Client(ann, "mark").call("PUT", f"{busy}/documents/{ids[0]}/mark", ADVICE)
+    busy.with_key("mark").mark(documents[0], "Legal advice")
     Client().call("GET", f"{bank['link']}/1/ACME-000001.txt", status=404)
-    replaced = Client(ann, "link").post(f"{busy}/recipients/{bank['id']}/link")
+    new_link = busy.with_key("link").replace_link(bank)
     Client().call("GET", bank["link"], status=404)
-    Client().call("GET", replaced["link"])
-    Client(ann, "role").call("PUT", f"{busy}/team/{bo['id']}", {"role": "accountant"})
-    assert [seat["role"] for seat in Client(ann).get(f"{busy}/team")["items"]] == ["lead", "accountant"]
+    Client().call("GET", new_link)
+    busy.with_key("role").set_role(bo, "accountant")
+    assert [seat["role"] for seat in busy.items("team")] == ["lead", "accountant"]
 
-    assert upload_with_key(999) == ids[-1]
-    assert [document["id"] for document in Client(ann).items(f"{busy}/documents")] == ids
+    assert upload_with_key(busy, 999)["id"] == documents[-1]["id"]
+    assert [it["id"] for it in busy.items("documents")] == [it["id"] for it in documents]
 
-    assert Client(cy, "K").call("PUT", letter_mark, ADVICE) == first_answer
+    assert quiet.with_key("K").mark(letter, "Legal advice") == first_answer
     assert Client().download(letter_file) == b"letter"
-    Client(cy, "new").call("PUT", letter_mark, {"withheld": True, "reason": "r" * 200})
+    quiet.with_key("new").mark(letter, "r" * 200)
     Client().call("GET", letter_file, status=404)
-    server = restart(server)
+    server.restart()
     Client().call("GET", letter_file, status=404)
-finally:
-    server.kill()
+
+
+with Server(STET_MEMORY="64M") as running:
+    main(running)

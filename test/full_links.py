@@ -1,39 +1,34 @@
-#!/usr/bin/env python3
+#!/usr/bin/env -S python3 -B
 """Dismisses a member who made as many links as they could, with the server's memory full."""
-import os
-import sys
-
-sys.dont_write_bytecode = True
-from service import Client, fill, open_matter, restart, sign_up, start
+from service import Client, Matter, Server
 
 
-def expect_only_banks_link():
+def expect_only_link(matter, kept, ended):
     outsider = Client()
-    outsider.download(bank["link"])
-    for link in links:
-        outsider.call("GET", link, status=404)
-    assert [it["id"] for it in Client(token).items(f"{matter}/recipients") if it["has_link"]] == [bank["id"]]
+    outsider.download(kept["link"])
+    for recipient in ended:
+        outsider.call("GET", recipient["link"], status=404)
+    assert [it["id"] for it in matter.items("recipients") if it["has_link"]] == [kept["id"]]
 
 
-os.environ["STET_MEMORY"] = "64M"
-server = start()
-try:
-    (token, matter), member = open_matter(), sign_up("bo")
-    ann, bo, seat = Client(token), Client(member["token"]), f"{matter}/team/{member['id']}"
-    bank = ann.post(f"{matter}/recipients", {"name": "Bank"})
-    advice = ann.upload(matter, b"advice", name="a.txt", source="jo", pages=1)["id"]
-    ann.withhold(matter, advice, "Legal advice")
-    ann.call("PUT", seat, {"role": "accountant"})
-    links = [bo.post(f"{matter}/recipients", {"name": "n" * 255})["link"] for _ in range(999)]
+def main(server):
+    matter = Matter.open()
+    bank = matter.add_recipient()
+    advice = matter.upload(b"advice")
+    matter.withhold_all_copies(advice, "Legal advice")
+    bo = matter.add_member("bo", "accountant")
+    as_bo = matter.as_member(bo).on_one_connection()
+    others = [as_bo.add_recipient("n" * 255) for _ in range(999)]
 
-    fill(*open_matter("eve"))
-    Client(token).call("DELETE", seat, status=204)
-    Client(member["token"]).call("GET", f"{matter}/documents/{advice}/file", status=404)
-    expect_only_banks_link()
+    Matter.open("eve").fill_server()
+    matter.dismiss(bo)
+    Client(bo["token"]).call("GET", f"{advice['path']}/file", status=404)
+    expect_only_link(matter, bank, others)
 
-    os.environ["STET_MEMORY"] = "256M"
-    server = restart(server)
-    Client(token).call("PUT", seat, {"role": "accountant"})
-    expect_only_banks_link()
-finally:
-    server.kill()
+    server.restart(STET_MEMORY="256M")
+    matter.set_role(bo, "accountant")
+    expect_only_link(matter, bank, others)
+
+
+with Server(STET_MEMORY="64M") as running:
+    main(running)

@@ -2,78 +2,77 @@
 import json
 import uuid
 
-from service import Client, open_matter, sign_up
+from service import Client, Matter, mark_body, sign_up
 
-LONGEST_MARK = {"withheld": True, "reason": "r" * 500, "all_copies": True}
+LONGEST_REASON = "r" * 500
+LONGEST_TEXTS = {"name": "n" * 255, "source": "s" * 1000}
+
+
+def new_key():
+    return str(uuid.uuid4())
+
+
+def marking(document, reason, **fields):
+    return "PUT", f"{document['path']}/mark", mark_body(reason, **fields)
+
+
+def gone(path):
+    Client().download(path)  # It's there until then.
+    return None, "GET", path, 404
 
 
 class Scene:
     """A new lead's matter, in which members and recipients have each kind of access."""
 
     def __init__(self, lead):
-        self.token, self.matter = open_matter(lead)
-        member, self.newcomer = sign_up(f"{lead}-member"), sign_up(f"{lead}-newcomer")
-        seat = f"{self.matter}/team/{member['id']}"
-        ann = Client(self.token)
-        ann.call("PUT", seat, {"role": "reviewer"})
-        advice, opinion = self.upload(b"advice", "n" * 255, "s" * 1000), self.upload(b"opinion", "a.txt", "jo")
-        minutes, report = self.upload(b"minutes", "a.txt", "jo"), self.upload(b"report", "n" * 255, "s" * 1000)
-        memos = {tenths: self.upload(f"memo {tenths}", "n" * 25 * tenths, "s" * 100 * tenths) for tenths in range(1, 10)}
-        ann.post(f"{self.matter}/sets")
-        (bank, bank_link), (court, court_link), (_, third_link) = (self.add_recipient() for _ in range(3))
+        self.matter = matter = Matter.open(lead)
+        member, self.newcomer = matter.add_member(f"{lead}-member", "reviewer"), sign_up(f"{lead}-newcomer")
+        advice, opinion = matter.upload(b"advice", **LONGEST_TEXTS), matter.upload(b"opinion")
+        minutes, report = matter.upload(b"minutes"), matter.upload(b"report", **LONGEST_TEXTS)
+        memos = {
+            tenths: matter.upload(f"memo {tenths}", name="n" * 25 * tenths, source="s" * 100 * tenths)
+            for tenths in range(1, 10)
+        }
+        matter.close_set()
+        bank, court, third = (matter.hand_over_to_new("n" * 255) for _ in range(3))
 
         # Two originals are recalled, and go out again as redacted copies. One is then released.
         for document in minutes, report:
-            ann.call("PUT", f"{document}/mark", {"withheld": True, "reason": "Legal advice"})
-            ann.redact(document, b"XXXX", name="a.pdf", pages=1)
-        ann.post(f"{bank}/handovers")
-        ann.call("PUT", f"{report}/mark", {"withheld": False})
-        assert Client().get(f"{bank_link}/1")["entries"][2]["status"] == "recalled"
-        minutes_copy, report_copy = (f"{bank_link}/2/ACME-00000{page}-redacted.pdf" for page in (3, 4))
-        assert Client().download(minutes_copy) == Client().download(report_copy) == b"XXXX"
-
-        def gone(path):
-            Client().download(path)  # It's there until then.
-            return None, "GET", path, 404
+            matter.mark(document, "Legal advice")
+            matter.redact(document, b"XXXX", name="a.pdf")
+        matter.hand_over(bank)
+        matter.mark(report, None)
+        assert Client().get(f"{bank['link']}/1")["entries"][2]["status"] == "recalled"
+        redacted_minutes, redacted_report = (f"{bank['link']}/2/ACME-00000{page}-redacted.pdf" for page in (3, 4))
+        assert Client().download(redacted_minutes) == Client().download(redacted_report) == b"XXXX"
 
         # Each write, and then a caller, a request and the refusal that it has to get afterward.
-        short_mark = {"withheld": True, "reason": "r" * 100}
+        seat = matter.seat(member)
         self.cases = [
-            (("PUT", f"{advice}/mark", LONGEST_MARK), gone(f"{bank_link}/1/ACME-000001")),
-            (("PUT", f"{opinion}/mark", short_mark), gone(f"{bank_link}/1/ACME-000002.txt")),
-            (("DELETE", f"{minutes}/redacted"), gone(minutes_copy)),
-            (("PUT", f"{report}/mark", LONGEST_MARK), gone(report_copy)),
-            (("POST", f"{bank}/link"), gone(bank_link)),
-            (("DELETE", f"{court}/link"), gone(court_link)),
-            (("PUT", seat, {"role": "accountant"}), (member["token"], "POST", f"{self.matter}/sets", 403)),
-            (("DELETE", seat), (member["token"], "GET", self.matter, 404)),
+            (marking(advice, LONGEST_REASON, all_copies=True), gone(f"{bank['link']}/1/ACME-000001")),
+            (marking(opinion, "r" * 100), gone(f"{bank['link']}/1/ACME-000002.txt")),
+            (("DELETE", f"{minutes['path']}/redacted"), gone(redacted_minutes)),
+            (marking(report, LONGEST_REASON, all_copies=True), gone(redacted_report)),
+            (("POST", f"{bank['path']}/link"), gone(bank["link"])),
+            (("DELETE", f"{court['path']}/link"), gone(court["link"])),
+            (("PUT", seat, {"role": "accountant"}), (member["token"], "POST", f"{matter.path}/sets", 403)),
+            (("DELETE", seat), (member["token"], "GET", matter.path, 404)),
         ]
         for page, (tenths, memo) in enumerate(memos.items(), 5):
-            mark = {"withheld": True, "reason": "r" * 50 * tenths}
-            self.cases.append((("PUT", f"{memo}/mark", mark), gone(f"{third_link}/1/ACME-{page:06}")))
-
-    def upload(self, contents, name, source):
-        document = Client(self.token).upload(self.matter, contents, name=name, source=source, pages=1)
-        return f"{self.matter}/documents/{document['id']}"
-
-    def add_recipient(self):
-        recipient = Client(self.token).post(f"{self.matter}/recipients", {"name": "n" * 255})
-        path = f"{self.matter}/recipients/{recipient['id']}"
-        Client(self.token).post(f"{path}/handovers")
-        return path, recipient["link"]
+            self.cases.append((marking(memo, "r" * 50 * tenths), gone(f"{third['link']}/1/ACME-{page:06}")))
 
     def use_keys(self, count):
-        lead = Client(self.token)
+        matter = self.matter.on_one_connection()
         for _ in range(count):
-            lead.headers["idempotency-key"] = str(uuid.uuid4())
-            lead.call("PUT", self.matter, {"company": "Acme Ltd", "prefix": "ACME"})
+            matter.client().headers["idempotency-key"] = new_key()
+            matter.correct("Acme Ltd", "ACME")
 
     def take_access_away(self, has_keys, keeps_keys=False, before_each=lambda: None):
         """Yields a line for each thing that goes wrong. With `keeps_keys`, each key has to be remembered."""
         for write, (caller, method, path, refusal) in self.cases:
             before_each()
-            key = str(uuid.uuid4()) if has_keys else None
-            if (status := Client(self.token, key).send(*write).status) >= 300:
+            key = new_key() if has_keys else None
+            if (status := self.matter.with_key(key).client().send(*write).status) >= 300:
                 yield f"{write[0]} {write[1]} got {status}"
             elif keeps_keys and not self.remembers(key):
                 yield f"{write[0]} {write[1]} forgot its key"
@@ -81,10 +80,9 @@ class Scene:
                 yield f"{method} {path} got {status} and not {refusal}"
 
     def remembers(self, key):
-        other_request = Client(self.token, key).send("DELETE", f"{self.matter}/documents/nothing")
+        other_request = self.matter.with_key(key).client().send("DELETE", f"{self.matter.path}/documents/nothing")
         return json.load(other_request)["error"] == "key_reused"
 
-    def try_adding_member(self):
-        """This has a new key, and the route of a change of role, but takes nothing away. Returns the status."""
-        seat = f"{self.matter}/team/{self.newcomer['id']}"
-        return Client(self.token, str(uuid.uuid4())).send("PUT", seat, {"role": "reviewer"}).status
+    def expect_new_member_refused(self, status):
+        """This has a new key, and the route of a change of role, but takes nothing away."""
+        self.matter.with_key(new_key()).set_role(self.newcomer, "reviewer", status)
