@@ -34,19 +34,6 @@ class Server:
         self.__enter__()
 
 
-def start():
-    with open("server.log", "a") as log:
-        server = subprocess.Popen([os.environ["PROGRAM"]], stdout=subprocess.PIPE, stderr=log)
-    assert server.stdout.readline(), "the server didn't start"
-    return server
-
-
-def restart(server):
-    server.kill()
-    server.wait()
-    return start()
-
-
 def with_status(response, status, *request):
     assert response.status == status, (*request, response.status, response.read(300))
     return response
@@ -89,19 +76,6 @@ class Client:
     def post(self, path, body=None, status=201):
         return json.load(self.open("POST", path, body, status))
 
-    def upload(self, matter, contents, status=201, **fields):
-        return self.post(f"{matter}/documents?{urlencode(fields)}", contents, status)
-
-    def withhold(self, matter, document, reason):
-        """Withholds every copy of the document."""
-        mark = {"withheld": True, "reason": reason, "all_copies": True}
-        while json.load(self.open("PUT", f"{matter}/documents/{document}/mark", mark))["copies_left"]:
-            pass
-
-    def redact(self, document, contents, status=200, **fields):
-        """`document` is the original's path."""
-        return json.load(self.open("PUT", f"{document}/redacted?{urlencode(fields)}", contents, status))
-
 
 def arrives_whole(reply):
     try:
@@ -114,24 +88,6 @@ def arrives_whole(reply):
 def sign_up(name):
     """Returns the new member's `id` and `token`."""
     return Client().post("/join", {"name": name, "password": "a long password"}, 200)
-
-
-def open_matter(lead="ann"):
-    """Returns a new member's token, and the path of a matter that they lead."""
-    token = sign_up(lead)["token"]
-    matter = Client(token).post("/matters", {"company": "Acme Ltd", "prefix": "ACME"})
-    return token, f"/matters/{matter['id']}"
-
-
-def fill(token, matter):
-    """Uploads files until the server has no room for another."""
-    stranger, path = Client(token), f"{matter}/documents?name={'n' * 255}&source={'s' * 1000}&pages=1"
-    for number in itertools.count():
-        reply = stranger.send("POST", path, str(number))
-        body = reply.read()
-        if reply.status != 201:
-            assert reply.status == 507, body
-            return
 
 
 def in_parallel(work, inputs):
